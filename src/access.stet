@@ -1,0 +1,67 @@
+// Who is calling, and which tables they may change. A statement takes each table from one of these
+// functions, and one that allows writing asks for the caller whose job that is.
+
+import error
+import json { Json }
+import keys
+import sql { Row }
+import server/auth
+import server/http { SignedIn }
+import server/tables
+import server/verbs { NoDatabase }
+
+// ## Callers
+// An account has one role, which never changes. Roles have no rank: a supervisor can't do a
+// technician's job, so nobody approves their own permit.
+pub type Role = technician | supervisor | engineer | admin
+pub Role is Json
+pub Role is Row
+
+// The first migration adds this account.
+const admin_id: Str = "1"
+
+data TokenOwner is Row { id: Int, role: Role }
+
+// The first admin's token is a setting. Every other is stored, as its hash.
+pub fn sign_in(request: http.SignInRequest, admin_token: keys.Key) -> auth.SignIn<Text> {
+  proof = auth.verify_key("ADMIN_TOKEN", request.bearer(), admin_token) catch e {
+    return auth.key_unavailable(e)
+  }
+
+  if proof is not none {
+    return auth.by_proof_lookup(proof, _ => :found(copy admin_id, Int(Role.admin)))
+  }
+
+  auth.by_hash(request.bearer(), hash => {
+    owner = Accounts.whole().find_by_token<TokenOwner>("token_hash", hash) else return :unknown
+    :found("{owner.id}", Int(owner.role))
+  })
+}
+
+// Returns the caller's account id, or fails with 403 unless they have this role.
+fn id_in_role(by: SignedIn<Text>, role: Role) -> Int {
+  claim if succeeds { by.role == Int(role) }
+
+  if by.role != Int(role) { fail error.forbidden("only the role {role} may do that") }
+  by.id.to_int() else panic("sign_in gives each caller their account's id")
+}
+
+pub check Admin { pub id: Int }
+
+pub Admin is verbs.Caller<Text> {
+  checks = ["admin"]
+  fn admit(take by: SignedIn<Text>, _given: (), edit _tx: NoDatabase) -> Admin {
+    Admin { id: id_in_role(by, :admin) }
+  }
+}
+
+// ## Tables
+
+pub type Accounts {}
+
+Accounts is tables.Shared {
+  name = "account"
+  fixed = ["role"]
+}
+
+pub fn accounts_for(_: Admin) -> sql.Writable<Accounts, sql.Everyone> { Accounts.rows() }
