@@ -1,0 +1,31 @@
+// The halls, their equipment and its planned outages, as plain values.
+import json { Json }
+import sql { Row }
+
+// Loads and capacities are both heat, in whole kilowatts.
+const max_kw = 1_000_000_000
+pub type Load = Int where 0 <= it <= max_kw
+pub type Capacity = Int where 1 <= it <= max_kw
+
+pub type Kind = chiller | pump
+pub Kind is Json
+pub Kind is Row
+
+// A unit as one hall sees it. If it serves several, it has a capacity for each.
+pub data Unit { id: Int, kind: Kind, capacity_kw: Capacity, is_in_service: Bool = true }
+
+pub data Hall { id: Int, name: Text, load_kw: Load, units: List<Unit> }
+
+// A window includes its start and not its end, so one permit can begin as another ends.
+pub data Window { starts_at: Moment, ends_at: Moment } where starts_at < ends_at
+
+// The time for which a permit takes a unit offline.
+pub data Outage { permit_id: Int, unit_id: Int, window: Window }
+
+pub fn Window.has(self, at: Moment) -> Bool { @starts_at <= at < @ends_at }
+
+pub fn Window.overlaps(self, other: Window) -> Bool {
+  @starts_at < other.ends_at and other.starts_at < @ends_at
+}
+
+pub fn Hall.is_served_by(self, unit_id: Int) -> Bool { @units.any(unit => unit.id == unit_id) }
