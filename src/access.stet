@@ -55,7 +55,17 @@ pub Admin is verbs.Caller<Text> {
   }
 }
 
+pub check Engineer { pub id: Int }
+
+pub Engineer is verbs.Caller<Text> {
+  checks = ["engineer"]
+  fn admit(take by: SignedIn<Text>, _given: (), edit _tx: NoDatabase) -> Engineer {
+    Engineer { id: id_in_role(by, :engineer) }
+  }
+}
+
 // ## Tables
+// Everyone who is signed in may read all but the accounts.
 
 pub type Accounts {}
 
@@ -65,3 +75,9 @@ Accounts is tables.Shared {
 }
 
 pub fn accounts_for(_: Admin) -> sql.Writable<Accounts, sql.Everyone> { Accounts.rows() }
+
+pub type Halls {}
+Halls is tables.Shared { name = "hall" }
+
+pub fn halls() -> sql.Rows<Halls> { Halls.rows().read_only() }
+pub fn halls_for(_: Engineer) -> sql.Writable<Halls, sql.Everyone> { Halls.rows() }

@@ -1,8 +1,12 @@
 // The tables, and the rules that the database keeps for every route.
 import server/db
 import server/idempotency_sql
+import server/owned
 
 pub type Name = Text where 1 <= it.char_count() <= 100
+
+// Reads a list's `after` and `limit` from the query string.
+pub type Paging = owned.Wanted<100>
 
 pub type Migrations {}
 
@@ -22,6 +26,15 @@ pub Migrations is db.Schema {
           role text not null check (role in ('technician', 'supervisor', 'engineer', 'admin')),
           token_hash bytea unique);
         insert into account (name, role) values ('admin', 'admin')
+        """,
+    ),
+    db.step(
+      "create_hall",
+      """
+        create table hall (
+          id bigserial primary key,
+          name text not null unique,
+          load_kw bigint not null check (load_kw >= 0))
         """,
     ),
   ]

@@ -3,7 +3,7 @@
 import json
 import keys { FakeKeys }
 import server/db { Schema }
-import server/scenarios { TestClient, as_user }
+import server/scenarios { Reply, TestClient, as_user }
 import server/test_db
 import ./database
 import ./main
@@ -26,4 +26,24 @@ pub fn admin() -> TestClient { with_token("admin", admin_token) }
 pub fn add_account(name: Str, role: Str) -> TestClient {
   body = json.object().put("name", name).put("role", role).finish()
   with_token(name, admin().post("/accounts", body).text_at("token"))
+}
+
+// One person in each role. Their accounts' ids are 2, 3 and 4.
+pub data Team { technician: TestClient, supervisor: TestClient, engineer: TestClient }
+
+pub fn add_team() -> Team {
+  Team {
+    technician: add_account("Tom", "technician"),
+    supervisor: add_account("Sue", "supervisor"),
+    engineer: add_account("Eli", "engineer"),
+  }
+}
+
+pub fn Team.add_hall(self, name: Str, load_kw: Int) -> Int {
+  body = json.object().put("name", name).put("load_kw", load_kw).finish()
+  @engineer.post("/halls", body).int_at("id")
+}
+
+pub fn Team.set_load(self, hall_id: Int, load_kw: Int) -> Reply {
+  @engineer.patch("/halls/{hall_id}", json.object().put("load_kw", load_kw).finish())
 }

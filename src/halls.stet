@@ -1,0 +1,53 @@
+// The routes for halls and their heat loads.
+import error
+import json { Json }
+import sql { Row }
+import server/db { Page, Tx }
+import server/http { Created, SignedIn }
+import server/row
+import server/row_ids
+import server/verbs { Verbs }
+import ./access { Engineer }
+import ./database { Name, Paging }
+import ./plant { Load }
+
+pub fn add_routes(edit router: http.Router<Text>) {
+  router.change("POST /halls", add_hall)
+  router.read("GET /halls", list_halls)
+  router.read("GET /halls/:id", show_hall)
+  router.change("PATCH /halls/:id", change_hall)
+}
+
+data HallFields is Json, Row { name: Name, load_kw: Load }
+data HallRecord is Json, Row { id: Int, name: Name, load_kw: Load }
+
+// A hall is never deleted, so a repeated request may always be shown its name.
+HallRecord is row_ids.Searchable { skip name }
+
+fn add_hall(engineer: Engineer, edit tx: Tx, new: HallFields) -> Created<HallRecord> {
+  Created(row.required(tx.execute_one<HallRecord>("""
+    insert into {access.halls_for(engineer)} (name, load_kw) values ({new.name}, {new.load_kw})
+    returning *
+    """)))
+}
+
+fn list_halls(_: SignedIn<Text>, paging: Paging) -> Page<HallRecord> {
+  db.page<HallRecord>(access.halls(), "id", paging.page())
+}
+
+fn show_hall(_: SignedIn<Text>, id: Int) -> HallRecord {
+  error.found(db.find<HallRecord>(access.halls(), id))
+}
+
+fn change_hall(
+  engineer: Engineer,
+  edit tx: Tx,
+  id: Int,
+  patch: http.Patch<HallFields>,
+) -> HallRecord {
+  halls = access.halls_for(engineer)
+  current = error.found(tx.one<HallFields>("select * from {halls} where id = {id}"))
+  new = patch.applied_to(current)
+  tx.must_change("update {halls} set name = {new.name}, load_kw = {new.load_kw} where id = {id}")
+  HallRecord { id, name: new.name, load_kw: new.load_kw }
+}
