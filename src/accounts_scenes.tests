@@ -18,3 +18,24 @@ test "only an admin adds accounts" {
     expect admin().post("/accounts", `{"name":"Eve","role":"owner"}`).status() == 400
   })
 }
+
+test "a token stops working once it's replaced or revoked" {
+  with_server(() => {
+    ada = add_account("Ada", "admin")
+    expect ada.get("/accounts").json_at("items.1") == `{"id":2,"name":"Ada","role":"admin"}`
+
+    renewed = with_token("Ada", admin().post("/accounts/2/token", "").text_at("token"))
+    expect ada.get("/accounts").status() == 401 and renewed.get("/accounts").status() == 200
+
+    expect admin().delete("/accounts/2/token").status() == 204
+    expect renewed.get("/accounts").status() == 401
+    expect admin().delete("/accounts/3/token").status() == 404
+  })
+}
+
+test "the first admin's token can only be changed in the settings" {
+  with_server(() => {
+    expect admin().post("/accounts/1/token", "").status() == 409
+    expect admin().delete("/accounts/1/token").status() == 409
+  })
+}
