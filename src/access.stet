@@ -81,3 +81,15 @@ Halls is tables.Shared { name = "hall" }
 
 pub fn halls() -> sql.Rows<Halls> { Halls.rows().read_only() }
 pub fn halls_for(_: Engineer) -> sql.Writable<Halls, sql.Everyone> { Halls.rows() }
+
+pub type Units {}
+Units is tables.Shared { name = "unit" }
+
+pub fn units() -> sql.Rows<Units> { Units.rows().read_only() }
+pub fn units_for(_: Engineer) -> sql.Writable<Units, sql.Everyone> { Units.rows() }
+
+pub type Supplies {}
+Supplies is tables.Shared { name = "supply" }
+
+pub fn supplies() -> sql.Rows<Supplies> { Supplies.rows().read_only() }
+pub fn supplies_for(_: Engineer) -> sql.Writable<Supplies, sql.Everyone> { Supplies.rows() }

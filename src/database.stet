@@ -37,5 +37,22 @@ pub Migrations is db.Schema {
           load_kw bigint not null check (load_kw >= 0))
         """,
     ),
+    // A row of supply says that a unit serves a hall, and how much heat it can remove there.
+    db.step(
+      "create_unit",
+      """
+        create table unit (
+          id bigserial primary key,
+          name text not null unique,
+          kind text not null check (kind in ('chiller', 'pump')),
+          is_in_service boolean not null);
+        create table supply (
+          unit_id bigint not null references unit,
+          hall_id bigint not null references hall,
+          capacity_kw bigint not null check (capacity_kw > 0),
+          primary key (unit_id, hall_id));
+        create index supply_by_hall on supply (hall_id)
+        """,
+    ),
   ]
 }

@@ -1,6 +1,6 @@
 import keys
 import server/scenarios
-import ./scenes { add_team, test_keys, with_server }
+import ./scenes { add_team, test_keys, unit_body, with_server }
 
 with scenarios
 with Keys, keys.KeyChecks = test_keys()
@@ -25,5 +25,45 @@ test "a hall needs a name of its own and a load that's possible" {
     expect team.engineer.post("/halls", `{"name":"B"}`).status() == 400
     expect team.set_load(id, -1).status() == 400
     expect team.set_load(id, 1_000_000_001).status() == 400
+  })
+}
+
+test "a unit has a capacity for each hall that it serves" {
+  with_server(() => {
+    team = add_team()
+    (a, b) = (team.add_hall("A", 400), team.add_hall("B", 400))
+    shared = team.add_unit("CH-1", "chiller", [(b, 200), (a, 300)])
+    _ = team.add_unit("P-1", "pump", [(a, 900)])
+
+    expect team.technician.get("/units/{shared}").json_at("serves")
+      == `[{"hall_id":1,"capacity_kw":300},{"hall_id":2,"capacity_kw":200}]`
+    expect team.technician.get("/units").int_at("items.size") == 2
+    expect team.technician.get("/units?hall_id={b}").int_at("items.size") == 1
+  })
+}
+
+test "a change to a unit keeps the fields that it leaves out" {
+  with_server(() => {
+    team = add_team()
+    (a, _) = (team.add_hall("A", 400), team.add_hall("B", 400))
+    path = "/units/{team.add_unit("CH-1", "chiller", [(a, 300)])}"
+
+    expect team.engineer.patch(path, `{"is_in_service":false}`).status() == 200
+    expect team.engineer.get(path).int_at("serves.0.capacity_kw") == 300
+    expect team.engineer.patch(path, `{"serves":[{"hall_id":2,"capacity_kw":50}]}`).status() == 200
+    expect team.engineer.get(path).json_at("serves") == `[{"hall_id":2,"capacity_kw":50}]`
+    expect team.engineer.get(path).json_at("is_in_service") == "false"
+  })
+}
+
+test "a unit serves halls that exist, once each, with some capacity" {
+  with_server(() => {
+    team = add_team()
+    a = team.add_hall("A", 400)
+    expect team.engineer.post("/units", unit_body("P", "pump", [(99, 1)])).status() == 400
+    expect team.engineer.post("/units", unit_body("P", "pump", [(a, 1), (a, 2)])).status() == 400
+    expect team.engineer.post("/units", unit_body("P", "pump", [(a, 0)])).status() == 400
+    expect team.engineer.post("/units", unit_body("P", "fan", [(a, 1)])).status() == 400
+    expect team.engineer.get("/units").int_at("items.size") == 0
   })
 }

@@ -12,10 +12,12 @@ import ./access
 import ./accounts
 import ./database
 import ./halls
+import ./units
 
 fn add_routes(edit router: http.Router<Text>) {
   accounts.add_routes(edit router)
   halls.add_routes(edit router)
+  units.add_routes(edit router)
   router.health("/healthz", () => true)
 }
 

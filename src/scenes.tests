@@ -1,6 +1,6 @@
 // Helpers for the scenes, which run the real server beside an empty database, on a simulated
 // network and clock.
-import json
+import json { Json }
 import keys { FakeKeys }
 import server/db { Schema }
 import server/scenarios { Reply, TestClient, as_user }
@@ -46,4 +46,16 @@ pub fn Team.add_hall(self, name: Str, load_kw: Int) -> Int {
 
 pub fn Team.set_load(self, hall_id: Int, load_kw: Int) -> Reply {
   @engineer.patch("/halls/{hall_id}", json.object().put("load_kw", load_kw).finish())
+}
+
+data Supply is Json { hall_id: Int, capacity_kw: Int }
+
+// `serves` has each hall's id, and the unit's capacity there.
+pub fn unit_body(name: Str, kind: Str, serves: [(Int, Int)]) -> Text {
+  supplies = serves.map(((hall_id, capacity_kw)) => Supply { hall_id, capacity_kw })
+  json.object().put("name", name).put("kind", kind).put("serves", supplies).finish()
+}
+
+pub fn Team.add_unit(self, name: Str, kind: Str, serves: [(Int, Int)]) -> Int {
+  @engineer.post("/units", unit_body(name, kind, serves)).int_at("id")
 }
