@@ -64,6 +64,15 @@ pub Engineer is verbs.Caller<Text> {
   }
 }
 
+pub check Technician { pub id: Int }
+
+pub Technician is verbs.Caller<Text> {
+  checks = ["technician"]
+  fn admit(take by: SignedIn<Text>, _given: (), edit _tx: NoDatabase) -> Technician {
+    Technician { id: id_in_role(by, :technician) }
+  }
+}
+
 // ## Tables
 // Everyone who is signed in may read all but the accounts.
 
@@ -93,3 +102,17 @@ Supplies is tables.Shared { name = "supply" }
 
 pub fn supplies() -> sql.Rows<Supplies> { Supplies.rows().read_only() }
 pub fn supplies_for(_: Engineer) -> sql.Writable<Supplies, sql.Everyone> { Supplies.rows() }
+
+pub type Permits {}
+
+// An approval is for one unit and one window, so those never change.
+Permits is tables.Shared {
+  name = "permit"
+  fixed = ["unit_id", "starts_at", "ends_at", "requested_by"]
+}
+
+pub fn permits() -> sql.Rows<Permits> { Permits.rows().read_only() }
+
+pub fn new_permits_for(technician: Technician) -> sql.Writable<Permits, sql.Everyone> {
+  Permits.rows().restrict_to("status = 'pending' and requested_by = {technician.id}")
+}

@@ -1,9 +1,14 @@
 // The tables, and the rules that the database keeps for every route.
+import time
 import server/db
 import server/idempotency_sql
 import server/owned
 
 pub type Name = Text where 1 <= it.char_count() <= 100
+
+// An offset can take a time past the years that RFC 3339 can write, and no client could read it.
+pub type Time = Moment
+  where time.min_millis <= it.ms() <= time.max_millis, "must be in the years 0 to 9999"
 
 // Reads a list's `after` and `limit` from the query string.
 pub type Paging = owned.Wanted<100>
@@ -52,6 +57,24 @@ pub Migrations is db.Schema {
           capacity_kw bigint not null check (capacity_kw > 0),
           primary key (unit_id, hall_id));
         create index supply_by_hall on supply (hall_id)
+        """,
+    ),
+    db.step(
+      "create_permit",
+      """
+        create table permit (
+          id bigserial primary key,
+          unit_id bigint not null references unit,
+          starts_at timestamptz not null,
+          ends_at timestamptz not null check (ends_at > starts_at),
+          work text not null,
+          requested_by bigint not null references account,
+          requested_at timestamptz not null default now(),
+          status text not null default 'pending' check (
+            status in ('pending', 'approved', 'refused', 'suspended', 'canceled', 'finished')));
+        create index permit_by_unit on permit (unit_id, id);
+        create index permit_by_status on permit (status, id);
+        create index approved_by_unit on permit (unit_id, ends_at) where status = 'approved'
         """,
     ),
   ]

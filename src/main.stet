@@ -12,12 +12,14 @@ import ./access
 import ./accounts
 import ./database
 import ./halls
+import ./permits
 import ./units
 
 fn add_routes(edit router: http.Router<Text>) {
   accounts.add_routes(edit router)
   halls.add_routes(edit router)
   units.add_routes(edit router)
+  permits.add_routes(edit router)
   router.health("/healthz", () => true)
 }
 

@@ -59,3 +59,36 @@ pub fn unit_body(name: Str, kind: Str, serves: [(Int, Int)]) -> Text {
 pub fn Team.add_unit(self, name: Str, kind: Str, serves: [(Int, Int)]) -> Int {
   @engineer.post("/units", unit_body(name, kind, serves)).int_at("id")
 }
+
+pub data Site { hall: Int, chillers: List<Int>, pumps: List<Int> }
+
+// A hall with four chillers of 500 kW and three pumps of 2,000 kW. After one more failure it has
+// 1,500 kW of cooling, and 500 kW less for each chiller that's offline.
+pub fn Team.add_site(self, name: Str, load_kw: Int) -> Site {
+  hall = @add_hall(name, load_kw)
+  Site {
+    hall,
+    chillers: List.filled_by(4, i => @add_unit("{name} chiller {i}", "chiller", [(hall, 500)])),
+    pumps: List.filled_by(3, i => @add_unit("{name} pump {i}", "pump", [(hall, 2000)])),
+  }
+}
+
+// A scene begins just after 09:00 on 2027-03-01. This counts hours from that day's midnight.
+pub fn time_at(hour: Int) -> Text { "{Moment.from_seconds(1_803_859_200 + hour * 3600)}" }
+
+pub fn permit_body(unit_id: Int, starts_at: Str, ends_at: Str) -> Text {
+  json.object()
+    .put("unit_id", unit_id)
+    .put("starts_at", starts_at)
+    .put("ends_at", ends_at)
+    .put("work", "Replace the bearings")
+    .finish()
+}
+
+pub fn Team.request(self, unit_id: Int, start: Int, end: Int) -> Int {
+  @technician.post("/permits", permit_body(unit_id, time_at(start), time_at(end))).int_at("id")
+}
+
+pub fn Team.status(self, permit_id: Int) -> Text {
+  @technician.get("/permits/{permit_id}").text_at("status")
+}

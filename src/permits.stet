@@ -1,0 +1,57 @@
+// The routes for requesting permits and looking them up.
+import error
+import json { Json }
+import server/db { Page, Tx }
+import server/http { Created, SignedIn }
+import server/row
+import server/verbs { Verbs }
+import ./access { Technician }
+import ./database { Paging, Time }
+import ./permit { Permit, Status }
+
+pub fn add_routes(edit router: http.Router<Text>) {
+  router.change("POST /permits", request_permit)
+  router.read("GET /permits", list_permits)
+  router.query("GET /permits/:id", show_permit)
+}
+
+type Work = Text where 1 <= it.char_count() <= 2000
+data NewPermit is Json { unit_id: Int, starts_at: Time, ends_at: Time, work: Work }
+
+fn request_permit(technician: Technician, edit tx: Tx, new: NewPermit) -> Created<Permit> {
+  if new.ends_at <= new.starts_at {
+    fail error.with_field(error.bad_request("must be after starts_at"), "ends_at")
+  }
+
+  if new.ends_at <= Clock.now() {
+    fail error.with_field(error.bad_request("must be in the future"), "ends_at")
+  }
+
+  if tx.one<Int>("select id from {access.units()} where id = {new.unit_id}") is none {
+    fail error.with_field(error.bad_request("must be a unit that exists"), "unit_id")
+  }
+
+  Created(row.required(tx.execute_one<Permit>("""
+    insert into {access.new_permits_for(technician)} (unit_id, starts_at, ends_at, work, requested_by)
+    values ({new.unit_id}, {new.starts_at}, {new.ends_at}, {new.work}, {technician.id})
+    returning *
+    """)))
+}
+
+data Filter is http.Query {
+  status: Status? = none,
+  unit_id: Int? = none,
+  requested_by: Int? = none,
+}
+
+fn list_permits(_: SignedIn<Text>, filter: Filter, paging: Paging) -> Page<Permit> {
+  var rows = access.permits()
+  if filter.status is some(status) { rows = rows.where("status = {status}") }
+  if filter.unit_id is some(unit_id) { rows = rows.where("unit_id = {unit_id}") }
+  if filter.requested_by is some(account_id) { rows = rows.where("requested_by = {account_id}") }
+  db.page<Permit>(rows, "id", paging.page())
+}
+
+fn show_permit(_: SignedIn<Text>, edit tx: Tx, id: Int) -> Permit {
+  error.found(tx.find<Permit>(access.permits(), id))
+}

@@ -1,0 +1,57 @@
+import keys
+import server/scenarios
+import ./scenes { add_team, permit_body, test_keys, time_at, with_server }
+
+with scenarios
+with Keys, keys.KeyChecks = test_keys()
+
+test "a request is pending, and can be found by its status, unit or technician" {
+  with_server(() => {
+    team = add_team()
+    site = team.add_site("A", 900)
+    id = team.request(site.chillers[0], 10, 12)
+    _ = team.request(site.pumps[0], 10, 12)
+
+    expect team.status(id) == "pending"
+    expect team.supervisor.get("/permits/{id}").text_at("starts_at") == "2027-03-01T10:00:00.000Z"
+    expect team.supervisor.get("/permits?status=pending&requested_by=2").int_at("items.size") == 2
+    expect team.supervisor.get("/permits?unit_id={site.pumps[0]}").int_at("items.size") == 1
+    expect team.supervisor.get("/permits?status=approved").int_at("items.size") == 0
+    expect team.supervisor.get("/permits?requested_by=3").int_at("items.size") == 0
+  })
+}
+
+test "a request needs a unit that exists, and a window that isn't empty or over" {
+  with_server(() => {
+    team = add_team()
+    unit = team.add_unit("P-1", "pump", [])
+    for (body, field) in [
+      (permit_body(99, time_at(10), time_at(12)), "unit_id"),
+      (permit_body(unit, time_at(12), time_at(12)), "ends_at"),
+      (permit_body(unit, time_at(12), time_at(10)), "ends_at"),
+      (permit_body(unit, time_at(7), time_at(9)), "ends_at"),
+      (permit_body(unit, "2027-03-01T10:00:00", time_at(12)), "starts_at"),
+    ] {
+      reply = team.technician.post("/permits", body)
+      expect reply.status() == 400 and reply.text_at("field") == field
+    }
+  })
+}
+
+test "a window may be in any time zone, and in any year that can be written" {
+  with_server(() => {
+    team = add_team()
+    unit = team.add_unit("P-1", "pump", [])
+
+    zoned =
+      team.technician.post("/permits", permit_body(unit, "2027-03-01T12:00:00+02:00", time_at(11)))
+    expect zoned.text_at("starts_at") == time_at(10)
+
+    (first, last) = ("0000-01-01T00:00:00.000Z", "9999-12-31T23:59:59.999Z")
+    longest = team.technician.post("/permits", permit_body(unit, first, last))
+    expect longest.text_at("starts_at") == first and longest.text_at("ends_at") == last
+
+    beyond = permit_body(unit, time_at(10), "9999-12-31T23:59:59-23:00")
+    expect team.technician.post("/permits", beyond).status() == 400
+  })
+}
