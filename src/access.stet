@@ -73,6 +73,15 @@ pub Technician is verbs.Caller<Text> {
   }
 }
 
+pub check Supervisor { pub id: Int }
+
+pub Supervisor is verbs.Caller<Text> {
+  checks = ["supervisor"]
+  fn admit(take by: SignedIn<Text>, _given: (), edit _tx: NoDatabase) -> Supervisor {
+    Supervisor { id: id_in_role(by, :supervisor) }
+  }
+}
+
 // ## Tables
 // Everyone who is signed in may read all but the accounts.
 
@@ -116,3 +125,18 @@ pub fn permits() -> sql.Rows<Permits> { Permits.rows().read_only() }
 pub fn new_permits_for(technician: Technician) -> sql.Writable<Permits, sql.Everyone> {
   Permits.rows().restrict_to("status = 'pending' and requested_by = {technician.id}")
 }
+
+// A permit's status only changes along with a new decision. package.stet lets only history.stet
+// have the three tables that that writes.
+pub fn permits_to_decide() -> sql.Writable<Permits, sql.Everyone> { Permits.rows() }
+
+pub type Decisions {}
+Decisions is tables.Shared { name = "decision" }
+
+pub fn decisions() -> sql.Rows<Decisions> { Decisions.rows().read_only() }
+pub fn new_decisions() -> sql.Writable<Decisions, sql.Everyone> { Decisions.rows() }
+
+pub type Shortfalls {}
+Shortfalls is tables.Shared { name = "shortfall" }
+
+pub fn shortfalls() -> sql.Writable<Shortfalls, sql.Everyone> { Shortfalls.rows() }

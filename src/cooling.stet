@@ -1,6 +1,7 @@
 // How much cooling a hall would have after one more failure, and whether a permit leaves it enough.
 import json { Json }
 import sql { Row }
+import server/row_ids
 import ./plant { Hall, Kind, Outage, Unit, Window }
 
 fn is_running(unit: Unit, outages: [Outage], at: Moment) -> Bool {
@@ -71,6 +72,14 @@ pub data Shortfall is Json, Row {
   load_kw: Int,
   cooling_kw: Int,
   shortfall_kw: Int,
+}
+
+// A hall is never deleted, so a repeated request may always be shown its name.
+pub Shortfall is row_ids.Searchable { skip hall_name }
+
+pub fn Shortfall.sentence(self) -> Text {
+  "{@hall_name} would be {@shortfall_kw} kW short at {@at}: one more failure leaves "
+    + "{@cooling_kw} kW of cooling, which has to be above its load of {@load_kw} kW."
 }
 
 fn shortfall(hall: Hall, outages: [Outage], window: Window) -> Shortfall? {

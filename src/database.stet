@@ -77,5 +77,27 @@ pub Migrations is db.Schema {
         create index approved_by_unit on permit (unit_id, ends_at) where status = 'approved'
         """,
     ),
+    // A shortfall is the reason for a decision, with the hall's name and numbers as they were then.
+    db.step(
+      "create_decision",
+      """
+        create table decision (
+          id bigserial primary key,
+          permit_id bigint not null references permit,
+          outcome text not null,
+          decided_by bigint not null references account,
+          decided_at timestamptz not null default now());
+        create index decision_by_permit on decision (permit_id, id);
+        create table shortfall (
+          decision_id bigint not null references decision,
+          hall_id bigint not null references hall,
+          hall_name text not null,
+          at timestamptz not null,
+          load_kw bigint not null,
+          cooling_kw bigint not null,
+          shortfall_kw bigint not null check (shortfall_kw = load_kw - cooling_kw),
+          primary key (decision_id, hall_id))
+        """,
+    ),
   ]
 }

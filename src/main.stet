@@ -11,6 +11,7 @@ import server/http
 import ./access
 import ./accounts
 import ./database
+import ./decisions
 import ./halls
 import ./permits
 import ./units
@@ -20,6 +21,7 @@ fn add_routes(edit router: http.Router<Text>) {
   halls.add_routes(edit router)
   units.add_routes(edit router)
   permits.add_routes(edit router)
+  decisions.add_routes(edit router)
   router.health("/healthz", () => true)
 }
 

@@ -12,7 +12,7 @@ pub Kind is Json
 pub Kind is Row
 
 // A unit as one hall sees it. If it serves several, it has a capacity for each.
-pub data Unit { id: Int, kind: Kind, capacity_kw: Capacity, is_in_service: Bool = true }
+pub data Unit is Row { id: Int, kind: Kind, capacity_kw: Capacity, is_in_service: Bool = true }
 
 pub data Hall { id: Int, name: Text, load_kw: Load, units: List<Unit> }
 

@@ -92,3 +92,13 @@ pub fn Team.request(self, unit_id: Int, start: Int, end: Int) -> Int {
 pub fn Team.status(self, permit_id: Int) -> Text {
   @technician.get("/permits/{permit_id}").text_at("status")
 }
+
+pub fn Team.approve(self, permit_id: Int) -> Reply {
+  @supervisor.post("/permits/{permit_id}/approve", "")
+}
+
+pub fn Team.add_approved(self, unit_id: Int, start: Int, end: Int) -> Int {
+  id = @request(unit_id, start, end)
+  expect @approve(id).status() == 200
+  id
+}

@@ -1,0 +1,52 @@
+// The routes that decide what becomes of a permit.
+import error
+import json { Json }
+import server/db { Tx }
+import server/http
+import server/verbs { Verbs }
+import ./access { Supervisor }
+import ./cooling { Shortfall }
+import ./history
+import ./permit { Permit }
+import ./survey
+
+pub fn add_routes(edit router: http.Router<Text>) {
+  router.change("POST /permits/:id/approve", approve)
+}
+
+type Verdict = approved(Permit) | refused(List<Shortfall>)
+
+data Refusal is Json { error: Text, code: Text, shortfalls: List<Shortfall> }
+
+Verdict is http.Reply {
+  fn respond(take self) -> http.Response {
+    match take self {
+      :approved(permit) => http.json(200, json.encode(permit))
+      :refused(shortfalls) => {
+        error = shortfalls.map(short => short.sentence()).join(" ")
+        body = json.encode(Refusal { error, code: "not_enough_cooling", shortfalls })
+        http.json(409, body).as_saved_refusal()
+      }
+    }
+  }
+}
+
+// The transaction is serializable. So if another changes what this one has read, as by approving
+// an overlapping permit, one of the two is run again and sees what the other did.
+fn approve(supervisor: Supervisor, edit tx: Tx, id: Int) -> Verdict {
+  permit = error.found(tx.find<Permit>(access.permits(), id))
+  if not permit.awaits_approval(Clock.now()) {
+    fail error.conflict("it's already approved, closed or over", code: "not_awaiting_approval")
+  }
+
+  wanted = permit.outage()
+  halls = survey.halls_served_by(edit tx, wanted.unit_id)
+  approved = survey.approved_outages(edit tx, halls, wanted.window)
+  shortfalls = cooling.shortfalls(halls, approved, wanted)
+  if shortfalls.is_empty() {
+    return :approved(history.record(edit tx, id, :approved, supervisor.id, []))
+  }
+
+  _ = history.record(edit tx, id, :refused, supervisor.id, shortfalls)
+  :refused(shortfalls)
+}

@@ -1,0 +1,89 @@
+import keys
+import tasks
+import server/scenarios { move_clock }
+import ./scenes { add_team, test_keys, time_at, with_server }
+
+with scenarios
+with Keys, keys.KeyChecks = test_keys()
+
+test "a refusal names the hall, the time and the shortfall" {
+  with_server(() => {
+    team = add_team()
+    site = team.add_site("Hall A", 900)
+    first = team.add_approved(site.chillers[0], 12, 16)
+    second = team.request(site.chillers[1], 10, 14)
+
+    reply = team.approve(second)
+    expect reply.status() == 409 and reply.text_at("code") == "not_enough_cooling"
+    expect reply.text_at("shortfalls.0.hall_name") == "Hall A"
+    expect reply.text_at("shortfalls.0.at") == time_at(12)
+    expect reply.int_at("shortfalls.0.shortfall_kw") == 400
+    expect reply.text_at("error").starts_with("Hall A would be 400 kW short at {time_at(12)}")
+    expect team.status(first) == "approved" and team.status(second) == "refused"
+  })
+}
+
+test "only approved permits that overlap are counted" {
+  with_server(() => {
+    team = add_team()
+    site = team.add_site("A", 900)
+    _ = team.add_approved(site.chillers[0], 10, 12)
+    _ = team.add_approved(site.chillers[0], 14, 16)
+    _ = team.request(site.chillers[1], 12, 14)
+    expect team.approve(team.request(site.chillers[2], 11, 14)).status() == 409
+    expect team.approve(team.request(site.chillers[2], 12, 15)).status() == 409
+    expect team.approve(team.request(site.chillers[3], 12, 14)).status() == 200
+  })
+}
+
+test "a shared unit's permit is refused for whichever of its halls would be short" {
+  with_server(() => {
+    team = add_team()
+    (a, b) = (team.add_site("A", 900), team.add_site("B", 1200))
+    shared = team.add_unit("Shared", "chiller", [(a.hall, 100), (b.hall, 300)])
+    _ = team.add_approved(b.chillers[0], 11, 12)
+
+    reply = team.approve(team.request(shared, 10, 12))
+    expect reply.int_at("shortfalls.size") == 1 and reply.int_at("shortfalls.0.hall_id") == b.hall
+    expect reply.int_at("shortfalls.0.shortfall_kw") == 200
+  })
+}
+
+test "a refused permit can be approved once there's room" {
+  with_server(() => {
+    team = add_team()
+    site = team.add_site("A", 900)
+    broken = "/units/{site.pumps[1]}"
+    id = team.request(site.pumps[0], 10, 12)
+
+    expect team.engineer.patch(broken, `{"is_in_service":false}`).status() == 200
+    expect team.approve(id).int_at("shortfalls.0.shortfall_kw") == 900
+    expect team.engineer.patch(broken, `{"is_in_service":true}`).status() == 200
+    expect team.approve(id).text_at("status") == "approved"
+  })
+}
+
+test "a permit can be approved once, until its window is over" {
+  with_server(() => {
+    team = add_team()
+    site = team.add_site("A", 900)
+    (over, begun) = (team.request(site.pumps[0], 10, 11), team.request(site.pumps[0], 10, 12))
+    move_clock(2h)
+    expect team.approve(over).text_at("code") == "not_awaiting_approval"
+    expect team.approve(begun).status() == 200
+    expect team.approve(begun).text_at("code") == "not_awaiting_approval"
+    expect team.approve(99).status() == 404
+  })
+}
+
+test "when there's room for one of three approvals at once, exactly one is given" {
+  set_time_limit(5m)
+  with_server(() => {
+    team = add_team()
+    site = team.add_site("A", 900)
+    ids = site.chillers[..3].map(unit => team.request(unit, 10, 12))
+    statuses = simulate(only: [], () => tasks.map_index(3, i => team.approve(ids[i]).status()))
+    expect statuses.sorted() == [200, 409, 409]
+    expect team.supervisor.get("/permits?status=approved").int_at("items.size") == 1
+  })
+}
