@@ -1,6 +1,7 @@
 // The tables, and the rules that the database keeps for every route.
 import time
 import server/db
+import server/db_rules
 import server/idempotency_sql
 import server/owned
 
@@ -99,5 +100,18 @@ pub Migrations is db.Schema {
           primary key (decision_id, hall_id))
         """,
     ),
+    db_rules.always(
+      "status_is_latest_decision",
+      "permit",
+      """
+        status = coalesce(
+          (select outcome from decision where permit_id = permit.id order by id desc limit 1),
+          'pending')
+        """,
+    ),
+    db_rules.on_update("decision_is_final", "decision", "false"),
+    db_rules.on_delete("decision_is_kept", "decision", "false"),
+    db_rules.on_update("shortfall_is_final", "shortfall", "false"),
+    db_rules.on_delete("shortfall_is_kept", "shortfall", "false"),
   ]
 }

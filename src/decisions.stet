@@ -1,17 +1,19 @@
 // The routes that decide what becomes of a permit.
 import error
 import json { Json }
-import server/db { Tx }
-import server/http
+import server/db { Page, Tx }
+import server/http { SignedIn }
 import server/verbs { Verbs }
 import ./access { Supervisor }
 import ./cooling { Shortfall }
-import ./history
+import ./database { Paging }
+import ./history { Decision }
 import ./permit { Permit }
 import ./survey
 
 pub fn add_routes(edit router: http.Router<Text>) {
   router.change("POST /permits/:id/approve", approve)
+  router.query("GET /permits/:id/decisions", list_decisions)
 }
 
 type Verdict = approved(Permit) | refused(List<Shortfall>)
@@ -49,4 +51,9 @@ fn approve(supervisor: Supervisor, edit tx: Tx, id: Int) -> Verdict {
 
   _ = history.record(edit tx, id, :refused, supervisor.id, shortfalls)
   :refused(shortfalls)
+}
+
+fn list_decisions(_: SignedIn<Text>, edit tx: Tx, id: Int, paging: Paging) -> Page<Decision> {
+  permit = error.found(tx.find<Permit>(access.permits(), id))
+  history.decisions(edit tx, permit.id, paging.page())
 }

@@ -1,6 +1,8 @@
 import keys
 import tasks
+import server/db
 import server/scenarios { move_clock }
+import server/test_db
 import ./scenes { add_team, test_keys, time_at, with_server }
 
 with scenarios
@@ -85,5 +87,65 @@ test "when there's room for one of three approvals at once, exactly one is given
     statuses = simulate(only: [], () => tasks.map_index(3, i => team.approve(ids[i]).status()))
     expect statuses.sorted() == [200, 409, 409]
     expect team.supervisor.get("/permits?status=approved").int_at("items.size") == 1
+  })
+}
+
+test "each decision is kept, with who made it and the numbers as they were" {
+  with_server(() => {
+    team = add_team()
+    site = team.add_site("A", 1100)
+    id = team.request(site.chillers[0], 10, 12)
+    refusal = team.approve(id)
+    expect team.set_load(site.hall, 900).status() == 200
+    expect team.approve(id).status() == 200
+
+    history = team.technician.get("/permits/{id}/decisions")
+    expect history.int_at("items.size") == 2
+    expect history.text_at("items.0.outcome") == "refused"
+    expect history.json_at("items.0.shortfalls") == refusal.json_at("shortfalls")
+    expect history.text_at("items.1.outcome") == "approved"
+    expect history.int_at("items.1.decided_by") == 3
+    expect history.json_at("items.1.shortfalls") == "[]"
+    expect team.technician.get("/permits/99/decisions").status() == 404
+  })
+}
+
+test "the database refuses to rewrite a decision, or to change a status without one" {
+  with_server(() => {
+    team = add_team()
+    expect team.approve(team.request(team.add_site("A", 1100).chillers[0], 10, 12)).status() == 409
+
+    with db.Pool = db.new_pool(), db.Db = test_db.of_scene() {
+      expect db.execute("update permit set status = 'approved'") fails _
+      expect db.execute("update decision set decided_by = 1") fails _
+      expect db.execute("update shortfall set hall_name = 'B'") fails _
+      expect db.execute("delete from shortfall") fails _
+      expect db.execute("update permit set work = 'Paint it'") == 1
+    }
+  })
+}
+
+// This runs many times, and loses a different reply inside `simulate` each time.
+test "a retry under the same key makes one decision, even if a reply is lost" {
+  set_time_limit(5m)
+  with_server(() => {
+    team = add_team()
+    id = team.request(team.add_site("A", 900).chillers[0], 10, 12)
+    supervisor = team.supervisor.with_header("idempotency-key", "k")
+    _ = simulate(only: [:lost_reply], () => supervisor.post("/permits/{id}/approve", ""))
+    expect supervisor.post("/permits/{id}/approve", "").status() == 200
+    expect supervisor.get("/permits/{id}/decisions").int_at("items.size") == 1
+  })
+}
+
+test "a repeated refusal still names the shortfall" {
+  with_server(() => {
+    team = add_team()
+    id = team.request(team.add_site("A", 1100).chillers[0], 10, 12)
+    supervisor = team.supervisor.with_header("idempotency-key", "k")
+    first = supervisor.post("/permits/{id}/approve", "")
+    again = supervisor.post("/permits/{id}/approve", "")
+    expect again.status() == 409 and again.body == first.body
+    expect supervisor.get("/permits/{id}/decisions").int_at("items.size") == 1
   })
 }

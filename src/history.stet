@@ -1,6 +1,7 @@
 // The record of decisions. A permit's status is changed here, and nowhere else.
+import json { Json }
 import sql { Row }
-import server/db { Tx }
+import server/db { Page, Tx }
 import server/row
 import ./access
 import ./cooling { Shortfall }
@@ -29,4 +30,31 @@ pub fn record(
       "update {access.permits_to_decide()} set status = {outcome} where id = {permit_id} returning *"
     )
   )
+}
+
+data DecisionRow is Row { id: Int, outcome: Status, decided_by: Int, decided_at: Moment }
+
+pub data Decision is Json {
+  outcome: Status,
+  decided_by: Int,
+  decided_at: Moment,
+  shortfalls: List<Shortfall>,
+}
+
+// A permit's decisions, oldest first.
+pub fn decisions(edit tx: Tx, permit_id: Int, wanted: db.PageRequest) -> Page<Decision> {
+  page = tx.page<DecisionRow>(access.decisions().where("permit_id = {permit_id}"), "id", wanted)
+  ids = page.items.map(decision => decision.id)
+  rows = tx.all<ShortfallRow>(
+    "select * from {access.shortfalls()} where decision_id = any({ids}) order by hall_id"
+  )
+
+  items = page.items.map(decision => Decision {
+    outcome: decision.outcome,
+    decided_by: decision.decided_by,
+    decided_at: decision.decided_at,
+    shortfalls: rows.filter(each => each.decision_id == decision.id).map(each => each.shortfall),
+  })
+
+  Page { items, next: page.next }
 }
