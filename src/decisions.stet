@@ -4,7 +4,7 @@ import json { Json }
 import server/db { Page, Tx }
 import server/http { SignedIn }
 import server/verbs { Verbs }
-import ./access { Supervisor }
+import ./access { Closer, Supervisor }
 import ./cooling { Shortfall }
 import ./database { Paging }
 import ./history { Decision }
@@ -13,6 +13,8 @@ import ./survey
 
 pub fn add_routes(edit router: http.Router<Text>) {
   router.change("POST /permits/:id/approve", approve)
+  router.change("POST /permits/:id/cancel", cancel)
+  router.change("POST /permits/:id/finish", finish)
   router.query("GET /permits/:id/decisions", list_decisions)
 }
 
@@ -51,6 +53,29 @@ fn approve(supervisor: Supervisor, edit tx: Tx, id: Int) -> Verdict {
 
   _ = history.record(edit tx, id, :refused, supervisor.id, shortfalls)
   :refused(shortfalls)
+}
+
+fn find_to_close(closer: Closer, edit tx: Tx, id: Int) -> Permit {
+  permit = error.found(tx.find<Permit>(access.permits(), id))
+  if not closer.may_close(permit.requested_by) { fail error.forbidden("it's another technician's") }
+  permit
+}
+
+fn cancel(closer: Closer, edit tx: Tx, id: Int) -> Permit {
+  if not find_to_close(closer, edit tx, id).may_be_canceled(Clock.now()) {
+    fail error.conflict("it's already closed, or its work has begun", code: "not_cancelable")
+  }
+
+  history.record(edit tx, id, :canceled, closer.id, [])
+}
+
+// The unit is back before the end of its window, so the rest is free for other work.
+fn finish(closer: Closer, edit tx: Tx, id: Int) -> Permit {
+  if not find_to_close(closer, edit tx, id).is_under_way(Clock.now()) {
+    fail error.conflict("its work isn't under way", code: "not_under_way")
+  }
+
+  history.record(edit tx, id, :finished, closer.id, [])
 }
 
 fn list_decisions(_: SignedIn<Text>, edit tx: Tx, id: Int, paging: Paging) -> Page<Decision> {

@@ -3,7 +3,7 @@ import tasks
 import server/db
 import server/scenarios { move_clock }
 import server/test_db
-import ./scenes { add_team, test_keys, time_at, with_server }
+import ./scenes { add_account, add_team, test_keys, time_at, with_server }
 
 with scenarios
 with Keys, keys.KeyChecks = test_keys()
@@ -147,5 +147,51 @@ test "a repeated refusal still names the shortfall" {
     again = supervisor.post("/permits/{id}/approve", "")
     expect again.status() == 409 and again.body == first.body
     expect supervisor.get("/permits/{id}/decisions").int_at("items.size") == 1
+  })
+}
+
+test "a canceled permit makes room for another, and can't come back" {
+  with_server(() => {
+    team = add_team()
+    site = team.add_site("A", 900)
+    first = team.add_approved(site.chillers[0], 10, 12)
+
+    expect team.technician.post("/permits/{first}/finish", "").text_at("code") == "not_under_way"
+    expect team.technician.post("/permits/{first}/cancel", "").text_at("status") == "canceled"
+    expect team.technician.post("/permits/{first}/cancel", "").status() == 409
+    expect team.approve(first).text_at("code") == "not_awaiting_approval"
+    expect team.approve(team.request(site.chillers[1], 10, 12)).status() == 200
+  })
+}
+
+test "work that's under way holds its unit until it's finished" {
+  with_server(() => {
+    team = add_team()
+    site = team.add_site("A", 900)
+    first = team.add_approved(site.chillers[0], 10, 16)
+    second = team.request(site.chillers[1], 12, 14)
+    move_clock(2h)
+
+    expect team.supervisor.post("/permits/{first}/cancel", "").text_at("code") == "not_cancelable"
+    expect team.approve(second).status() == 409
+    expect team.technician.post("/permits/{first}/finish", "").text_at("status") == "finished"
+    expect team.approve(second).status() == 200
+  })
+}
+
+test "a permit is closed by its own technician or by a supervisor" {
+  with_server(() => {
+    team = add_team()
+    site = team.add_site("A", 900)
+    (begun, pending) =
+      (team.add_approved(site.pumps[0], 9, 12), team.request(site.pumps[0], 14, 16))
+
+    for outsider in [add_account("Tess", "technician"), team.engineer] {
+      expect outsider.post("/permits/{begun}/finish", "").status() == 403
+      expect outsider.post("/permits/{pending}/cancel", "").status() == 403
+    }
+
+    expect team.supervisor.post("/permits/{begun}/finish", "").status() == 200
+    expect team.supervisor.post("/permits/{pending}/cancel", "").status() == 200
   })
 }

@@ -32,3 +32,19 @@ pub fn Permit.outage(self) -> Outage {
 pub fn Permit.awaits_approval(self, now: Moment) -> Bool {
   @status is :pending | :refused | :suspended and now < @ends_at
 }
+
+// Its unit is offline, as far as anyone knows.
+pub fn Permit.is_under_way(self, now: Moment) -> Bool {
+  @status is :approved and @starts_at <= now < @ends_at
+}
+
+// Once work may have begun, it can only be finished, which says that the unit is running again.
+pub fn Permit.may_be_canceled(self, now: Moment) -> Bool {
+  claim if result and @status is :approved { now < @starts_at }
+
+  match @status {
+    :pending | :refused | :suspended => true
+    :approved => now < @starts_at
+    :canceled | :finished => false
+  }
+}
