@@ -1,0 +1,29 @@
+import ./samples { hall_with, hour, outage }
+
+fn ids(findings: [Finding]) -> List<Int> { findings.map(finding => finding.permit_id) }
+
+// This has room for two chillers to be offline below 1,000 kW, and for one below 1,500 kW.
+fn five_chillers(load_kw: plant.Load) -> List<Hall> {
+  [hall_with(load_kw, [500, 500, 500, 500, 500], [4000, 4000])]
+}
+
+test "the latest approval gives way, even if its work comes first" {
+  approved = [outage(1, 1, 5, 9), outage(2, 2, 4, 6), outage(3, 3, 3, 5)]
+  expect ids(review(five_chillers(999), approved, hour(0)).suspended) == []
+  expect ids(review(five_chillers(1000), approved, hour(0)).suspended) == [2]
+  expect ids(review(five_chillers(1500), approved, hour(0)).suspended) == [1, 2, 3]
+}
+
+test "work that has begun stays, and an earlier approval gives way to it" {
+  approved = [outage(1, 1, 5, 9), outage(2, 2, 4, 6)]
+  reviewed = review(five_chillers(1000), approved, hour(4))
+  expect ids(reviewed.suspended) == [1]
+  expect ids(at_risk(five_chillers(1000), reviewed.kept, hour(4))) == []
+}
+
+test "work under way is at risk only for what's still to come" {
+  approved = [outage(1, 1, 0, 9), outage(2, 2, 0, 4)]
+  expect ids(at_risk(five_chillers(1000), approved, hour(3))) == [1, 2]
+  expect at_risk(five_chillers(1000), approved, hour(3))[0].shortfalls[0].at == hour(3)
+  expect ids(at_risk(five_chillers(1000), approved, hour(4))) == []
+}
