@@ -9,6 +9,7 @@ import server/row_ids
 import server/verbs { Verbs }
 import ./access { Engineer }
 import ./database { Name, Paging }
+import ./fallout { Fallout }
 import ./plant { Load }
 
 pub fn add_routes(edit router: http.Router<Text>) {
@@ -39,15 +40,20 @@ fn show_hall(_: SignedIn<Text>, id: Int) -> HallRecord {
   error.found(db.find<HallRecord>(access.halls(), id))
 }
 
+data ChangedHall is Json { hall: HallRecord, permits: Fallout }
+
 fn change_hall(
   engineer: Engineer,
   edit tx: Tx,
   id: Int,
   patch: http.Patch<HallFields>,
-) -> HallRecord {
+) -> ChangedHall {
   halls = access.halls_for(engineer)
   current = error.found(tx.one<HallFields>("select * from {halls} where id = {id}"))
   new = patch.applied_to(current)
   tx.must_change("update {halls} set name = {new.name}, load_kw = {new.load_kw} where id = {id}")
-  HallRecord { id, name: new.name, load_kw: new.load_kw }
+  ChangedHall {
+    hall: HallRecord { id, name: new.name, load_kw: new.load_kw },
+    permits: fallout.settle(engineer, edit tx, [id]),
+  }
 }

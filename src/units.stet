@@ -9,6 +9,7 @@ import server/row_ids
 import server/verbs { Verbs }
 import ./access { Engineer }
 import ./database { Name, Paging }
+import ./fallout { Fallout }
 import ./plant { Capacity, Kind }
 
 pub fn add_routes(edit router: http.Router<Text>) {
@@ -68,6 +69,7 @@ fn add_supplies(engineer: Engineer, edit tx: Tx, unit_id: Int, serves: [Supply])
   )
 }
 
+// A new unit has no permits and takes no cooling away, so no approval needs another look.
 fn add_unit(engineer: Engineer, edit tx: Tx, new: UnitFields) -> Created<UnitRecord> {
   id = row.required(tx.execute_one<Int>("""
     insert into {access.units_for(engineer)} (name, kind, is_in_service)
@@ -94,12 +96,14 @@ fn list_units(_: SignedIn<Text>, edit tx: Tx, filter: Filter, paging: Paging) ->
 
 fn show_unit(_: SignedIn<Text>, edit tx: Tx, id: Int) -> UnitRecord { find_unit(edit tx, id) }
 
+data ChangedUnit is Json { unit: UnitRecord, permits: Fallout }
+
 fn change_unit(
   engineer: Engineer,
   edit tx: Tx,
   id: Int,
   patch: http.Patch<UnitFields>,
-) -> UnitRecord {
+) -> ChangedUnit {
   UnitRecord { id: _, name, kind, is_in_service, serves } = find_unit(edit tx, id)
   new = patch.applied_to(UnitFields { name, kind, is_in_service, serves })
 
@@ -109,5 +113,7 @@ fn change_unit(
     """)
   tx.execute("delete from {access.supplies_for(engineer)} where unit_id = {id}")
   add_supplies(engineer, edit tx, id, new.serves)
-  find_unit(edit tx, id)
+
+  hall_ids = (serves + new.serves).map(supply => supply.hall_id)
+  ChangedUnit { unit: find_unit(edit tx, id), permits: fallout.settle(engineer, edit tx, hall_ids) }
 }

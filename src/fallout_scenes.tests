@@ -1,0 +1,93 @@
+import keys
+import tasks
+import server/scenarios { move_clock }
+import ./scenes { add_team, test_keys, time_at, with_server }
+
+with scenarios
+with Keys, keys.KeyChecks = test_keys()
+
+test "a higher load suspends the latest approval, until a supervisor gives it again" {
+  with_server(() => {
+    team = add_team()
+    site = team.add_site("A", 400)
+    (later, earlier) =
+      (team.request(site.chillers[0], 10, 14), team.request(site.chillers[1], 12, 16))
+    expect team.approve(earlier).status() == 200 and team.approve(later).status() == 200
+
+    reply = team.set_load(site.hall, 700)
+    expect reply.int_at("hall.load_kw") == 700 and reply.int_at("permits.suspended.size") == 1
+    expect reply.int_at("permits.suspended.0.permit_id") == later
+    expect team.status(earlier) == "approved" and team.status(later) == "suspended"
+
+    history = team.technician.get("/permits/{later}/decisions")
+    expect history.text_at("items.1.outcome") == "suspended"
+    expect history.int_at("items.1.decided_by") == 4
+    expect history.text_at("items.1.shortfalls.0.at") == time_at(12)
+    expect history.int_at("items.1.shortfalls.0.shortfall_kw") == 200
+
+    expect team.set_load(site.hall, 400).int_at("permits.suspended.size") == 0
+    expect team.status(later) == "suspended"
+    expect team.approve(later).status() == 200
+  })
+}
+
+test "work under way stays approved, and is reported as at risk" {
+  with_server(() => {
+    team = add_team()
+    site = team.add_site("A", 900)
+    id = team.add_approved(site.chillers[0], 10, 14)
+    move_clock(2h)
+
+    reply = team.set_load(site.hall, 1100)
+    expect reply.int_at("permits.suspended.size") == 0 and team.status(id) == "approved"
+    expect reply.int_at("permits.at_risk.0.permit_id") == id
+    expect reply.int_at("permits.at_risk.0.shortfalls.0.shortfall_kw") == 100
+  })
+}
+
+test "a unit that breaks, shrinks, changes kind or leaves the hall suspends what relied on it" {
+  with_server(() => {
+    team = add_team()
+    site = team.add_site("A", 900)
+    id = team.add_approved(site.chillers[0], 24 * 9000, 24 * 9001)
+    change = each(
+      `{"is_in_service":false}`,
+      `{"serves":[{"hall_id":1,"capacity_kw":400}]}`,
+      `{"kind":"pump"}`,
+      `{"serves":[]}`,
+    )
+
+    expect team.engineer.patch("/units/{site.chillers[1]}", `{"name":"Big"}`).status() == 200
+    expect team.status(id) == "approved"
+    expect team.engineer.patch("/units/{site.chillers[1]}", change).status() == 200
+    expect team.status(id) == "suspended"
+  })
+}
+
+test "a unit's permit is checked against a hall that it newly serves" {
+  with_server(() => {
+    team = add_team()
+    (site, _) = (team.add_site("A", 900), team.add_site("B", 1500))
+    id = team.add_approved(site.chillers[0], 10, 12)
+
+    both = `{"serves":[{"hall_id":1,"capacity_kw":500},{"hall_id":2,"capacity_kw":500}]}`
+    reply = team.engineer.patch("/units/{site.chillers[0]}", both)
+    expect reply.text_at("permits.suspended.0.shortfalls.0.hall_name") == "B"
+    expect team.status(id) == "suspended"
+  })
+}
+
+test "an approval can't slip past a load that rises at the same time" {
+  set_time_limit(5m)
+  with_server(() => {
+    team = add_team()
+    site = team.add_site("A", 900)
+    id = team.request(site.chillers[0], 10, 12)
+    (approval, change) = simulate(only: [], () => {
+      tasks.all(() => team.approve(id).status(), () => team.set_load(site.hall, 1100).status())
+    })
+
+    expect change == 200
+    expect [(200, "suspended"), (409, "refused")].has((approval, team.status(id)))
+  })
+}
