@@ -43,10 +43,7 @@ fn approve(supervisor: Supervisor, edit tx: Tx, id: Int) -> Verdict {
     fail error.conflict("it's already approved, closed or over", code: "not_awaiting_approval")
   }
 
-  wanted = permit.outage()
-  halls = survey.halls_served_by(edit tx, wanted.unit_id)
-  approved = survey.approved_outages(edit tx, halls, wanted.window)
-  shortfalls = cooling.shortfalls(halls, approved, wanted)
+  shortfalls = survey.shortfalls(edit tx, permit.outage())
   if shortfalls.is_empty() {
     return :approved(history.record(edit tx, id, :approved, supervisor.id, []))
   }

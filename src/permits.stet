@@ -1,13 +1,16 @@
 // The routes for requesting permits and looking them up.
 import error
+import format { Flat }
 import json { Json }
 import server/db { Page, Tx }
 import server/http { Created, SignedIn }
 import server/row
 import server/verbs { Verbs }
 import ./access { Technician }
+import ./cooling { Shortfall }
 import ./database { Paging, Time }
 import ./permit { Permit, Status }
+import ./survey
 
 pub fn add_routes(edit router: http.Router<Text>) {
   router.change("POST /permits", request_permit)
@@ -52,6 +55,20 @@ fn list_permits(_: SignedIn<Text>, filter: Filter, paging: Paging) -> Page<Permi
   db.page<Permit>(rows, "id", paging.page())
 }
 
-fn show_permit(_: SignedIn<Text>, edit tx: Tx, id: Int) -> Permit {
-  error.found(tx.find<Permit>(access.permits(), id))
+// `shortfalls` is worked out afresh. It shows what an approval would be refused for, or that work
+// under way is at risk.
+data PermitNow is Json { permit: Flat<Permit>, shortfalls: List<Shortfall> }
+
+fn show_permit(_: SignedIn<Text>, edit tx: Tx, id: Int) -> PermitNow {
+  permit = error.found(tx.find<Permit>(access.permits(), id))
+  now = Clock.now()
+  shortfalls: List<Shortfall> = if permit.awaits_approval(now) {
+    survey.shortfalls(edit tx, permit.outage())
+  } else if permit.is_under_way(now) {
+    survey.shortfalls(edit tx, permit.outage().remainder(now))
+  } else {
+    []
+  }
+
+  PermitNow { permit: Flat(permit), shortfalls }
 }

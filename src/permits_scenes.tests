@@ -1,5 +1,5 @@
 import keys
-import server/scenarios
+import server/scenarios { move_clock }
 import ./scenes { add_team, permit_body, test_keys, time_at, with_server }
 
 with scenarios
@@ -53,5 +53,25 @@ test "a window may be in any time zone, and in any year that can be written" {
 
     beyond = permit_body(unit, time_at(10), "9999-12-31T23:59:59-23:00")
     expect team.technician.post("/permits", beyond).status() == 400
+  })
+}
+
+test "a permit shows what would refuse it, and later whether its work is at risk" {
+  with_server(() => {
+    team = add_team()
+    site = team.add_site("A", 1100)
+    id = team.request(site.chillers[0], 10, 12)
+    path = "/permits/{id}"
+    expect team.technician.get(path).int_at("shortfalls.0.shortfall_kw") == 100
+    expect team.status(id) == "pending"
+
+    expect team.set_load(site.hall, 900).status() == 200 and team.approve(id).status() == 200
+    move_clock(2h)
+    expect team.technician.get(path).json_at("shortfalls") == "[]"
+    expect team.set_load(site.hall, 1200).status() == 200
+    expect team.technician.get(path).int_at("shortfalls.0.shortfall_kw") == 200
+
+    move_clock(2h)
+    expect team.technician.get(path).json_at("shortfalls") == "[]"
   })
 }

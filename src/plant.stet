@@ -29,3 +29,11 @@ pub fn Window.overlaps(self, other: Window) -> Bool {
 }
 
 pub fn Hall.is_served_by(self, unit_id: Int) -> Bool { @units.any(unit => unit.id == unit_id) }
+
+// The part of an outage that's still to come.
+pub fn Outage.remainder(self, now: Moment) -> Outage {
+  require now < @window.ends_at
+
+  window = Window { starts_at: max(@window.starts_at, now), ends_at: @window.ends_at }
+  Outage { ..self, window }
+}

@@ -1,7 +1,7 @@
 // What becomes of approved permits when a load or a unit changes.
 import json { Json }
 import ./cooling { Shortfall }
-import ./plant { Hall, Outage, Window }
+import ./plant { Hall, Outage }
 
 pub data Finding is Json { permit_id: Int, shortfalls: List<Shortfall> }
 
@@ -25,25 +25,13 @@ pub fn review(halls: [Hall], approved: [Outage], now: Moment) -> Review {
   Review { kept, suspended }
 }
 
-// The shortfalls in what's left of an approved outage.
-pub fn shortfalls_ahead(
-  halls: [Hall],
-  approved: [Outage],
-  outage: Outage,
-  now: Moment,
-) -> List<Shortfall> {
-  if outage.window.ends_at <= now { return [] }
-  rest = Window { starts_at: max(outage.window.starts_at, now), ends_at: outage.window.ends_at }
-  cooling.shortfalls(halls, approved, Outage { ..outage, window: rest })
-}
-
 // The work under way that leaves a hall short from now on.
 pub fn at_risk(halls: [Hall], approved: [Outage], now: Moment) -> List<Finding> {
   approved
     .filter(outage => outage.window.has(now))
     .map(outage => Finding {
       permit_id: outage.permit_id,
-      shortfalls: shortfalls_ahead(halls, approved, outage, now),
+      shortfalls: cooling.shortfalls(halls, approved, outage.remainder(now)),
     })
     .filter(finding => not finding.shortfalls.is_empty())
 }

@@ -2,6 +2,7 @@
 import sql { Row }
 import server/db { Tx }
 import ./access
+import ./cooling { Shortfall }
 import ./permit { Permit }
 import ./plant { Hall, Load, Outage, Unit, Window }
 
@@ -28,9 +29,15 @@ pub fn halls(edit tx: Tx, ids: [Int]) -> List<Hall> {
   found.values()
 }
 
-pub fn halls_served_by(edit tx: Tx, unit_id: Int) -> List<Hall> {
+fn halls_served_by(edit tx: Tx, unit_id: Int) -> List<Hall> {
   ids = tx.all<Int>("select hall_id from {access.supplies()} where unit_id = {unit_id}")
   halls(edit tx, ids)
+}
+
+// What would stand in the way of approving this outage, with the records as they now are.
+pub fn shortfalls(edit tx: Tx, wanted: Outage) -> List<Shortfall> {
+  affected = halls_served_by(edit tx, wanted.unit_id)
+  cooling.shortfalls(affected, approved_outages(edit tx, affected, wanted.window), wanted)
 }
 
 // The approved outages of these halls' units that overlap the window, in the order of approval.
