@@ -14,6 +14,7 @@ import ./database
 import ./decisions
 import ./halls
 import ./permits
+import ./report
 import ./units
 
 fn add_routes(edit router: http.Router<Text>) {
@@ -22,6 +23,7 @@ fn add_routes(edit router: http.Router<Text>) {
   units.add_routes(edit router)
   permits.add_routes(edit router)
   decisions.add_routes(edit router)
+  report.add_routes(edit router)
   router.health("/healthz", () => true)
 }
 

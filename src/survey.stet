@@ -29,6 +29,11 @@ pub fn halls(edit tx: Tx, ids: [Int]) -> List<Hall> {
   found.values()
 }
 
+pub fn all_halls(edit tx: Tx) -> List<Hall> {
+  ids = tx.all<Int>("select id from {access.halls()}")
+  halls(edit tx, ids)
+}
+
 fn halls_served_by(edit tx: Tx, unit_id: Int) -> List<Hall> {
   ids = tx.all<Int>("select hall_id from {access.supplies()} where unit_id = {unit_id}")
   halls(edit tx, ids)

@@ -1,0 +1,55 @@
+// The route that tells a supervisor which halls have the least spare cooling.
+import error
+import json { Json }
+import server/db { Tx }
+import server/http
+import server/verbs { Verbs }
+import ./access { Supervisor }
+import ./database { Time }
+import ./outlook { Spare }
+import ./permit { Permit }
+import ./plant { Window }
+import ./survey
+
+pub fn add_routes(edit router: http.Router<Text>) {
+  router.query("GET /spare-cooling", spare_cooling)
+}
+
+const week = 24h * 7
+
+data Period is http.Query { starts_at: Time? = none, ends_at: Time? = none }
+
+// The records say how the plant is now, and not how it was, so the past is left out.
+fn Period.window(self, now: Moment) -> Window {
+  starts_at = max(@starts_at else now, now)
+  ends_at = @ends_at else (starts_at + week)
+  if ends_at <= starts_at {
+    fail error.with_field(
+      error.bad_request("must be in the future, and after starts_at"),
+      "ends_at",
+    )
+  }
+
+  Window { starts_at, ends_at }
+}
+
+// `permits` has each permit that a hall names as a cause.
+data Report is Json {
+  starts_at: Moment,
+  ends_at: Moment,
+  halls: List<Spare>,
+  permits: List<Permit>,
+}
+
+fn spare_cooling(_: Supervisor, edit tx: Tx, period: Period) -> Report {
+  window = period.window(Clock.now())
+  halls = survey.all_halls(edit tx)
+  ranking = outlook.ranking(halls, survey.approved_outages(edit tx, halls, window), window)
+  ids = ranking.flat_map(spare => spare.permit_ids)
+  Report {
+    starts_at: window.starts_at,
+    ends_at: window.ends_at,
+    halls: ranking,
+    permits: tx.all<Permit>("select * from {access.permits()} where id = any({ids}) order by id"),
+  }
+}
