@@ -4,16 +4,21 @@ import sql { Row }
 import server/row_ids
 import ./plant { Hall, Kind, Outage, Unit, Window }
 
-fn is_running(unit: Unit, outages: [Outage], at: Moment) -> Bool {
-  unit.is_in_service
-    and not outages.any(outage => outage.unit_id == unit.id and outage.window.has(at))
+// The ids of the units that an outage has offline at this moment.
+pub fn offline_at(outages: [Outage], at: Moment) -> Set<Int> {
+  var offline = Set<Int>()
+  for outage in outages {
+    if outage.window.has(at) { offline.add(outage.unit_id) }
+  }
+
+  offline
 }
 
 // The running capacity of one kind, less that of its largest running unit.
-pub fn firm_kw(units: [Unit], kind: Kind, outages: [Outage], at: Moment) -> Int {
+pub fn firm_kw(units: [Unit], kind: Kind, offline: Set<Int>) -> Int {
   var total = 0, largest = 0
   for unit in units {
-    if unit.kind == kind and is_running(unit, outages, at) {
+    if unit.kind == kind and unit.is_in_service and not offline.has(unit.id) {
       total += unit.capacity_kw
       largest = max(largest, unit.capacity_kw)
     }
@@ -24,7 +29,8 @@ pub fn firm_kw(units: [Unit], kind: Kind, outages: [Outage], at: Moment) -> Int 
 
 // The hall's cooling after the worst single failure.
 pub fn cooling_kw(hall: Hall, outages: [Outage], at: Moment) -> Int {
-  min(firm_kw(hall.units, :chiller, outages, at), firm_kw(hall.units, :pump, outages, at))
+  offline = offline_at(outages, at)
+  min(firm_kw(hall.units, :chiller, offline), firm_kw(hall.units, :pump, offline))
 }
 
 // The outages that can make a difference to this hall in this window.

@@ -37,7 +37,9 @@ fn main() {
     fail config.invalid("ADMIN_TOKEN", "it's under 16 bytes, so it could be guessed")
   }
 
-  http_config = http.Config { max_body: 65_536 }
+  // A report, or a change to a unit that many halls share, goes over every permit in each of them.
+  // Only staff with a token get that far, so a request may take more CPU time than is usual.
+  http_config = http.Config { max_body: 65_536, cpu: 10s }
 
   // Check the settings first, since a migration can't be undone.
   http_config.validate(host)

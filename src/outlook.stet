@@ -18,15 +18,18 @@ pub data Spare is Json {
 // a cause if the other kind of unit is the limit, or if its unit is out of service anyway.
 fn causes(hall: Hall, outages: [Outage], period: Window, least_kw: Int) -> List<Int> {
   var ids = Set<Int>()
-  for at in cooling.turning_points(outages, period) {
-    for kind in Kind.all {
-      if cooling.firm_kw(hall.units, kind, outages, at) != least_kw { continue }
-      for outage in outages {
-        if outage.window.has(at) and hall.units.any(unit => {
-          unit.id == outage.unit_id and unit.kind == kind and unit.is_in_service
-        }) {
-          ids.add(outage.permit_id)
-        }
+  for kind in Kind.all {
+    suspects = outages.filter(outage => {
+      hall.units.any(unit => unit.id == outage.unit_id and unit.kind == kind and unit.is_in_service)
+    })
+
+    for at in cooling.turning_points(suspects, period) {
+      if cooling.firm_kw(hall.units, kind, cooling.offline_at(suspects, at)) != least_kw {
+        continue
+      }
+
+      for outage in suspects {
+        if outage.window.has(at) { ids.add(outage.permit_id) }
       }
     }
   }

@@ -1,0 +1,50 @@
+#!/usr/bin/env python3
+"""Sends approvals at the same time to two copies of the server that share a database."""
+import threading
+from concurrent.futures import ThreadPoolExecutor
+
+from service import Team, call, ok, servers
+
+
+def at_once(actions):
+    barrier = threading.Barrier(len(actions))
+
+    def run(action):
+        barrier.wait()
+        return action()
+
+    with ThreadPoolExecutor(len(actions)) as pool:
+        return list(pool.map(run, actions))
+
+
+def overlapping_requests(team, name):
+    """A hall has room for three of its twelve chillers to be offline, and each has a request."""
+    hall = team.add_hall(name, 750)
+    team.add_units(2, "pump", 5000, [hall])
+    permits = [team.request(unit, 0, 60) for unit in team.add_units(12, "chiller", 100, [hall])]
+    return hall, permits
+
+
+def approvals(team, permits):
+    return [lambda permit=permit: team.approve(permit, copy=permit % 2) for permit in permits]
+
+
+def count_approved(team, permits):
+    shown = [ok(team.supervisor, "GET", f"/permits/{permit}") for permit in permits]
+    return sum(permit["status"] == "approved" for permit in shown)
+
+
+with servers(2):
+    team = Team()
+    for turn in range(10):
+        _, permits = overlapping_requests(team, f"Steady {turn}")
+        statuses = at_once(approvals(team, permits))
+        assert sorted(statuses) == [200] * 3 + [409] * 9, statuses
+        assert count_approved(team, permits) == 3
+
+        # The higher load leaves room for one, whenever it arrives.
+        hall, permits = overlapping_requests(team, f"Rising {turn}")
+        raise_load = lambda: call(team.engineer, "PATCH", f"/halls/{hall}", {"load_kw": 950})[0]
+        *statuses, changed = at_once(approvals(team, permits) + [raise_load])
+        assert changed == 200 and set(statuses) == {200, 409}, (changed, statuses)
+        assert count_approved(team, permits) == 1
