@@ -3,21 +3,42 @@ import json { Json }
 import sql { Row }
 import server/row_ids
 import ./plant { Hall, Kind, Outage, Unit, Window }
+import ./rule { after_failure, is_during, is_offline, is_safe, serves, stays_cool }
 
 // The ids of the units that an outage has offline at this moment.
 pub fn offline_at(outages: [Outage], at: Moment) -> Set<Int> {
+  claim every id: Int { result.has(id) == is_offline(id, outages, at) }
+
   var offline = Set<Int>()
-  for outage in outages {
+  for i, outage in outages {
+    invariant every id: Int { offline.has(id) == is_offline(id, outages[..i], at) }
+
     if outage.window.has(at) { offline.add(outage.unit_id) }
   }
 
   offline
 }
 
+spec fn outputs_without(units: [Unit], kind: Kind, offline: Set<Int>) -> [Int] {
+  units.map(unit => {
+    if unit.kind == kind and unit.is_in_service and not offline.has(unit.id) {
+      unit.capacity_kw
+    } else {
+      0
+    }
+  })
+}
+
 // The running capacity of one kind, less that of its largest running unit.
 pub fn firm_kw(units: [Unit], kind: Kind, offline: Set<Int>) -> Int {
+  claim result == rule.without_largest(outputs_without(units, kind, offline))
+
+  spec outputs = outputs_without(units, kind, offline)
   var total = 0, largest = 0
-  for unit in units {
+  for i, unit in units {
+    invariant total == outputs[..i].sum()
+    invariant largest == rule.largest(outputs[..i])
+
     if unit.kind == kind and unit.is_in_service and not offline.has(unit.id) {
       total += unit.capacity_kw
       largest = max(largest, unit.capacity_kw)
@@ -29,20 +50,78 @@ pub fn firm_kw(units: [Unit], kind: Kind, offline: Set<Int>) -> Int {
 
 // The hall's cooling after the worst single failure.
 pub fn cooling_kw(hall: Hall, outages: [Outage], at: Moment) -> Int {
+  claim result == after_failure(hall, outages, at)
+
   offline = offline_at(outages, at)
+  prove outputs_without(hall.units, :chiller, offline) == rule.outputs(hall, :chiller, outages, at)
+  prove outputs_without(hall.units, :pump, offline) == rule.outputs(hall, :pump, outages, at)
   min(firm_kw(hall.units, :chiller, offline), firm_kw(hall.units, :pump, offline))
 }
 
 // The outages that can make a difference to this hall in this window.
 pub fn outages_affecting(hall: Hall, outages: [Outage], window: Window) -> List<Outage> {
+  claim every at: Moment {
+    if is_during(at, window) {
+      after_failure(hall, result, at) == after_failure(hall, outages, at)
+    }
+  } by {
+    if is_during(at, window) { rule.same_units_same_cooling(hall, result, at, outages, at) }
+  }
+
   outages.filter(outage => outage.window.overlaps(window) and hall.is_served_by(outage.unit_id))
+}
+
+spec fn are_turning_points(points: [Moment], outages: [Outage], window: Window) -> Bool {
+  points.has(window.starts_at)
+    and (every point in points { is_during(point, window) })
+    and every outage in outages {
+      (not is_during(outage.window.starts_at, window) or points.has(outage.window.starts_at))
+        and (not is_during(outage.window.ends_at, window) or points.has(outage.window.ends_at))
+    }
+}
+
+// The latest of the points that isn't after `at`, or `start` if that's later.
+spec fn point_before(at: Moment, points: [Moment], start: Moment) -> Moment {
+  claim result >= start and (result == start or (points.has(result) and result <= at))
+  claim every point in points {
+    if point <= at { point <= result }
+  }
+
+  last = points.last() else return start
+  earlier = point_before(at, points[..points.size - 1], start)
+  if earlier < last <= at { last } else { earlier }
+}
+
+// This is why only the turning points need to be looked at.
+proof fn steady_between_points(
+  hall: Hall,
+  outages: [Outage],
+  window: Window,
+  points: [Moment],
+  at: Moment,
+) {
+  require are_turning_points(points, outages, window), is_during(at, window)
+  claim any point in points {
+    point <= at and after_failure(hall, outages, point) == after_failure(hall, outages, at)
+  }
+
+  spec point = point_before(at, points, window.starts_at)
+  prove every outage in outages {
+    is_during(point, outage.window) == is_during(at, outage.window)
+  }
+
+  rule.same_units_same_cooling(hall, outages, point, outages, at)
 }
 
 // The window's start, and each time in it at which an outage starts or ends, in no order. Cooling
 // stays the same from each of these to the next.
 pub fn turning_points(outages: [Outage], window: Window) -> List<Moment> {
+  claim are_turning_points(result, outages, window)
+
   var points: List<Moment> = [window.starts_at]
-  for outage in outages {
+  for i, outage in outages {
+    invariant are_turning_points(points, outages[..i], window)
+
     if window.has(outage.window.starts_at) { points.push(outage.window.starts_at) }
     if window.has(outage.window.ends_at) { points.push(outage.window.ends_at) }
   }
@@ -54,17 +133,33 @@ pub data LowPoint { at: Moment, cooling_kw: Int }
 
 // The first moment in the window at which the hall's cooling is at its least.
 pub fn low_point(hall: Hall, outages: [Outage], window: Window) -> LowPoint {
+  claim is_during(result.at, window)
+    and result.cooling_kw == after_failure(hall, outages, result.at)
+  claim every at: Moment {
+    if is_during(at, window) { result.cooling_kw <= after_failure(hall, outages, at) }
+  }
+
   nearby = outages_affecting(hall, outages, window)
+  points = turning_points(nearby, window)
   var low = LowPoint {
     at: window.starts_at,
     cooling_kw: cooling_kw(hall, nearby, window.starts_at),
   }
 
-  for at in turning_points(nearby, window) {
+  for i, at in points {
+    invariant is_during(low.at, window) and low.cooling_kw == after_failure(hall, nearby, low.at)
+    invariant every point in points[..i] { low.cooling_kw <= after_failure(hall, nearby, point) }
+
     kw = cooling_kw(hall, nearby, at)
     if kw < low.cooling_kw or (kw == low.cooling_kw and at < low.at) {
       low = LowPoint { at, cooling_kw: kw }
     }
+  }
+
+  prove every at: Moment {
+    if is_during(at, window) { low.cooling_kw <= after_failure(hall, nearby, at) }
+  } by {
+    if is_during(at, window) { steady_between_points(hall, nearby, window, points, at) }
   }
 
   low
@@ -88,7 +183,21 @@ pub fn Shortfall.sentence(self) -> Text {
     + "{@cooling_kw} kW of cooling, which has to be above its load of {@load_kw} kW."
 }
 
+// It names this hall, and a time in the window at which the hall is short by just that much.
+spec fn is_true_of(short: Shortfall, hall: Hall, outages: [Outage], window: Window) -> Bool {
+  short.hall_id == hall.id
+    and short.hall_name == hall.name
+    and is_during(short.at, window)
+    and short.load_kw == hall.load_kw
+    and short.cooling_kw == after_failure(hall, outages, short.at)
+    and short.shortfall_kw == hall.load_kw - short.cooling_kw
+    and short.shortfall_kw >= 0
+}
+
 fn shortfall(hall: Hall, outages: [Outage], window: Window) -> Shortfall? {
+  claim (result is none) == stays_cool(hall, outages, window)
+  claim if result is some(short) { is_true_of(short, hall, outages, window) }
+
   low = low_point(hall, outages, window)
   if low.cooling_kw > hall.load_kw { return none }
   Shortfall {
@@ -104,11 +213,25 @@ fn shortfall(hall: Hall, outages: [Outage], window: Window) -> Shortfall? {
 // What stands in the way of approving `wanted`: one shortfall for each hall that its unit serves
 // and that would be short. It may be approved only if there are none.
 pub fn shortfalls(halls: [Hall], approved: [Outage], wanted: Outage) -> List<Shortfall> {
-  var outages = approved.filter(outage => outage.window.overlaps(wanted.window))
+  claim result.is_empty() == is_safe(wanted, halls, approved + [wanted])
+  claim every short in result {
+    any hall in halls {
+      serves(wanted.unit_id, hall) and is_true_of(short, hall, approved + [wanted], wanted.window)
+    }
+  }
+
+  var outages = copy approved
   outages.push(wanted)
 
   var found = List<Shortfall>()
-  for hall in halls {
+  for i, hall in halls {
+    invariant found.is_empty() == is_safe(wanted, halls[..i], outages)
+    invariant every short in found {
+      any each in halls {
+        serves(wanted.unit_id, each) and is_true_of(short, each, outages, wanted.window)
+      }
+    }
+
     if hall.is_served_by(wanted.unit_id)
         and shortfall(hall, outages, wanted.window) is some(short) {
       found.push(short)

@@ -1,0 +1,92 @@
+// The spec's rule, in terms that claims use. None of this runs, and it calls none of the code that
+// it judges.
+import ./plant { Hall, Kind, Outage, Unit, Window }
+
+pub spec fn is_during(at: Moment, window: Window) -> Bool {
+  window.starts_at <= at < window.ends_at
+}
+
+pub spec fn serves(unit_id: Int, hall: Hall) -> Bool {
+  any unit in hall.units { unit.id == unit_id }
+}
+
+pub spec fn is_offline(unit_id: Int, outages: [Outage], at: Moment) -> Bool {
+  any outage in outages { outage.unit_id == unit_id and is_during(at, outage.window) }
+}
+
+// What one unit adds to the running capacity of a kind.
+pub spec fn output(unit: Unit, kind: Kind, outages: [Outage], at: Moment) -> Int {
+  is_running = unit.is_in_service and not is_offline(unit.id, outages, at)
+  if is_running and unit.kind == kind { unit.capacity_kw } else { 0 }
+}
+
+pub spec fn outputs(hall: Hall, kind: Kind, outages: [Outage], at: Moment) -> [Int] {
+  hall.units.map(unit => output(unit, kind, outages, at))
+}
+
+pub spec fn largest(capacities: [Int]) -> Int {
+  claim result >= 0 and every capacity in capacities { capacity <= result }
+  claim result == 0 or capacities.has(result)
+
+  last = capacities.last() else return 0
+  max(largest(capacities[..capacities.size - 1]), last)
+}
+
+pub spec fn without_largest(capacities: [Int]) -> Int { capacities.sum() - largest(capacities) }
+
+// A hall's cooling after the largest remaining unit of either kind fails.
+pub spec fn after_failure(hall: Hall, outages: [Outage], at: Moment) -> Int {
+  min(
+    without_largest(outputs(hall, :chiller, outages, at)),
+    without_largest(outputs(hall, :pump, outages, at)),
+  )
+}
+
+pub spec fn stays_cool(hall: Hall, outages: [Outage], window: Window) -> Bool {
+  every at: Moment {
+    if is_during(at, window) { after_failure(hall, outages, at) > hall.load_kw }
+  }
+}
+
+// `outages` has every approved outage, including this one.
+pub spec fn is_safe(outage: Outage, halls: [Hall], outages: [Outage]) -> Bool {
+  every hall in halls {
+    if serves(outage.unit_id, hall) { stays_cool(hall, outages, outage.window) }
+  }
+}
+
+// The harm that the rule is there to prevent: whichever one unit fails, and whenever, the other
+// chillers and the other pumps can each still remove more heat than the hall makes.
+pub proof fn survives_any_failure(
+  hall: Hall,
+  outages: [Outage],
+  window: Window,
+  at: Moment,
+  failed: Unit,
+  kind: Kind,
+) {
+  require stays_cool(hall, outages, window), is_during(at, window), hall.units.has(failed)
+  claim hall.units.sum(unit => output(unit, kind, outages, at)) - output(failed, kind, outages, at)
+    > hall.load_kw
+
+  prove after_failure(hall, outages, at) > hall.load_kw
+  prove outputs(hall, kind, outages, at).has(output(failed, kind, outages, at))
+}
+
+// A hall's cooling depends only on which of its own units are offline.
+pub proof fn same_units_same_cooling(
+  hall: Hall,
+  these: [Outage],
+  at: Moment,
+  those: [Outage],
+  then: Moment,
+) {
+  require every unit in hall.units {
+    is_offline(unit.id, these, at) == is_offline(unit.id, those, then)
+  }
+
+  claim after_failure(hall, these, at) == after_failure(hall, those, then)
+
+  prove outputs(hall, :chiller, these, at) == outputs(hall, :chiller, those, then)
+  prove outputs(hall, :pump, these, at) == outputs(hall, :pump, those, then)
+}
