@@ -45,10 +45,10 @@ fn approve(supervisor: Supervisor, edit tx: Tx, id: Int) -> Verdict {
 
   shortfalls = survey.shortfalls(edit tx, permit.outage())
   if shortfalls.is_empty() {
-    return :approved(history.record(edit tx, id, :approved, supervisor.id, []))
+    return :approved(history.record(edit tx, permit.id, :approved, supervisor.id, []))
   }
 
-  _ = history.record(edit tx, id, :refused, supervisor.id, shortfalls)
+  _ = history.record(edit tx, permit.id, :refused, supervisor.id, shortfalls)
   :refused(shortfalls)
 }
 

@@ -10,12 +10,24 @@ import server/db { Db }
 import server/http
 import ./access
 import ./accounts
+import ./cooling
 import ./database
 import ./decisions
 import ./halls
+import ./history
 import ./permits
 import ./report
 import ./units
+
+// A permit is only saved as approved after its own outage was found to have no shortfalls, in the
+// same transaction.
+claim before history.record(_, permit_id, outcome, _, _) inside db.change {
+  if outcome is :approved {
+    any cooling.shortfalls(_, _, wanted) returned found {
+      wanted.permit_id == permit_id and found.is_empty()
+    }
+  }
+}
 
 fn add_routes(edit router: http.Router<Text>) {
   accounts.add_routes(edit router)

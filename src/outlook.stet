@@ -2,6 +2,7 @@
 import json { Json }
 import ./cooling
 import ./plant { Hall, Kind, Outage, Window }
+import ./rule { after_failure, is_during }
 
 // Spare cooling is what's left over the load after one more failure. A hall at 0 or less is short.
 pub data Spare is Json {
@@ -38,6 +39,14 @@ fn causes(hall: Hall, outages: [Outage], period: Window, least_kw: Int) -> List<
 }
 
 fn least_spare(hall: Hall, approved: [Outage], period: Window) -> Spare {
+  claim result.hall_id == hall.id and is_during(result.at, period)
+  claim result.spare_kw == after_failure(hall, approved, result.at) - hall.load_kw
+  claim every at: Moment {
+    if is_during(at, period) {
+      result.spare_kw <= after_failure(hall, approved, at) - hall.load_kw
+    }
+  }
+
   outages = cooling.outages_affecting(hall, approved, period)
   low = cooling.low_point(hall, outages, period)
   usual_kw = cooling.cooling_kw(hall, [], period.starts_at)

@@ -90,3 +90,29 @@ pub proof fn same_units_same_cooling(
   prove outputs(hall, :chiller, these, at) == outputs(hall, :chiller, those, then)
   prove outputs(hall, :pump, these, at) == outputs(hall, :pump, those, then)
 }
+
+// Approving one more outage never makes an earlier approval unsafe.
+pub proof fn earlier_stays_safe(earlier: Outage, halls: [Hall], approved: [Outage], new: Outage) {
+  require is_safe(earlier, halls, approved), is_safe(new, halls, approved + [new])
+  claim is_safe(earlier, halls, approved + [new])
+
+  prove every hall in halls {
+    if serves(earlier.unit_id, hall) { stays_cool(hall, approved + [new], earlier.window) }
+  } by {
+    if serves(earlier.unit_id, hall) { hall_stays_cool(hall, earlier.window, approved, new) }
+  }
+}
+
+proof fn hall_stays_cool(hall: Hall, window: Window, approved: [Outage], new: Outage) {
+  require stays_cool(hall, approved, window)
+  require if serves(new.unit_id, hall) { stays_cool(hall, approved + [new], new.window) }
+  claim stays_cool(hall, approved + [new], window)
+
+  prove every at: Moment {
+    if is_during(at, window) { after_failure(hall, approved + [new], at) > hall.load_kw }
+  } by {
+    if not (serves(new.unit_id, hall) and is_during(at, new.window)) {
+      same_units_same_cooling(hall, approved + [new], at, approved, at)
+    }
+  }
+}
