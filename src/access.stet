@@ -42,7 +42,7 @@ pub fn sign_in(request: http.SignInRequest, admin_token: keys.Key) -> auth.SignI
 fn id_in_role(by: SignedIn<Text>, role: Role) -> Int {
   claim if succeeds { by.role == Int(role) }
 
-  if by.role != Int(role) { fail error.forbidden("only the role {role} may do that") }
+  if by.role != Int(role) { fail error.forbidden("your role may not do that") }
   by.id.to_int() else panic("sign_in gives each caller their account's id")
 }
 

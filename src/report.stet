@@ -22,7 +22,11 @@ data Period is http.Query { starts_at: Time? = none, ends_at: Time? = none }
 // The records say how the plant is now, and not how it was, so the past is left out.
 fn Period.window(self, now: Moment) -> Window {
   starts_at = max(@starts_at else now, now)
-  ends_at = @ends_at else (starts_at + week)
+  ends_at = error.check_field(
+    "ends_at",
+    Time.of(@ends_at else (starts_at + week)),
+    "must be before the year 10000",
+  )
   if ends_at <= starts_at {
     fail error.with_field(
       error.bad_request("must be in the future, and after starts_at"),

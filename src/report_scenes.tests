@@ -40,6 +40,7 @@ test "the report leaves out the past, and refuses an empty period" {
     expect supervisor.get("/spare-cooling?ends_at={time_at(8)}").status() == 400
     expect supervisor.get("/spare-cooling?starts_at={time_at(12)}&ends_at={time_at(12)}").status()
       == 400
+    expect supervisor.get("/spare-cooling?starts_at=9999-12-31T00:00:00Z").status() == 400
     expect supervisor.get("/spare-cooling?starts_at=monday").status() == 400
   })
 }
