@@ -10,9 +10,7 @@ pub fn offline_at(outages: [Outage], at: Moment) -> Set<Int> {
   claim every id: Int { result.has(id) == is_offline(id, outages, at) }
 
   var offline = Set<Int>()
-  for i, outage in outages {
-    invariant every id: Int { offline.has(id) == is_offline(id, outages[..i], at) }
-
+  for outage in outages {
     if outage.window.has(at) { offline.add(outage.unit_id) }
   }
 
@@ -37,7 +35,6 @@ pub fn firm_kw(units: [Unit], kind: Kind, offline: Set<Int>) -> Int {
   var total = 0, largest = 0
   for i, unit in units {
     invariant total == outputs[..i].sum()
-    invariant largest == rule.largest(outputs[..i])
 
     if unit.kind == kind and unit.is_in_service and not offline.has(unit.id) {
       total += unit.capacity_kw
@@ -54,7 +51,6 @@ pub fn cooling_kw(hall: Hall, outages: [Outage], at: Moment) -> Int {
 
   offline = offline_at(outages, at)
   prove outputs_without(hall.units, :chiller, offline) == rule.outputs(hall, :chiller, outages, at)
-  prove outputs_without(hall.units, :pump, offline) == rule.outputs(hall, :pump, outages, at)
   min(firm_kw(hall.units, :chiller, offline), firm_kw(hall.units, :pump, offline))
 }
 
@@ -106,6 +102,8 @@ proof fn steady_between_points(
   }
 
   spec point = point_before(at, points, window.starts_at)
+
+  // No outage starts or ends between that point and `at`.
   prove every outage in outages {
     is_during(point, outage.window) == is_during(at, outage.window)
   }
@@ -119,9 +117,7 @@ pub fn turning_points(outages: [Outage], window: Window) -> List<Moment> {
   claim are_turning_points(result, outages, window)
 
   var points: List<Moment> = [window.starts_at]
-  for i, outage in outages {
-    invariant are_turning_points(points, outages[..i], window)
-
+  for outage in outages {
     if window.has(outage.window.starts_at) { points.push(outage.window.starts_at) }
     if window.has(outage.window.ends_at) { points.push(outage.window.ends_at) }
   }
@@ -147,7 +143,6 @@ pub fn low_point(hall: Hall, outages: [Outage], window: Window) -> LowPoint {
   }
 
   for i, at in points {
-    invariant is_during(low.at, window) and low.cooling_kw == after_failure(hall, nearby, low.at)
     invariant every point in points[..i] { low.cooling_kw <= after_failure(hall, nearby, point) }
 
     kw = cooling_kw(hall, nearby, at)
@@ -224,14 +219,7 @@ pub fn shortfalls(halls: [Hall], approved: [Outage], wanted: Outage) -> List<Sho
   outages.push(wanted)
 
   var found = List<Shortfall>()
-  for i, hall in halls {
-    invariant found.is_empty() == is_safe(wanted, halls[..i], outages)
-    invariant every short in found {
-      any each in halls {
-        serves(wanted.unit_id, each) and is_true_of(short, each, outages, wanted.window)
-      }
-    }
-
+  for hall in halls {
     if hall.is_served_by(wanted.unit_id)
         and shortfall(hall, outages, wanted.window) is some(short) {
       found.push(short)

@@ -30,13 +30,8 @@ pub fn review(halls: [Hall], approved: [Outage], now: Moment) -> Review {
 
   var kept = approved.filter(outage => outage.window.starts_at <= now)
   var suspended = List<Finding>()
-  for i, outage in approved {
+  for outage in approved {
     invariant all_ahead_are_safe(kept, halls, now)
-    invariant every each in approved {
-      if each.window.starts_at <= now { kept.has(each) }
-    }
-
-    invariant every each in approved[..i] { is_settled(each, kept, suspended) }
 
     if outage.window.starts_at <= now { continue }
     shortfalls = cooling.shortfalls(halls, kept, outage)

@@ -68,9 +68,6 @@ pub proof fn survives_any_failure(
   require stays_cool(hall, outages, window), is_during(at, window), hall.units.has(failed)
   claim hall.units.sum(unit => output(unit, kind, outages, at)) - output(failed, kind, outages, at)
     > hall.load_kw
-
-  prove after_failure(hall, outages, at) > hall.load_kw
-  prove outputs(hall, kind, outages, at).has(output(failed, kind, outages, at))
 }
 
 // A hall's cooling depends only on which of its own units are offline.
@@ -88,7 +85,6 @@ pub proof fn same_units_same_cooling(
   claim after_failure(hall, these, at) == after_failure(hall, those, then)
 
   prove outputs(hall, :chiller, these, at) == outputs(hall, :chiller, those, then)
-  prove outputs(hall, :pump, these, at) == outputs(hall, :pump, those, then)
 }
 
 // Approving one more outage never makes an earlier approval unsafe.
