@@ -179,6 +179,19 @@ test "work that's under way holds its unit until it's finished" {
   })
 }
 
+test "a finished permit can't come back, though its window is still open" {
+  with_server(() => {
+    team = add_team()
+    id = team.add_approved(team.add_site("A", 900).chillers[0], 9, 16)
+    expect team.technician.post("/permits/{id}/finish", "").status() == 200
+
+    expect team.approve(id).text_at("code") == "not_awaiting_approval"
+    expect team.technician.post("/permits/{id}/cancel", "").text_at("code") == "not_cancelable"
+    expect team.technician.post("/permits/{id}/finish", "").text_at("code") == "not_under_way"
+    expect team.status(id) == "finished"
+  })
+}
+
 test "a permit is closed by its own technician or by a supervisor" {
   with_server(() => {
     team = add_team()

@@ -31,6 +31,26 @@ test "a higher load suspends the latest approval, until a supervisor gives it ag
   })
 }
 
+test "a permit that was refused or suspended takes its place in line from its latest approval" {
+  with_server(() => {
+    team = add_team()
+    site = team.add_site("A", 400)
+    retried = team.request(site.chillers[0], 10, 14)
+    setback = each("refused", "suspended")
+    if setback == "suspended" { expect team.approve(retried).status() == 200 }
+    expect team.set_load(site.hall, 1100).status() == 200
+    if setback == "refused" { expect team.approve(retried).status() == 409 }
+    expect team.status(retried) == setback
+
+    expect team.set_load(site.hall, 400).status() == 200
+    in_between = team.add_approved(site.chillers[1], 10, 14)
+    expect team.approve(retried).status() == 200
+
+    expect team.set_load(site.hall, 700).status() == 200
+    expect team.status(in_between) == "approved" and team.status(retried) == "suspended"
+  })
+}
+
 test "work under way stays approved, and is reported as at risk" {
   with_server(() => {
     team = add_team()
