@@ -59,20 +59,22 @@ fn find_to_close(closer: Closer, edit tx: Tx, id: Int) -> Permit {
 }
 
 fn cancel(closer: Closer, edit tx: Tx, id: Int) -> Permit {
-  if not find_to_close(closer, edit tx, id).may_be_canceled(Clock.now()) {
+  permit = find_to_close(closer, edit tx, id)
+  if not permit.may_be_canceled(Clock.now()) {
     fail error.conflict("it's already closed, or its work has begun", code: "not_cancelable")
   }
 
-  history.record(edit tx, id, :canceled, closer.id, [])
+  history.record(edit tx, permit.id, :canceled, closer.id, [])
 }
 
 // The unit is back before the end of its window, so the rest is free for other work.
 fn finish(closer: Closer, edit tx: Tx, id: Int) -> Permit {
-  if not find_to_close(closer, edit tx, id).is_under_way(Clock.now()) {
+  permit = find_to_close(closer, edit tx, id)
+  if not permit.is_under_way(Clock.now()) {
     fail error.conflict("its work isn't under way", code: "not_under_way")
   }
 
-  history.record(edit tx, id, :finished, closer.id, [])
+  history.record(edit tx, permit.id, :finished, closer.id, [])
 }
 
 fn list_decisions(_: SignedIn<Text>, edit tx: Tx, id: Int, paging: Paging) -> Page<Decision> {

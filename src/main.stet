@@ -15,6 +15,7 @@ import ./database
 import ./decisions
 import ./halls
 import ./history
+import ./permit { Permit, may_become }
 import ./permits
 import ./report
 import ./units
@@ -25,6 +26,16 @@ claim before history.record(_, permit_id, outcome, _, _) inside db.change {
   if outcome is :approved {
     any cooling.shortfalls(_, _, wanted) returned found {
       wanted.permit_id == permit_id and found.is_empty()
+    }
+  }
+}
+
+// Every decision is one that the permit's life allows, going by its row and the clock as they were
+// read in the same transaction.
+claim before history.record(_, permit_id, outcome, _, _) inside db.change {
+  if outcome is not :suspended {
+    any db.Tx.find<Permit>(_, _, _) returned some(permit) {
+      permit.id == permit_id and last Clock.now returned now and may_become(permit, outcome, now)
     }
   }
 }

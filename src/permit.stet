@@ -23,24 +23,53 @@ pub data Permit is Json, Row {
 // A permit is never deleted, so a repeated request may always be shown its text.
 pub Permit is row_ids.Searchable { skip work }
 
+pub spec fn is_outage_of(outage: Outage, permit: Permit) -> Bool {
+  outage.permit_id == permit.id
+    and outage.unit_id == permit.unit_id
+    and outage.window.starts_at == permit.starts_at
+    and outage.window.ends_at == permit.ends_at
+}
+
+// A permit's life, in terms that claims use: whether a decision at `now` may have this outcome.
+// - Nothing follows a cancellation or a finish.
+// - Once approved work may have begun, only finishing it frees its unit.
+pub spec fn may_become(permit: Permit, outcome: Status, now: Moment) -> Bool {
+  is_approved = permit.status is :approved
+  is_waiting = not is_approved and permit.status is not :canceled and permit.status is not :finished
+  match outcome {
+    :pending => false
+    :approved | :refused => is_waiting and now < permit.ends_at
+    :suspended => is_approved and now < permit.starts_at
+    :canceled => is_waiting or (is_approved and now < permit.starts_at)
+    :finished => is_approved and permit.starts_at <= now < permit.ends_at
+  }
+}
+
 pub fn Permit.outage(self) -> Outage {
+  claim is_outage_of(result, self)
+
   window = Window { starts_at: @starts_at, ends_at: @ends_at }
   Outage { permit_id: @id, unit_id: @unit_id, window }
 }
 
 // A refusal isn't final, since the work or the load that was in the way may change.
 pub fn Permit.awaits_approval(self, now: Moment) -> Bool {
+  claim result == may_become(self, :approved, now)
+
   @status is :pending | :refused | :suspended and now < @ends_at
 }
 
 // Its unit is offline, as far as anyone knows.
 pub fn Permit.is_under_way(self, now: Moment) -> Bool {
+  claim result == may_become(self, :finished, now)
+
   @status is :approved and @starts_at <= now < @ends_at
 }
 
 // Once work may have begun, it can only be finished, which says that the unit is running again.
 pub fn Permit.may_be_canceled(self, now: Moment) -> Bool {
   claim if result and @status is :approved { now < @starts_at }
+  claim result == may_become(self, :canceled, now)
 
   match @status {
     :pending | :refused | :suspended => true
