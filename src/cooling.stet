@@ -178,7 +178,7 @@ pub fn Shortfall.sentence(self) -> Text {
     + "{@cooling_kw} kW of cooling, which has to be above its load of {@load_kw} kW."
 }
 
-// It names this hall, and a time in the window at which the hall is short by just that much.
+// It names this hall, its worst time in the window, and just how much it's short by then.
 spec fn is_true_of(short: Shortfall, hall: Hall, outages: [Outage], window: Window) -> Bool {
   short.hall_id == hall.id
     and short.hall_name == hall.name
@@ -187,6 +187,30 @@ spec fn is_true_of(short: Shortfall, hall: Hall, outages: [Outage], window: Wind
     and short.cooling_kw == after_failure(hall, outages, short.at)
     and short.shortfall_kw == hall.load_kw - short.cooling_kw
     and short.shortfall_kw >= 0
+    and every at: Moment {
+      if is_during(at, window) { short.cooling_kw <= after_failure(hall, outages, at) }
+    }
+}
+
+// Each of these shortfalls is true of a hall that the outage's unit serves, and each such hall that
+// would be short has one. `outages` includes this one.
+pub spec fn are_shortfalls_of(
+  found: [Shortfall],
+  outage: Outage,
+  halls: [Hall],
+  outages: [Outage],
+) -> Bool {
+  are_true = every short in found {
+    any hall in halls {
+      serves(outage.unit_id, hall) and is_true_of(short, hall, outages, outage.window)
+    }
+  }
+
+  are_true and every hall in halls {
+    if serves(outage.unit_id, hall) and not stays_cool(hall, outages, outage.window) {
+      any short in found { short.hall_id == hall.id }
+    }
+  }
 }
 
 fn shortfall(hall: Hall, outages: [Outage], window: Window) -> Shortfall? {
@@ -209,11 +233,7 @@ fn shortfall(hall: Hall, outages: [Outage], window: Window) -> Shortfall? {
 // and that would be short. It may be approved only if there are none.
 pub fn shortfalls(halls: [Hall], approved: [Outage], wanted: Outage) -> List<Shortfall> {
   claim result.is_empty() == is_safe(wanted, halls, approved + [wanted])
-  claim every short in result {
-    any hall in halls {
-      serves(wanted.unit_id, hall) and is_true_of(short, hall, approved + [wanted], wanted.window)
-    }
-  }
+  claim are_shortfalls_of(result, wanted, halls, approved + [wanted])
 
   var outages = copy approved
   outages.push(wanted)
