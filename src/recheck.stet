@@ -1,6 +1,6 @@
 // What becomes of approved permits when a load or a unit changes.
 import json { Json }
-import ./cooling { Shortfall }
+import ./cooling { Shortfall, are_shortfalls_of }
 import ./plant { Hall, Outage }
 import ./rule { is_safe }
 
@@ -18,6 +18,38 @@ spec fn is_settled(outage: Outage, kept: [Outage], suspended: [Finding]) -> Bool
   kept.has(outage) or any finding in suspended { finding.permit_id == outage.permit_id }
 }
 
+// The finding is about work that hasn't begun, and its shortfalls are true even if the only other
+// work is `ahead`, all of which has begun or was approved before it.
+spec fn gives_way_to(
+  ahead: [Outage],
+  finding: Finding,
+  halls: [Hall],
+  approved: [Outage],
+  now: Moment,
+) -> Bool {
+  any i, outage in approved {
+    outage.permit_id == finding.permit_id
+      and outage.window.starts_at > now
+      and not is_safe(outage, halls, ahead + [outage])
+      and are_shortfalls_of(finding.shortfalls, outage, halls, ahead + [outage])
+      and every other in ahead { other.window.starts_at <= now or approved[..i].has(other) }
+  }
+}
+
+// It isn't suspended for the sake of a later approval, or of one that's suspended itself.
+spec fn has_to_go(
+  finding: Finding,
+  kept: [Outage],
+  halls: [Hall],
+  approved: [Outage],
+  now: Moment,
+) -> Bool {
+  any ahead: List<Outage> {
+    (every other in ahead { kept.has(other) })
+      and gives_way_to(ahead, finding, halls, approved, now)
+  }
+}
+
 // `approved` is in the order of approval. Work that has begun is kept, since its unit is offline
 // whatever a record says. The rest is approved again in that order, so the latest gives way.
 pub fn review(halls: [Hall], approved: [Outage], now: Moment) -> Review {
@@ -27,11 +59,20 @@ pub fn review(halls: [Hall], approved: [Outage], now: Moment) -> Review {
   }
 
   claim every outage in approved { is_settled(outage, result.kept, result.suspended) }
+  claim every outage in result.kept { approved.has(outage) }
+  claim every finding in result.suspended { has_to_go(finding, result.kept, halls, approved, now) }
+
+  // A change that leaves every approval safe costs nobody their permit.
+  claim if all_ahead_are_safe(approved, halls, now) { result.suspended.is_empty() }
 
   var kept = approved.filter(outage => outage.window.starts_at <= now)
   var suspended = List<Finding>()
-  for outage in approved {
+  for i, outage in approved {
     invariant all_ahead_are_safe(kept, halls, now)
+    invariant every other in kept { approved.has(other) }
+    invariant every other in kept { other.window.starts_at <= now or approved[..i].has(other) }
+    invariant every finding in suspended { has_to_go(finding, kept, halls, approved, now) }
+    invariant if all_ahead_are_safe(approved, halls, now) { suspended.is_empty() }
 
     if outage.window.starts_at <= now { continue }
     shortfalls = cooling.shortfalls(halls, kept, outage)
@@ -44,7 +85,16 @@ pub fn review(halls: [Hall], approved: [Outage], now: Moment) -> Review {
 
       kept.push(outage)
     } else {
-      suspended.push(Finding { permit_id: outage.permit_id, shortfalls })
+      prove not all_ahead_are_safe(approved, halls, now) by {
+        if is_safe(outage, halls, approved) {
+          rule.safe_with_fewer(outage, halls, kept + [outage], approved)
+        }
+      }
+
+      finding = Finding { permit_id: outage.permit_id, shortfalls }
+      prove gives_way_to(kept, finding, halls, approved, now)
+      prove has_to_go(finding, kept, halls, approved, now)
+      suspended.push(finding)
     }
   }
 

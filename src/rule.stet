@@ -112,3 +112,37 @@ proof fn hall_stays_cool(hall: Hall, window: Window, approved: [Outage], new: Ou
     }
   }
 }
+
+// More from each unit is never less in all, even once the largest has failed.
+proof fn more_output_more_cooling(less: [Int], more: [Int]) {
+  require less.size == more.size, every i in 0..less.size { 0 <= less[i] <= more[i] }
+  claim less.sum() <= more.sum() and without_largest(less) <= without_largest(more)
+
+  if less.size > 0 {
+    more_output_more_cooling(less[..less.size - 1], more[..more.size - 1])
+  }
+}
+
+// Dropping outages, as a cancellation, a finish or a suspension does, never makes another unsafe.
+pub proof fn safe_with_fewer(outage: Outage, halls: [Hall], fewer: [Outage], all: [Outage]) {
+  require is_safe(outage, halls, all), every each in fewer { all.has(each) }
+  claim is_safe(outage, halls, fewer)
+
+  prove every hall in halls {
+    every at: Moment {
+      after_failure(hall, all, at) <= after_failure(hall, fewer, at)
+    }
+  } by {
+    cooler_with_fewer(hall, fewer, all)
+  }
+}
+
+proof fn cooler_with_fewer(hall: Hall, fewer: [Outage], all: [Outage]) {
+  require every each in fewer { all.has(each) }
+  claim every at: Moment {
+    after_failure(hall, all, at) <= after_failure(hall, fewer, at)
+  } by {
+    more_output_more_cooling(outputs(hall, :chiller, all, at), outputs(hall, :chiller, fewer, at))
+    more_output_more_cooling(outputs(hall, :pump, all, at), outputs(hall, :pump, fewer, at))
+  }
+}
