@@ -1,6 +1,7 @@
 // The halls, their equipment and its planned outages, as plain values.
 import json { Json }
 import sql { Row }
+import ./rule
 
 // Loads and capacities are both heat, in whole kilowatts.
 const max_kw = 1_000_000_000
@@ -33,6 +34,10 @@ pub fn Hall.is_served_by(self, unit_id: Int) -> Bool { @units.any(unit => unit.i
 // The part of an outage that's still to come.
 pub fn Outage.remainder(self, now: Moment) -> Outage {
   require now < @window.ends_at
+  claim result.permit_id == @permit_id and result.unit_id == @unit_id
+  claim every at: Moment {
+    rule.is_during(at, result.window) == (rule.is_during(at, @window) and at >= now)
+  }
 
   window = Window { starts_at: max(@window.starts_at, now), ends_at: @window.ends_at }
   Outage { ..self, window }

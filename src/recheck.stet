@@ -2,7 +2,7 @@
 import json { Json }
 import ./cooling { Shortfall, are_shortfalls_of }
 import ./plant { Hall, Outage }
-import ./rule { is_safe }
+import ./rule { is_during, is_safe }
 
 pub data Finding is Json { permit_id: Int, shortfalls: List<Shortfall> }
 
@@ -101,8 +101,35 @@ pub fn review(halls: [Hall], approved: [Outage], now: Moment) -> Review {
   Review { kept, suspended }
 }
 
+// The finding has the shortfalls of what's left of this work, which is under way and isn't safe.
+spec fn is_risk_of(
+  finding: Finding,
+  outage: Outage,
+  halls: [Hall],
+  approved: [Outage],
+  now: Moment,
+) -> Bool {
+  if not is_during(now, outage.window) { return false }
+  rest = outage.remainder(now)
+  finding.permit_id == outage.permit_id
+    and not is_safe(rest, halls, approved + [rest])
+    and are_shortfalls_of(finding.shortfalls, rest, halls, approved + [rest])
+}
+
 // The work under way that leaves a hall short from now on.
 pub fn at_risk(halls: [Hall], approved: [Outage], now: Moment) -> List<Finding> {
+  claim every finding in result {
+    any outage in approved { is_risk_of(finding, outage, halls, approved, now) }
+  }
+
+  claim every outage in approved {
+    if is_during(now, outage.window) {
+      rest = outage.remainder(now)
+      is_safe(rest, halls, approved + [rest])
+        or any finding in result { finding.permit_id == outage.permit_id }
+    }
+  }
+
   approved
     .filter(outage => outage.window.has(now))
     .map(outage => Finding {
