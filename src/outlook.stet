@@ -38,14 +38,33 @@ fn causes(hall: Hall, outages: [Outage], period: Window, least_kw: Int) -> List<
   ids.keys().sorted()
 }
 
-fn least_spare(hall: Hall, approved: [Outage], period: Window) -> Spare {
-  claim result.hall_id == hall.id and is_during(result.at, period)
-  claim result.spare_kw == after_failure(hall, approved, result.at) - hall.load_kw
-  claim every at: Moment {
-    if is_during(at, period) {
-      result.spare_kw <= after_failure(hall, approved, at) - hall.load_kw
+// It has this hall's least spare cooling in the period, and a time at which it's that low.
+spec fn is_least_of(spare: Spare, hall: Hall, approved: [Outage], period: Window) -> Bool {
+  spare.hall_id == hall.id
+    and spare.hall_name == hall.name
+    and spare.load_kw == hall.load_kw
+    and is_during(spare.at, period)
+    and spare.spare_kw == after_failure(hall, approved, spare.at) - hall.load_kw
+    and every at: Moment {
+      if is_during(at, period) {
+        spare.spare_kw <= after_failure(hall, approved, at) - hall.load_kw
+      }
     }
-  }
+}
+
+pub spec fn is_ranking(spares: [Spare], halls: [Hall], approved: [Outage], period: Window) -> Bool {
+  spares.size == halls.size
+    and (every hall in halls {
+      any spare in spares { is_least_of(spare, hall, approved, period) }
+    })
+    and (every spare in spares {
+      any hall in halls { is_least_of(spare, hall, approved, period) }
+    })
+    and every i in 1..spares.size { spares[i - 1].spare_kw <= spares[i].spare_kw }
+}
+
+fn least_spare(hall: Hall, approved: [Outage], period: Window) -> Spare {
+  claim is_least_of(result, hall, approved, period)
 
   outages = cooling.outages_affecting(hall, approved, period)
   low = cooling.low_point(hall, outages, period)
@@ -67,5 +86,7 @@ fn least_spare(hall: Hall, approved: [Outage], period: Window) -> Spare {
 
 // Every hall, with the least spare cooling first.
 pub fn ranking(halls: [Hall], approved: [Outage], period: Window) -> List<Spare> {
+  claim is_ranking(result, halls, approved, period)
+
   halls.map(hall => least_spare(hall, approved, period)).sorted_by(spare => spare.spare_kw)
 }
