@@ -3,38 +3,86 @@ import sql { Row }
 import server/db { Tx }
 import ./access
 import ./cooling { Shortfall }
-import ./permit { Permit }
+import ./permit { Permit, is_outage_of }
 import ./plant { Hall, Load, Outage, Unit, Window }
 
 data HallRow is Row { id: Int, name: Text, load_kw: Load }
 data UnitRow is Row { hall_id: Int, unit: Unit }
 
-pub fn halls(edit tx: Tx, ids: [Int]) -> List<Hall> {
+// No hall or unit is lost, and none is counted twice or for another hall.
+spec fn are_halls_of(halls: [Hall], hall_rows: [HallRow], unit_rows: [UnitRow]) -> Bool {
+  (every row in hall_rows {
+    any hall in halls { hall.id == row.id }
+  })
+    and every hall in halls {
+      hall_rows.has(HallRow { id: hall.id, name: hall.name, load_kw: hall.load_kw })
+        and hall.units == units_in(hall.id, unit_rows)
+    }
+}
+
+spec fn units_in(hall_id: Int, rows: [UnitRow]) -> [Unit] {
+  rows.filter(row => row.hall_id == hall_id).map(row => row.unit)
+}
+
+fn assemble(hall_rows: [HallRow], unit_rows: [UnitRow]) -> List<Hall> {
+  claim are_halls_of(result, hall_rows, unit_rows)
+
   var found = Map<Int, Hall>()
-  for hall in tx.all<HallRow>("select * from {access.halls()} where id = any({ids}) order by id") {
-    found[hall.id] = Hall { id: hall.id, name: hall.name, load_kw: hall.load_kw, units: [] }
+  for row in hall_rows {
+    found[row.id] = Hall { id: row.id, name: row.name, load_kw: row.load_kw, units: [] }
   }
 
-  units = tx.all<UnitRow>("""
-    select supply.hall_id, unit.id, unit.kind, supply.capacity_kw, unit.is_in_service
-    from {access.supplies()} join {access.units()} on unit.id = supply.unit_id
-    where supply.hall_id = any({ids})
-    """)
+  for i, row in unit_rows {
+    invariant every each in hall_rows { found.has(each.id) }
+    invariant every id, hall in found {
+      hall.id == id
+        and hall_rows.has(HallRow { id: hall.id, name: hall.name, load_kw: hall.load_kw })
+        and hall.units == units_in(id, unit_rows[..i])
+    }
 
-  for each in units {
-    edit hall = found.get(each.hall_id) else panic("a foreign key ties each supply to its hall")
-    hall.units.push(each.unit)
+    edit hall = found.get(row.hall_id) else panic("a foreign key ties each supply to its hall")
+    hall.units.push(row.unit)
   }
 
   found.values()
 }
 
+pub fn halls(edit tx: Tx, ids: [Int]) -> List<Hall> {
+  claim if succeeds {
+    any Tx.all<HallRow> returned hall_rows {
+      any Tx.all<UnitRow> returned unit_rows { are_halls_of(result, hall_rows, unit_rows) }
+    }
+  }
+
+  hall_rows = tx.all<HallRow>("select * from {access.halls()} where id = any({ids}) order by id")
+  unit_rows = tx.all<UnitRow>("""
+    select supply.hall_id, unit.id, unit.kind, supply.capacity_kw, unit.is_in_service
+    from {access.supplies()} join {access.units()} on unit.id = supply.unit_id
+    where supply.hall_id = any({ids})
+    """)
+
+  assemble(hall_rows, unit_rows)
+}
+
+// These are the halls that were read for these ids.
+pub spec fn were_read_for(ids: [Int], found: [Hall]) -> Bool {
+  any halls(_, asked) returned answer { asked == ids and answer == found }
+}
+
 pub fn all_halls(edit tx: Tx) -> List<Hall> {
+  claim if succeeds {
+    any Tx.all<Int> returned ids { were_read_for(ids, result) }
+  }
+
   ids = tx.all<Int>("select id from {access.halls()}")
   halls(edit tx, ids)
 }
 
 fn halls_served_by(edit tx: Tx, unit_id: Int) -> List<Hall> {
+  claim if succeeds {
+    any Tx.all<Int> returned ids { were_read_for(ids, result) }
+  }
+
   ids = tx.all<Int>("select hall_id from {access.supplies()} where unit_id = {unit_id}")
   halls(edit tx, ids)
 }
@@ -47,6 +95,12 @@ pub fn shortfalls(edit tx: Tx, wanted: Outage) -> List<Shortfall> {
 
 // The approved outages of these halls' units that overlap the window, in the order of approval.
 pub fn approved_outages(edit tx: Tx, halls: [Hall], window: Window) -> List<Outage> {
+  claim if succeeds {
+    any Tx.all<Permit> returned permits {
+      result.size == permits.size and every i, permit in permits { is_outage_of(result[i], permit) }
+    }
+  }
+
   unit_ids = halls.flat_map(hall => hall.units.map(unit => unit.id))
   permits = tx.all<Permit>("""
     select * from {access.permits()}
