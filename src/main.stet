@@ -10,25 +10,39 @@ import server/db { Db }
 import server/http
 import ./access
 import ./accounts
-import ./cooling
+import ./cooling { Shortfall }
 import ./database
 import ./decisions
 import ./halls
 import ./history
-import ./permit { Permit, may_become }
+import ./permit { Permit, is_outage_of, may_become }
 import ./permits
 import ./report
+import ./survey
 import ./units
 
-// A permit is only saved as approved after its own outage was found to have no shortfalls, in the
-// same transaction.
-claim before history.record(_, permit_id, outcome, _, _) inside db.change {
-  if outcome is :approved {
-    any cooling.shortfalls(_, _, wanted) returned found {
-      wanted.permit_id == permit_id and found.is_empty()
+// The permit's row was read, and then found to have these shortfalls in the plant as it was read.
+spec fn was_checked(permit_id: Int, shortfalls: [Shortfall]) -> Bool {
+  any db.Tx.find<Permit>(_, _, _) returned some(permit) {
+    permit.id == permit_id and any survey.shortfalls(_, wanted) returned _ {
+      is_outage_of(wanted, permit) and survey.was_checked(wanted, shortfalls)
     }
   }
 }
+
+// A permit is saved as approved only if it's safe, and as refused only if it isn't, along with the
+// reasons. Its check was made in the same transaction, and since any other decision there.
+claim before history.record(_, permit_id, outcome, _, shortfalls) inside db.change {
+  if outcome is :approved | :refused {
+    (outcome is :approved) == shortfalls.is_empty()
+      and was_checked(permit_id, shortfalls)
+      and after history.record returned _ { was_checked(permit_id, shortfalls) }
+  }
+}
+
+// There's no other way to decide a permit.
+claim never uses access.permits_to_decide except [history.record]
+claim never uses access.new_decisions except [history.record]
 
 // Every decision is one that the permit's life allows, going by its row and the clock as they were
 // read in the same transaction.

@@ -2,9 +2,10 @@
 import sql { Row }
 import server/db { Tx }
 import ./access
-import ./cooling { Shortfall }
+import ./cooling { Shortfall, are_shortfalls_of }
 import ./permit { Permit, is_outage_of }
 import ./plant { Hall, Load, Outage, Unit, Window }
+import ./rule { is_safe }
 
 data HallRow is Row { id: Int, name: Text, load_kw: Load }
 data UnitRow is Row { hall_id: Int, unit: Unit }
@@ -87,8 +88,23 @@ fn halls_served_by(edit tx: Tx, unit_id: Int) -> List<Hall> {
   halls(edit tx, ids)
 }
 
+// The halls that this outage's unit serves were read, and so was their approved work in its window.
+// `found` has the outage's shortfalls with those, so it's empty only if the outage is safe.
+pub spec fn was_checked(wanted: Outage, found: [Shortfall]) -> Bool {
+  any halls_served_by(_, unit_id) returned affected {
+    unit_id == wanted.unit_id and any approved_outages(_, asked, window) returned approved {
+      asked == affected
+        and window == wanted.window
+        and found.is_empty() == is_safe(wanted, affected, approved + [wanted])
+        and are_shortfalls_of(found, wanted, affected, approved + [wanted])
+    }
+  }
+}
+
 // What would stand in the way of approving this outage, with the records as they now are.
 pub fn shortfalls(edit tx: Tx, wanted: Outage) -> List<Shortfall> {
+  claim if succeeds { was_checked(wanted, result) }
+
   affected = halls_served_by(edit tx, wanted.unit_id)
   cooling.shortfalls(affected, approved_outages(edit tx, affected, wanted.window), wanted)
 }
