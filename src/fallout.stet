@@ -4,15 +4,43 @@ import json { Json }
 import time
 import server/db { Tx }
 import ./access { Engineer }
+import ./database { Time }
 import ./history
-import ./plant { Window }
+import ./plant { Hall, Outage, Window }
 import ./recheck { Finding }
+import ./rule { is_during }
 import ./survey
 
 pub data Fallout is Json { suspended: List<Finding>, at_risk: List<Finding> }
 
+// `now` is from the clock, and `approved` was read for these halls and for all times from then on.
+pub spec fn is_future_of(approved: [Outage], halls: [Hall], now: Moment) -> Bool {
+  (any Clock.now returned time { time == now })
+    and any survey.approved_outages(_, asked, window) returned found {
+      asked == halls
+        and found == approved
+        and every at: Time { is_during(at, window) == (at >= now) }
+    }
+}
+
 // Call this after a change, with every hall whose load or cooling it may have changed.
 pub fn settle(engineer: Engineer, edit tx: Tx, hall_ids: [Int]) -> Fallout {
+  // These halls' approvals were reviewed, and the reply has what the review found.
+  claim if succeeds {
+    any recheck.review(halls, approved, now) returned review {
+      survey.were_read_for(hall_ids, halls)
+        and is_future_of(approved, halls, now)
+        and result.suspended == review.suspended
+        and recheck.at_risk(halls, review.kept, now) returned result.at_risk
+    }
+  }
+
+  claim if succeeds {
+    every finding in result.suspended {
+      history.record(permit_id: finding.permit_id, outcome: :suspended) returned _
+    }
+  }
+
   now = Clock.now()
   future = Window { starts_at: now, ends_at: Moment.from_ms(time.max_millis + 1) }
   halls = survey.halls(edit tx, hall_ids)

@@ -13,10 +13,12 @@ import ./accounts
 import ./cooling { Shortfall }
 import ./database
 import ./decisions
+import ./fallout
 import ./halls
 import ./history
 import ./permit { Permit, is_outage_of, may_become }
 import ./permits
+import ./recheck
 import ./report
 import ./survey
 import ./units
@@ -40,12 +42,21 @@ claim before history.record(_, permit_id, outcome, _, shortfalls) inside db.chan
   }
 }
 
-// There's no other way to decide a permit.
-claim never uses access.permits_to_decide except [history.record]
-claim never uses access.new_decisions except [history.record]
+// A permit is only suspended for what a review found, of the plant as it was read.
+claim before history.record(_, permit_id, outcome, _, shortfalls) inside db.change {
+  if outcome is :suspended {
+    any recheck.review(halls, approved, now) returned review {
+      (any survey.halls(_, _) returned found { found == halls })
+        and fallout.is_future_of(approved, halls, now)
+        and any finding in review.suspended {
+          finding.permit_id == permit_id and finding.shortfalls == shortfalls
+        }
+    }
+  }
+}
 
-// Every decision is one that the permit's life allows, going by its row and the clock as they were
-// read in the same transaction.
+// Every other decision is one that the permit's life allows, going by its row and the clock as they
+// were read in the same transaction.
 claim before history.record(_, permit_id, outcome, _, _) inside db.change {
   if outcome is not :suspended {
     any db.Tx.find<Permit>(_, _, _) returned some(permit) {
@@ -53,6 +64,10 @@ claim before history.record(_, permit_id, outcome, _, _) inside db.change {
     }
   }
 }
+
+// There's no other way to decide a permit.
+claim never uses access.permits_to_decide except [history.record]
+claim never uses access.new_decisions except [history.record]
 
 fn add_routes(edit router: http.Router<Text>) {
   accounts.add_routes(edit router)
