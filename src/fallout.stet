@@ -23,6 +23,10 @@ pub spec fn is_future_of(approved: [Outage], halls: [Hall], now: Moment) -> Bool
     }
 }
 
+pub spec fn was_settled(hall_id: Int) -> Bool {
+  any settle(_, _, hall_ids) returned _ { hall_ids.has(hall_id) }
+}
+
 // Call this after a change, with every hall whose load or cooling it may have changed.
 pub fn settle(engineer: Engineer, edit tx: Tx, hall_ids: [Int]) -> Fallout {
   // These halls' approvals were reviewed, and the reply has what the review found.

@@ -25,6 +25,7 @@ data HallRecord is Json, Row { id: Int, name: Name, load_kw: Load }
 // A hall is never deleted, so a repeated request may always be shown its name.
 HallRecord is row_ids.Searchable { skip name }
 
+// A new hall has no units, so no approval needs another look.
 fn add_hall(engineer: Engineer, edit tx: Tx, new: HallFields) -> Created<HallRecord> {
   Created(row.required(tx.execute_one<HallRecord>("""
     insert into {access.halls_for(engineer)} (name, load_kw) values ({new.name}, {new.load_kw})
@@ -40,6 +41,13 @@ fn show_hall(_: SignedIn<Text>, id: Int) -> HallRecord {
   error.found(db.find<HallRecord>(access.halls(), id))
 }
 
+fn write_hall(engineer: Engineer, edit tx: Tx, id: Int, new: HallFields) {
+  tx.must_change("""
+    update {access.halls_for(engineer)} set name = {new.name}, load_kw = {new.load_kw}
+    where id = {id}
+    """)
+}
+
 data ChangedHall is Json { hall: HallRecord, permits: Fallout }
 
 fn change_hall(
@@ -48,10 +56,14 @@ fn change_hall(
   id: Int,
   patch: http.Patch<HallFields>,
 ) -> ChangedHall {
-  halls = access.halls_for(engineer)
-  current = error.found(tx.one<HallFields>("select * from {halls} where id = {id}"))
+  // A change is only saved if the hall's approvals are settled after it.
+  claim if succeeds {
+    after write_hall(_, _, written, _) returned _ { fallout.was_settled(written) }
+  }
+
+  current = error.found(tx.one<HallFields>("select * from {access.halls()} where id = {id}"))
   new = patch.applied_to(current)
-  tx.must_change("update {halls} set name = {new.name}, load_kw = {new.load_kw} where id = {id}")
+  write_hall(engineer, edit tx, id, new)
   ChangedHall {
     hall: HallRecord { id, name: new.name, load_kw: new.load_kw },
     permits: fallout.settle(engineer, edit tx, [id]),

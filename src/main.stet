@@ -69,6 +69,15 @@ claim before history.record(_, permit_id, outcome, _, _) inside db.change {
 claim never uses access.permits_to_decide except [history.record]
 claim never uses access.new_decisions except [history.record]
 
+// The equipment records are only added to, or changed by a handler that's proved to settle the
+// approvals afterward. A new handler has to go through write_hall or write_unit, and needs the same
+// claim as change_hall or change_unit before it's listed here.
+claim never uses access.halls_for except [halls.add_hall, halls.write_hall]
+claim never uses access.units_for except [units.add_unit, units.write_unit]
+claim never uses access.supplies_for except [units.add_unit, units.write_unit]
+claim never uses halls.write_hall except [halls.change_hall]
+claim never uses units.write_unit except [units.change_unit]
+
 fn add_routes(edit router: http.Router<Text>) {
   accounts.add_routes(edit router)
   halls.add_routes(edit router)

@@ -146,3 +146,20 @@ proof fn cooler_with_fewer(hall: Hall, fewer: [Outage], all: [Outage]) {
     more_output_more_cooling(outputs(hall, :pump, all, at), outputs(hall, :pump, fewer, at))
   }
 }
+
+// Adding a unit never lowers a hall's cooling, even if it's the new largest.
+pub proof fn new_unit_does_no_harm(
+  hall: Hall,
+  unit: Unit,
+  grown: Hall,
+  outages: [Outage],
+  at: Moment,
+) {
+  require grown.units == hall.units + [unit]
+  claim after_failure(grown, outages, at) >= after_failure(hall, outages, at)
+
+  prove every kind: Kind {
+    outputs(grown, kind, outages, at)
+      == outputs(hall, kind, outages, at) + [output(unit, kind, outages, at)]
+  }
+}

@@ -69,7 +69,8 @@ fn add_supplies(engineer: Engineer, edit tx: Tx, unit_id: Int, serves: [Supply])
   )
 }
 
-// A new unit has no permits and takes no cooling away, so no approval needs another look.
+// A new unit has no permits and takes no cooling away (rule.new_unit_does_no_harm), so no approval
+// needs another look.
 fn add_unit(engineer: Engineer, edit tx: Tx, new: UnitFields) -> Created<UnitRecord> {
   id = row.required(tx.execute_one<Int>("""
     insert into {access.units_for(engineer)} (name, kind, is_in_service)
@@ -96,6 +97,29 @@ fn list_units(_: SignedIn<Text>, edit tx: Tx, filter: Filter, paging: Paging) ->
 
 fn show_unit(_: SignedIn<Text>, edit tx: Tx, id: Int) -> UnitRecord { find_unit(edit tx, id) }
 
+// Returns the halls that the unit served, and those that it serves now.
+fn write_unit(engineer: Engineer, edit tx: Tx, id: Int, new: UnitFields) -> List<Int> {
+  claim if succeeds {
+    every supply in new.serves { result.has(supply.hall_id) }
+  }
+
+  claim if succeeds {
+    any Tx.execute_all<Int> returned served {
+      every hall_id in served { result.has(hall_id) }
+    }
+  }
+
+  tx.must_change("""
+    update {access.units_for(engineer)}
+    set name = {new.name}, kind = {new.kind}, is_in_service = {new.is_in_service} where id = {id}
+    """)
+  served = tx.execute_all<Int>(
+    "delete from {access.supplies_for(engineer)} where unit_id = {id} returning hall_id"
+  )
+  add_supplies(engineer, edit tx, id, new.serves)
+  served + new.serves.map(supply => supply.hall_id)
+}
+
 data ChangedUnit is Json { unit: UnitRecord, permits: Fallout }
 
 fn change_unit(
@@ -104,16 +128,15 @@ fn change_unit(
   id: Int,
   patch: http.Patch<UnitFields>,
 ) -> ChangedUnit {
+  // A change is only saved if the approvals in all of its halls are settled after it.
+  claim if succeeds {
+    write_unit never failed and after write_unit returned written {
+      every hall_id in written { fallout.was_settled(hall_id) }
+    }
+  }
+
   UnitRecord { id: _, name, kind, is_in_service, serves } = find_unit(edit tx, id)
   new = patch.applied_to(UnitFields { name, kind, is_in_service, serves })
-
-  tx.must_change("""
-    update {access.units_for(engineer)}
-    set name = {new.name}, kind = {new.kind}, is_in_service = {new.is_in_service} where id = {id}
-    """)
-  tx.execute("delete from {access.supplies_for(engineer)} where unit_id = {id}")
-  add_supplies(engineer, edit tx, id, new.serves)
-
-  hall_ids = (serves + new.serves).map(supply => supply.hall_id)
+  hall_ids = write_unit(engineer, edit tx, id, new)
   ChangedUnit { unit: find_unit(edit tx, id), permits: fallout.settle(engineer, edit tx, hall_ids) }
 }
