@@ -16,6 +16,7 @@ import ./decisions
 import ./fallout
 import ./halls
 import ./history
+import ./outlook
 import ./permit { Permit, is_outage_of, may_become }
 import ./permits
 import ./recheck
@@ -77,6 +78,12 @@ claim never uses access.units_for except [units.add_unit, units.write_unit]
 claim never uses access.supplies_for except [units.add_unit, units.write_unit]
 claim never uses halls.write_hall except [halls.change_hall]
 claim never uses units.write_unit except [units.change_unit]
+
+// Whichever route ranks halls counts the approved work that it has just read for them.
+claim before outlook.ranking(halls, approved, period) inside db.snapshot {
+  (any survey.halls returned found { found == halls })
+    and survey.were_approved_for(halls, period, approved)
+}
 
 fn add_routes(edit router: http.Router<Text>) {
   accounts.add_routes(edit router)

@@ -46,6 +46,17 @@ data Report is Json {
 }
 
 fn spare_cooling(_: Supervisor, edit tx: Tx, period: Period) -> Report {
+  // The reply ranks every hall that was read, over the period that it names.
+  claim if succeeds {
+    any outlook.ranking(halls, approved, window) returned _ {
+      survey.all_halls returned halls
+        and survey.were_approved_for(halls, window, approved)
+        and window.starts_at == result.starts_at
+        and window.ends_at == result.ends_at
+        and outlook.is_ranking(result.halls, halls, approved, window)
+    }
+  }
+
   window = period.window(Clock.now())
   halls = survey.all_halls(edit tx)
   ranking = outlook.ranking(halls, survey.approved_outages(edit tx, halls, window), window)

@@ -109,6 +109,13 @@ pub fn shortfalls(edit tx: Tx, wanted: Outage) -> List<Shortfall> {
   cooling.shortfalls(affected, approved_outages(edit tx, affected, wanted.window), wanted)
 }
 
+// These are the approved outages that were read for these halls and this window.
+pub spec fn were_approved_for(halls: [Hall], window: Window, found: [Outage]) -> Bool {
+  any approved_outages(_, asked, period) returned answer {
+    asked == halls and period == window and answer == found
+  }
+}
+
 // The approved outages of these halls' units that overlap the window, in the order of approval.
 pub fn approved_outages(edit tx: Tx, halls: [Hall], window: Window) -> List<Outage> {
   claim if succeeds {
