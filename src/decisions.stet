@@ -38,6 +38,16 @@ Verdict is http.Reply {
 // The transaction is serializable. So if another changes what this one has read, as by approving
 // an overlapping permit, one of the two is run again and sees what the other did.
 fn approve(supervisor: Supervisor, edit tx: Tx, id: Int) -> Verdict {
+  // The supervisor is told what was saved.
+  claim if succeeds {
+    any history.record(_, _, outcome, _, shortfalls) returned saved {
+      match result {
+        :approved(permit) => outcome is :approved and permit == saved
+        :refused(reasons) => outcome is :refused and reasons == shortfalls
+      }
+    }
+  }
+
   permit = error.found(tx.find<Permit>(access.permits(), id))
   if not permit.awaits_approval(Clock.now()) {
     fail error.conflict("it's already approved, closed or over", code: "not_awaiting_approval")

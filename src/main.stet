@@ -61,7 +61,7 @@ claim before history.record(_, permit_id, outcome, _, shortfalls) inside db.chan
 claim before history.record(_, permit_id, outcome, _, _) inside db.change {
   if outcome is not :suspended {
     any db.Tx.find<Permit>(_, _, _) returned some(permit) {
-      permit.id == permit_id and last Clock.now returned now and may_become(permit, outcome, now)
+      permit.id == permit_id and any Clock.now returned now { may_become(permit, outcome, now) }
     }
   }
 }

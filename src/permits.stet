@@ -9,7 +9,7 @@ import server/verbs { Verbs }
 import ./access { Technician }
 import ./cooling { Shortfall }
 import ./database { Paging, Time }
-import ./permit { Permit, Status }
+import ./permit { Permit, Status, may_become }
 import ./survey
 
 pub fn add_routes(edit router: http.Router<Text>) {
@@ -59,7 +59,29 @@ fn list_permits(_: SignedIn<Text>, filter: Filter, paging: Paging) -> Page<Permi
 // under way is at risk.
 data PermitNow is Json { permit: Flat<Permit>, shortfalls: List<Shortfall> }
 
+// A permit that waits is checked for its whole window, as its approval would be. Work under way is
+// checked from now on. Any other has no shortfalls to show.
+spec fn are_shown_for(shortfalls: [Shortfall], permit: Permit, now: Moment) -> Bool {
+  is_waiting = may_become(permit, :approved, now)
+  if is_waiting or may_become(permit, :finished, now) {
+    any survey.shortfalls(_, checked) returned _ {
+      checked.unit_id == permit.unit_id
+        and checked.window.starts_at == (if is_waiting { permit.starts_at } else { now })
+        and checked.window.ends_at == permit.ends_at
+        and survey.was_checked(checked, shortfalls)
+    }
+  } else {
+    shortfalls.is_empty()
+  }
+}
+
 fn show_permit(_: SignedIn<Text>, edit tx: Tx, id: Int) -> PermitNow {
+  claim if succeeds {
+    any Tx.find<Permit> returned some(permit) {
+      last Clock.now returned now and are_shown_for(result.shortfalls, permit, now)
+    }
+  }
+
   permit = error.found(tx.find<Permit>(access.permits(), id))
   now = Clock.now()
   shortfalls: List<Shortfall> = if permit.awaits_approval(now) {
