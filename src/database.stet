@@ -113,5 +113,52 @@ pub Migrations is db.Schema {
     db_rules.on_delete("decision_is_kept", "decision", "false"),
     db_rules.on_update("shortfall_is_final", "shortfall", "false"),
     db_rules.on_delete("shortfall_is_kept", "shortfall", "false"),
+    db_rules.on_update(
+      "permit_follows_its_life",
+      "permit",
+      """
+        new.status = old.status or case new.status
+          when 'approved' then old.status in ('pending', 'refused', 'suspended')
+          when 'refused' then old.status in ('pending', 'suspended')
+          when 'canceled' then old.status <> 'finished'
+          when 'suspended' then old.status = 'approved'
+          when 'finished' then old.status = 'approved'
+          else false end
+        """,
+    ).ignorable(),
+    db_rules.on_update(
+      "permit_keeps_its_terms",
+      "permit",
+      """
+        new.unit_id = old.unit_id and new.starts_at = old.starts_at and new.ends_at = old.ends_at
+          and new.requested_by = old.requested_by
+        """,
+    ).ignorable(),
+    db_rules.on_update("role_never_changes", "account", "new.role = old.role").ignorable(),
+    db_rules.on_insert(
+      "technicians_request",
+      "permit",
+      "(select role from account where id = new.requested_by) = 'technician'",
+    ).ignorable(),
+    db_rules.on_insert(
+      "decided_in_the_right_role",
+      "decision",
+      """
+        case (select role from account where id = new.decided_by)
+          when 'supervisor' then new.outcome in ('approved', 'refused', 'canceled', 'finished')
+          when 'engineer' then new.outcome = 'suspended'
+          when 'technician' then new.outcome in ('canceled', 'finished')
+            and new.decided_by = (select requested_by from permit where id = new.permit_id)
+          else false end
+        """,
+    ).ignorable(),
+    db_rules.on_insert(
+      "refusal_has_shortfalls",
+      "decision",
+      """
+        (new.outcome in ('refused', 'suspended'))
+          = exists (select 1 from shortfall where decision_id = new.id)
+        """,
+    ).ignorable(),
   ]
 }

@@ -1,0 +1,136 @@
+// Sends the database what a faulty route might, to see that its own rules refuse it.
+import keys
+import server/db
+import server/scenarios
+import server/test_db
+import ./scenes { add_account, add_team, test_keys, with_server }
+
+with scenarios
+with Keys, keys.KeyChecks = test_keys()
+
+// The accounts that add_team makes.
+const technician = 2
+const supervisor = 3
+const engineer = 4
+
+// Saves a decision as history.record does, with or without a shortfall in hall 1.
+fn try_decision(permit_id: Int, outcome: Str, by: Int, has_shortfall: Bool) -> Bool {
+  with db.Pool = db.new_pool(), db.Db = test_db.of_scene() {
+    _ = db.execute("""
+      with decided as (
+        insert into decision (permit_id, outcome, decided_by)
+        values ({permit_id}, {outcome}, {by}) returning id),
+      explained as (
+        insert into shortfall select id, 1, 'A', now(), 900, 500, 400 from decided
+        where {has_shortfall})
+      update permit set status = {outcome} where id = {permit_id}
+      """) catch _ {
+      return false
+    }
+  }
+
+  true
+}
+
+// The same, by the right person and with a shortfall if it needs one.
+fn try_outcome(permit_id: Int, outcome: Str) -> Bool {
+  by = if outcome == "suspended" { engineer } else { supervisor }
+  try_decision(permit_id, outcome, by, outcome is "refused" | "suspended")
+}
+
+test "the database keeps a permit to its life" {
+  with_server(() => {
+    team = add_team()
+    unit = team.add_site("A", 900).chillers[0]
+
+    // Each row has the decisions so far, and the other statuses that may follow.
+    lives: List<(Str, Str)> = [
+      ("", "approved refused canceled"),
+      ("refused", "approved canceled"),
+      ("approved", "suspended canceled finished"),
+      ("approved suspended", "approved refused canceled"),
+      ("canceled", ""),
+      ("approved finished", ""),
+    ]
+
+    for (past, allowed) in lives {
+      for outcome in ["pending", "approved", "refused", "suspended", "canceled", "finished"] {
+        if past.ends_with(outcome) { continue }
+        id = team.request(unit, 10, 12)
+        for earlier in past.words() { expect try_outcome(id, earlier) }
+        expect try_outcome(id, outcome) == allowed.contains(outcome)
+      }
+    }
+  })
+}
+
+test "the database takes a decision only from someone whose job it is" {
+  with_server(() => {
+    team = add_team()
+    unit = team.add_site("A", 900).chillers[0]
+    _ = add_account("Tess", "technician")
+    deciders: List<(Str, List<Int>)> = [
+      ("approved", [supervisor]),
+      ("refused", [supervisor]),
+      ("suspended", [engineer]),
+      ("canceled", [technician, supervisor]),
+      ("finished", [technician, supervisor]),
+    ]
+
+    for (outcome, allowed) in deciders {
+      for by in 1..=5 {
+        id = team.request(unit, 10, 12)
+        if outcome is "suspended" | "finished" { expect try_outcome(id, "approved") }
+        has_shortfall = outcome is "refused" | "suspended"
+        expect try_decision(id, outcome, by, has_shortfall) == allowed.has(by)
+      }
+    }
+  })
+}
+
+test "the database wants shortfalls with a refusal or a suspension, and none with an approval" {
+  with_server(() => {
+    team = add_team()
+    id = team.request(team.add_site("A", 900).chillers[0], 10, 12)
+    expect not try_decision(id, "refused", supervisor, false)
+    expect not try_decision(id, "approved", supervisor, true)
+    expect try_decision(id, "approved", supervisor, false)
+    expect not try_decision(id, "suspended", engineer, false)
+  })
+}
+
+test "the database keeps a permit's terms, an account's role and every decision" {
+  with_server(() => {
+    team = add_team()
+    id = team.request(team.add_site("A", 900).chillers[0], 10, 12)
+    expect try_outcome(id, "approved") and try_outcome(id, "canceled")
+
+    with db.Pool = db.new_pool(), db.Db = test_db.of_scene() {
+      expect db.execute("update permit set unit_id = 2") fails _
+      expect db.execute("update permit set starts_at = starts_at - interval '1 hour'") fails _
+      expect db.execute("update permit set ends_at = ends_at + interval '1 hour'") fails _
+      expect db.execute("update permit set requested_by = 3") fails _
+      expect db.execute("update account set role = 'supervisor' where id = 2") fails _
+      expect db.execute("update account set name = 'Thomas' where id = 2") == 1
+      expect db.execute("delete from decision where outcome = 'approved'") fails _
+    }
+  })
+}
+
+test "the database takes a request only from a technician" {
+  with_server(() => {
+    _ = add_team().add_unit("P", "pump", [])
+    with db.Pool = db.new_pool(), db.Db = test_db.of_scene() {
+      for by in 1..=4 {
+        added = db.execute("""
+          insert into permit (unit_id, starts_at, ends_at, work, requested_by)
+          values (1, now(), now() + interval '1 hour', 'Paint it', {by})
+          """) catch _ {
+          0
+        }
+
+        expect (added == 1) == (by == technician)
+      }
+    }
+  })
+}
