@@ -134,3 +134,20 @@ test "the database takes a request only from a technician" {
     }
   })
 }
+
+test "the scenes' audit refuses an unsafe approval, and a change that leaves one" {
+  with_server(() => {
+    team = add_team()
+    site = team.add_site("A", 900)
+    _ = team.add_approved(site.chillers[0], 12, 16)
+    expect not try_outcome(team.request(site.chillers[1], 10, 13), "approved")
+    expect try_outcome(team.request(site.chillers[1], 10, 12), "approved")
+
+    with db.Pool = db.new_pool(), db.Db = test_db.of_scene() {
+      expect db.execute("update hall set load_kw = 999") == 1
+      expect db.execute("update hall set load_kw = 1000") fails _
+      expect db.execute("update unit set is_in_service = false where id = 4") fails _
+      expect db.execute("delete from supply where unit_id = 4") fails _
+    }
+  })
+}
