@@ -24,6 +24,8 @@
 - Only approved permits count as taking a unit offline, and two on the same unit take it offline once.
 - A unit that isn't in service gives no cooling at any time, until an engineer puts it back.
 - A hall has one load, which applies to all future times. So an engineer should record the peak that's expected.
+- The reply to a change lists work as at risk only in the halls that the change touches: the hall itself, or those that the unit served or now serves. A permit's own page shows all of its halls.
+- A permit that's approved again takes its place in line from its latest approval.
 - Nobody is notified of a suspension, so a technician should look at the permit before starting.
 - Spare cooling is what's left above the load after one more failure. A hall at 0 or less is short.
 - The report names a permit as a cause if it has a unit of the limiting kind offline at any of the hall's worst moments. It names none for a hall that's as low without permits, and leaves out the part of a period that has passed.

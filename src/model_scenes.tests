@@ -2,8 +2,8 @@
 // each unit in turn. The model calls none of the server's code.
 import keys
 import random
-import server/scenarios { move_clock }
-import ./scenes { Team, add_team, test_keys, time_at, with_server }
+import server/scenarios { Reply, move_clock }
+import ./scenes { Team, add_team, test_keys, time_at, unit_body, with_server }
 
 with scenarios
 with Keys, keys.KeyChecks = test_keys()
@@ -13,10 +13,24 @@ with Keys, keys.KeyChecks = test_keys()
 data Machine { is_pump: Bool, kw: List<Int>, is_broken: Bool = false }
 data Job { id: Int, unit: Int, start: Int, end: Int }
 
-// `approved` is in the order of approval.
-data Model { loads: List<Int>, machines: List<Machine>, approved: List<Job> = [], now: Int = 9 }
+fn Machine.halls(self) -> List<Int> { [0, 1].filter(hall => @kw[hall] > 0) }
 
-fn Model.cooling(self, hall: Int, hour: Int, failed: Int) -> Int {
+// A short hall, its worst hour, and the kW that it lacks then.
+type Lack = (Int, Int, Int)
+
+// `approved` is in the order of approval. `seen` names the kinds of event that have come up.
+data Model {
+  loads: List<Int>,
+  machines: List<Machine>,
+  approved: List<Job> = [],
+  waiting: List<Job> = [],
+  closed: List<Job> = [],
+  now: Int = 9,
+  seen: Set<Text> = Set(),
+}
+
+// What the chillers can remove, and what the pumps can.
+fn Model.capacities(self, hall: Int, hour: Int, failed: Int) -> (Int, Int) {
   var chillers = 0, pumps = 0
   for unit, machine in @machines {
     is_off = @approved.any(job => job.unit == unit and job.start <= hour < job.end)
@@ -24,7 +38,7 @@ fn Model.cooling(self, hall: Int, hour: Int, failed: Int) -> Int {
     if machine.is_pump { pumps += machine.kw[hall] } else { chillers += machine.kw[hall] }
   }
 
-  min(chillers, pumps)
+  (chillers, pumps)
 }
 
 // The hall's least spare cooling in these hours, and the first hour that has it.
@@ -32,7 +46,8 @@ fn Model.worst(self, hall: Int, start: Int, end: Int) -> (Int, Int) {
   var worst = (Int.max_value(), start)
   for hour in start..end {
     for failed in 0..@machines.size {
-      spare = @cooling(hall, hour, failed) - @loads[hall]
+      (chillers, pumps) = @capacities(hall, hour, failed)
+      spare = min(chillers, pumps) - @loads[hall]
       if spare < worst.0 { worst = (spare, hour) }
     }
   }
@@ -40,25 +55,61 @@ fn Model.worst(self, hall: Int, start: Int, end: Int) -> (Int, Int) {
   worst
 }
 
-// Approves the job, or returns the hall, the hour and the shortfall for each hall that refuses it.
-fn Model.approve(edit self, job: Job) -> List<(Int, Int, Int)> {
-  @approved.push(job)
-  var refusals = List<(Int, Int, Int)>()
+// What the job's halls would lack from `start` to its end, with its unit offline.
+fn Model.lacks(self, job: Job, start: Int) -> List<Lack> {
+  with_job = Model { ..self, approved: @approved + [job] }
+  var lacks = List<Lack>()
   for hall in 0..@loads.size {
-    (spare, hour) = @worst(hall, job.start, job.end)
-    if @machines[job.unit].kw[hall] > 0 and spare <= 0 { refusals.push((hall, hour, -spare)) }
+    (spare, hour) = with_job.worst(hall, start, job.end)
+    if @machines[job.unit].kw[hall] > 0 and spare <= 0 { lacks.push((hall, hour, -spare)) }
   }
 
-  if not refusals.is_empty() { _ = @approved.pop() }
-  refusals
+  lacks
 }
 
-fn Model.approve_again(edit self) {
+// Approves the job, or leaves it waiting and returns why.
+fn Model.approve(edit self, job: Job) -> List<Lack> {
+  lacks = @lacks(job, job.start)
+  @waiting.retain(other => other != job)
+  if lacks.is_empty() { @approved.push(job) } else { @waiting.push(job) }
+  lacks
+}
+
+// Returns the ids of the jobs that it suspends.
+fn Model.approve_again(edit self) -> List<Int> {
   (before, now) = (copy @approved, @now)
   @approved.retain(job => job.start <= now)
+  var suspended = List<Int>()
   for job in before {
-    if job.start > now { _ = @approve(job) }
+    if job.start > now and not @approve(job).is_empty() { suspended.push(job.id) }
   }
+
+  // Each keeps its place in line.
+  @approved = before.filter(job => not suspended.has(job.id))
+  suspended
+}
+
+fn Model.is_under_way(self, job: Job) -> Bool { @approved.has(job) and job.start <= @now < job.end }
+
+// The jobs that have a working unit of the limiting kind offline in one of the hall's worst hours.
+fn Model.causes(self, hall: Int, start: Int, end: Int) -> List<Int> {
+  least = @worst(hall, start, end).0
+  if least == Model { ..self, approved: [] }.worst(hall, start, end).0 { return [] }
+
+  var ids = Set<Int>()
+  for job in @approved {
+    machine = @machines[job.unit]
+    if machine.is_broken or machine.kw[hall] == 0 { continue }
+    for hour in max(job.start, start)..min(job.end, end) {
+      for failed in 0..@machines.size {
+        (chillers, pumps) = @capacities(hall, hour, failed)
+        of_its_kind = if machine.is_pump { pumps } else { chillers }
+        if of_its_kind - @loads[hall] == least { ids.add(job.id) }
+      }
+    }
+  }
+
+  ids.keys().sorted()
 }
 
 fn set_up(team: Team, edit rng: random.Rng) -> Model {
@@ -80,12 +131,14 @@ fn set_up(team: Team, edit rng: random.Rng) -> Model {
   model
 }
 
-fn ask_for_permit(team: Team, edit model: Model, edit rng: random.Rng) {
-  (unit, start) = (rng.below(12), model.now + rng.below(8))
-  end = start + 1 + rng.below(4)
-  id = team.request(unit + 1, start, end)
-  reply = team.approve(id)
-  refusals = model.approve(Job { id, unit, start, end })
+// The ids in a list of the reply's, where `field` leads from an item to its id.
+fn ids_at(reply: Reply, list: Str, field: Str) -> List<Int> {
+  List.filled_by(reply.int_at("{list}.size"), i => reply.int_at("{list}.{i}{field}"))
+}
+
+fn approve(team: Team, edit model: Model, job: Job) {
+  reply = team.approve(job.id)
+  refusals = model.approve(job)
 
   expect reply.status() == if refusals.is_empty() { 200 } else { 409 }
   for i, refusal in refusals {
@@ -96,19 +149,64 @@ fn ask_for_permit(team: Team, edit model: Model, edit rng: random.Rng) {
   }
 }
 
+fn ask_for_permit(team: Team, edit model: Model, edit rng: random.Rng) {
+  (unit, start) = (rng.below(12), model.now + rng.below(8))
+  end = start + 1 + rng.below(4)
+  approve(team, edit model, Job { id: team.request(unit + 1, start, end), unit, start, end })
+}
+
+fn ask_again(team: Team, edit model: Model, edit rng: random.Rng) {
+  open = model.waiting.filter(job => job.end > model.now)
+  job = rng.choice(open) else return
+  approve(team, edit model, job)
+  if model.approved.has(job) { model.seen.add("approved at a later try") }
+}
+
+// Tries each action that a permit's state rules out.
+fn misuse_permit(team: Team, model: Model, edit rng: random.Rng) {
+  jobs = model.approved + model.waiting + model.closed
+  job = rng.choice(jobs) else return
+  is_waiting = model.waiting.has(job)
+  if not is_waiting or job.end <= model.now {
+    expect team.approve(job.id).text_at("code") == "not_awaiting_approval"
+  }
+
+  path = "/permits/{job.id}"
+  if not is_waiting and (model.closed.has(job) or job.start <= model.now) {
+    expect team.technician.post("{path}/cancel", "").text_at("code") == "not_cancelable"
+  }
+
+  if not model.is_under_way(job) {
+    expect team.technician.post("{path}/finish", "").text_at("code") == "not_under_way"
+  }
+}
+
 fn close_permit(team: Team, edit model: Model, edit rng: random.Rng) {
   open = model.approved.filter(job => job.end > model.now)
   job = rng.choice(open) else return
   action = if job.start <= model.now { "finish" } else { "cancel" }
   expect team.technician.post("/permits/{job.id}/{action}", "").status() == 200
   model.approved.retain(other => other.id != job.id)
+  model.closed.push(job)
+}
+
+// Call this once the model has the change that the reply is for. `halls` are those that it touches.
+fn settle(edit model: Model, halls: [Int], reply: Reply) {
+  expect reply.status() == 200
+  expect ids_at(reply, "permits.suspended", ".permit_id") == model.approve_again()
+
+  at_risk = model.approved.filter(job => {
+    model.is_under_way(job) and model.lacks(job, model.now).any(lack => halls.has(lack.0))
+  })
+
+  expect ids_at(reply, "permits.at_risk", ".permit_id") == at_risk.map(job => job.id)
+  if not at_risk.is_empty() { model.seen.add("at risk") }
 }
 
 fn change_load(team: Team, edit model: Model, edit rng: random.Rng) {
   (hall, load) = (rng.below(2), 100 * rng.below(8))
-  expect team.set_load(hall + 1, load).status() == 200
   model.loads[hall] = load
-  model.approve_again()
+  settle(edit model, [hall], team.set_load(hall + 1, load))
 }
 
 // Breaks a unit, or mends the one that's broken.
@@ -116,15 +214,51 @@ fn break_or_mend(team: Team, edit model: Model, edit rng: random.Rng) {
   unit = model.machines.find_where(machine => machine.is_broken) else rng.below(12)
   was_broken = model.machines[unit].is_broken
   body = "\{\"is_in_service\":{was_broken}}"
-  expect team.engineer.patch("/units/{unit + 1}", body).status() == 200
   model.machines[unit].is_broken = not was_broken
-  model.approve_again()
+  halls = model.machines[unit].halls()
+  settle(edit model, halls, team.engineer.patch("/units/{unit + 1}", body))
+}
+
+// Gives a unit other halls or capacities, and now and then the other kind.
+fn rebuild_unit(team: Team, edit model: Model, edit rng: random.Rng) {
+  unit = rng.below(12)
+  kw: List<Int> = [200 * rng.below(3), 200 * rng.below(3)]
+  is_pump = model.machines[unit].is_pump != (rng.below(4) == 0)
+  served = model.machines[unit].halls()
+  model.machines[unit] = Machine { ..model.machines[unit], is_pump, kw }
+
+  serves = [(1, kw[0]), (2, kw[1])].filter(((_, capacity)) => capacity > 0)
+  body = unit_body("Unit {unit}", if is_pump { "pump" } else { "chiller" }, serves)
+  halls = served + model.machines[unit].halls()
+  settle(edit model, halls, team.engineer.patch("/units/{unit + 1}", body))
+}
+
+// The server's clock is a little past the model's hour, so this leaves out the minutes.
+fn is_in_hour(time: Str, hour: Int) -> Bool { time.starts_with(time_at(hour).first_bytes(13)) }
+
+fn compare_shortfalls(team: Team, model: Model, job: Job) {
+  lacks: List<Lack> = if model.is_under_way(job) {
+    model.lacks(job, model.now)
+  } else if model.waiting.has(job) and model.now < job.end {
+    model.lacks(job, job.start)
+  } else {
+    []
+  }
+
+  shown = team.technician.get("/permits/{job.id}")
+  expect ids_at(shown, "shortfalls", ".hall_id") == lacks.map(lack => lack.0 + 1)
+  for i, lack in lacks {
+    expect is_in_hour(shown.text_at("shortfalls.{i}.at"), lack.1)
+    expect shown.int_at("shortfalls.{i}.shortfall_kw") == lack.2
+  }
 }
 
 fn compare(team: Team, model: Model) {
   listed = team.supervisor.get("/permits?status=approved")
-  ids = List.filled_by(listed.int_at("items.size"), i => listed.int_at("items.{i}.id"))
-  expect ids == model.approved.map(job => job.id).sorted()
+  expect ids_at(listed, "items", ".id") == model.approved.map(job => job.id).sorted()
+  for job in model.approved + model.waiting + model.closed {
+    if job.start <= model.now <= job.end { compare_shortfalls(team, model, job) }
+  }
 
   report = team.supervisor.get("/spare-cooling")
   spares = List.filled_by(2, hall => (model.worst(hall, model.now, model.now + 12).0, hall + 1))
@@ -133,6 +267,21 @@ fn compare(team: Team, model: Model) {
   })
 
   expect shown == spares.sorted()
+  (start, end) = (model.now, model.now + 12)
+  without_permits = Model { ..model, approved: [] }
+  var named = Set<Int>()
+  for i, (_, hall_id) in shown {
+    hall = hall_id - 1
+    expect is_in_hour(report.text_at("halls.{i}.at"), model.worst(hall, start, end).1)
+    expect report.int_at("halls.{i}.spare_without_permits_kw")
+      == without_permits.worst(hall, start, end).0
+
+    causes = model.causes(hall, start, end)
+    expect ids_at(report, "halls.{i}.permit_ids", "") == causes
+    named.extend(causes)
+  }
+
+  expect ids_at(report, "permits", ".id") == named.keys().sorted()
 }
 
 test "the server decides and reports as the model does" {
@@ -141,8 +290,8 @@ test "the server decides and reports as the model does" {
   with_server(() => {
     team = add_team()
     var model = set_up(team, edit rng)
-    for _ in 0..80 {
-      match rng.below(12) {
+    for _ in 0..120 {
+      match rng.below(17) {
         0 => close_permit(team, edit model, edit rng)
         1 | 2 => change_load(team, edit model, edit rng)
         3 => break_or_mend(team, edit model, edit rng)
@@ -150,6 +299,9 @@ test "the server decides and reports as the model does" {
           move_clock(1h)
           model.now += 1
         }
+        5 => rebuild_unit(team, edit model, edit rng)
+        6 => misuse_permit(team, model, edit rng)
+        7..=9 => ask_again(team, edit model, edit rng)
         else => ask_for_permit(team, edit model, edit rng)
       }
 
@@ -157,6 +309,7 @@ test "the server decides and reports as the model does" {
     }
 
     // Otherwise the day was too easy to show anything.
+    expect model.seen.has("at risk") and model.seen.has("approved at a later try")
     for status in ["refused", "suspended"] {
       expect team.supervisor.get("/permits?status={status}").int_at("items.size") > 0
     }
