@@ -9,3 +9,6 @@ limits src/main.stet
   only src/access may use server/tables
   only src/history may use src/access.permits_to_decide, src/access.new_decisions, src/access.shortfalls
   nobody may use db.unchecked
+
+  // Simultaneous approvals and changes are only safe if every transaction is serializable.
+  nobody may use db.all_read_committed, db.read_committed, db.any_transaction, db.bulk_transaction

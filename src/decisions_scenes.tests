@@ -90,6 +90,24 @@ test "when there's room for one of three approvals at once, exactly one is given
   })
 }
 
+test "a permit that's canceled as it's approved ends up canceled" {
+  set_time_limit(5m)
+  with_server(() => {
+    team = add_team()
+    id = team.request(team.add_site("A", 900).chillers[0], 10, 12)
+    (approval, cancellation) = simulate(only: [], () => {
+      tasks.all(
+        () => team.approve(id).status(),
+        () => team.technician.post("/permits/{id}/cancel", "").status(),
+      )
+    })
+
+    decisions = team.technician.get("/permits/{id}/decisions").int_at("items.size")
+    expect cancellation == 200 and team.status(id) == "canceled"
+    expect [(200, 2), (409, 1)].has((approval, decisions))
+  })
+}
+
 test "each decision is kept, with who made it and the numbers as they were" {
   with_server(() => {
     team = add_team()

@@ -111,3 +111,38 @@ test "an approval can't slip past a load that rises at the same time" {
     expect [(200, "suspended"), (409, "refused")].has((approval, team.status(id)))
   })
 }
+
+test "an approval can't slip past a unit that breaks or leaves the hall at the same time" {
+  set_time_limit(5m)
+  change = each(`{"is_in_service":false}`, `{"serves":[]}`)
+  with_server(() => {
+    team = add_team()
+    site = team.add_site("A", 900)
+    id = team.request(site.chillers[0], 10, 12)
+    path = "/units/{site.chillers[1]}"
+    (approval, changed) = simulate(only: [], () => {
+      tasks.all(() => team.approve(id).status(), () => team.engineer.patch(path, change).status())
+    })
+
+    expect changed == 200
+    expect [(200, "suspended"), (409, "refused")].has((approval, team.status(id)))
+  })
+}
+
+test "two changes at once suspend a permit that would have survived either" {
+  set_time_limit(5m)
+  with_server(() => {
+    team = add_team()
+    site = team.add_site("A", 400)
+    id = team.add_approved(site.chillers[0], 10, 12)
+    (raised, broken) = simulate(only: [], () => {
+      tasks.all(
+        () => team.set_load(site.hall, 900),
+        () => team.engineer.patch("/units/{site.chillers[1]}", `{"is_in_service":false}`),
+      )
+    })
+
+    expect raised.int_at("permits.suspended.size") + broken.int_at("permits.suspended.size") == 1
+    expect team.status(id) == "suspended"
+  })
+}

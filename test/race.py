@@ -29,6 +29,13 @@ def approvals(team, permits):
     return [lambda permit=permit: team.approve(permit, copy=permit % 2) for permit in permits]
 
 
+def breakdowns(team, units):
+    def report(unit):
+        return call(team.engineer, "PATCH", f"/units/{unit}", {"is_in_service": False}, unit % 2)[0]
+
+    return [lambda unit=unit: report(unit) for unit in units]
+
+
 def count_approved(team, permits):
     shown = [ok(team.supervisor, "GET", f"/permits/{permit}") for permit in permits]
     return sum(permit["status"] == "approved" for permit in shown)
@@ -47,4 +54,11 @@ with servers(2):
         raise_load = lambda: call(team.engineer, "PATCH", f"/halls/{hall}", {"load_kw": 950})[0]
         *statuses, changed = at_once(approvals(team, permits) + [raise_load])
         assert changed == 200 and set(statuses) == {200, 409}, (changed, statuses)
+        assert count_approved(team, permits) == 1
+
+        # So do two broken chillers, whose own permits stay pending.
+        hall, permits = overlapping_requests(team, f"Breaking {turn}")
+        units = [ok(team.engineer, "GET", f"/permits/{permit}")["unit_id"] for permit in permits[:2]]
+        *statuses, first, second = at_once(approvals(team, permits[2:]) + breakdowns(team, units))
+        assert (first, second) == (200, 200) and set(statuses) == {200, 409}, (first, second, statuses)
         assert count_approved(team, permits) == 1
