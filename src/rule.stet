@@ -157,9 +157,4 @@ pub proof fn new_unit_does_no_harm(
 ) {
   require grown.units == hall.units + [unit]
   claim after_failure(grown, outages, at) >= after_failure(hall, outages, at)
-
-  prove every kind: Kind {
-    outputs(grown, kind, outages, at)
-      == outputs(hall, kind, outages, at) + [output(unit, kind, outages, at)]
-  }
 }

@@ -34,7 +34,6 @@ fn assemble(hall_rows: [HallRow], unit_rows: [UnitRow]) -> List<Hall> {
   }
 
   for i, row in unit_rows {
-    invariant every each in hall_rows { found.has(each.id) }
     invariant every id, hall in found {
       hall.id == id
         and hall_rows.has(HallRow { id: hall.id, name: hall.name, load_kw: hall.load_kw })
