@@ -52,13 +52,35 @@ A list has up to 100 `items`. Pass its `next` as `?after=` for more. A write tha
 The change is always saved, since it's a fact. In the same transaction, approved permits that haven't begun are checked again in the order they were approved. One that no longer passes is **suspended** until a supervisor approves it again. Work that's under way stays approved, since its unit is already offline, and is reported as **at risk** if a hall is now short. The reply to the `PATCH` lists both kinds.
 
 ## How it's checked
-**Proved,** for the halls, units and permits that were read from the database (the rule is in src/rule.stet):
-- The check finds no shortfall exactly when every hall that the unit serves stays above its load after the worst single failure, at every instant of the window. Whichever unit fails, the rest then still carry the load, and earlier approvals stay safe.
-- Each shortfall names such a hall, a time in the window, and the true amount at that time.
-- A permit is only saved as approved after that check has passed for it, in the same transaction.
-- After a change, work that has begun is kept, every other approval is either kept or named for suspension, and those that are kept pass the rule in the halls that were checked.
-- The spare cooling that's worked out for a hall is its true least in the period.
+The numbers are those of the rules in NOTES.md. src/rule.stet states the cooling rule, and the top of src/main.stet has the claims that bind every route, including any that's added later.
 
-**Kept by the database:** approvals and changes run as serializable transactions, so simultaneous ones can't slip past the rule together. A permit's status matches its latest decision, and a decision can't be changed or deleted.
+### Proved
+- **Approving (1, 6).** On every route, a permit is saved as approved only if each hall that its unit serves stays above its load after the worst single failure, at every instant of the window. It's saved as refused only if one doesn't. That goes by the halls and the approved work that were read for this permit in the same transaction, and since any other decision there. Whichever unit fails, the rest then still carry the load, and earlier approvals stay safe.
+- **Refusing (6).** A saved refusal names every short hall and no other, with a time at which it's at its worst and the true amount then. The approve route answers with the verdict and the shortfalls that it saved.
+- **Changing a load or a unit (3).** `PATCH /halls` and `PATCH /units` only succeed after they've checked again each hall that they touch, for all future times, and saved every suspension that was found. The compiler refuses any other handler that takes the equipment tables for writing, apart from the two that add a hall or a unit. Adding a unit never lowers a hall's cooling.
+- **Suspending (3, 4).** The approvals that are kept and haven't begun pass the rule in those halls. On every route, one is suspended only if it hasn't begun, and is unsafe beside work that's kept and that has begun or comes before it in line. A change that leaves them all safe suspends none. Work under way is listed as at risk exactly when the rest of it is unsafe in those halls.
+- **A permit's life (4).** On every route, only a permit that's pending, refused or suspended, and isn't over, can be approved. Approved work can be canceled only before it starts, and finished only while it's under way.
+- **A permit's page** has the true shortfalls of its whole window if it's waiting, of what's left if it's under way, and otherwise none.
+- **The report (7)** has every hall that was read, least spare cooling first, each with its true least in the period. Any route that calls `outlook.ranking` has to pass it the approved work that was read for those halls and that period.
 
-**Only tested:** reading the right rows and choosing the halls to check again, saving suspensions, that no more is suspended than need be, that a refusal lists every short hall at its worst time, the report's order and causes, roles, canceling and finishing, and the JSON. The tests compare random days with a plain model, race two real copies of the server, and run a campus of 1,000 halls, where the slowest request takes under 2 s.
+### Where the proofs stop
+- **At the SQL.** The proofs know which reads and writes were called, and that the halls and outages are just the rows that came back. That each statement asks for the right rows, in the right order, or writes the right ones, is only tested.
+- **At the clock.** "Has begun" goes by the server's clock as it's read during the transaction. Work that starts in the moment between then and the commit can still be suspended or canceled.
+- **At the reply's value.** Writing it as JSON is only tested.
+- **At the lists in src/main.stet.** A handler that's added to one of the `except` lists needs a claim of its own, and so would a new function in src/access.stet that hands out a table for writing.
+
+### Checked by the database, at each commit
+- Transactions are serializable, so simultaneous approvals and changes can't slip past the rule together (2). package.stet rules out the library's weaker levels.
+- A permit's status matches its latest decision and follows its life, so a canceled or finished one never comes back. Its unit, window and technician never change.
+- Only a technician's account can request, a supervisor's approve or refuse, and an engineer's suspend. A permit is closed by its own technician or a supervisor, and a role never changes (5).
+- A refusal or a suspension has at least one shortfall, and a decision or a shortfall can't be changed or deleted (6).
+
+The database doesn't check the cooling rule itself, so another program that writes to it could break that.
+
+### Only tested
+Besides the SQL and the JSON: races, tokens and who may call each route, that the line is in the order of latest approval, that a time is the *first* of a hall's worst, and the report's period, causes and `spare_without_permits_kw`.
+- In every scene, the test database works the cooling rule out again in SQL at each commit (src/audit.tests).
+- Two searches find the routes by themselves. One sends generated requests under that audit, and the other looks for a role that can do another's job, or a reply that shows a token's hash.
+- Random days are compared with a plain model that fails each unit in turn.
+- Races run in scenes, which try only about a dozen orders each, and between two real copies of the server.
+- A campus of 1,000 halls runs through the built server, where the slowest request takes under 2 s.
