@@ -65,13 +65,14 @@ The numbers are those of the rules in NOTES.md. src/rule.stet states the cooling
 
 ### Where the proofs stop
 - **At the SQL.** The proofs know which reads and writes were called, and that the halls and outages are just the rows that came back. That each statement asks for the right rows, in the right order, or writes the right ones, is only tested.
-- **At the clock.** "Has begun" goes by the server's clock as it's read during the transaction. Work that starts in the moment between then and the commit can still be suspended or canceled.
+- **At the clock.** In the proofs, "has begun" goes by the server's clock as it's read during the transaction. The database looks again as the commit begins, so only work that starts during the commit itself can still be suspended or canceled.
 - **At the reply's value.** Writing it as JSON is only tested.
 - **At the lists in src/main.stet.** A handler that's added to one of the `except` lists needs a claim of its own, and so would a new function in src/access.stet that hands out a table for writing.
 
 ### Checked by the database, at each commit
 - Transactions are serializable, so simultaneous approvals and changes can't slip past the rule together (2). package.stet rules out the library's weaker levels.
 - A permit's status matches its latest decision and follows its life, so a canceled or finished one never comes back. Its unit, window and technician never change.
+- Approved work isn't suspended or canceled once its start has passed on the database's clock (4). A request that's overtaken by that start is run again, and finds the work under way.
 - Only a technician's account can request, a supervisor's approve or refuse, and an engineer's suspend. A permit is closed by its own technician or a supervisor, and a role never changes (5).
 - A refusal or a suspension has at least one shortfall, and a decision or a shortfall can't be changed or deleted (6).
 

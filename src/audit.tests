@@ -36,10 +36,10 @@ const approvals_are_safe: Sql = """
     for each row when (new.outcome = 'approved') execute function audit_approval()
   """
 
-// now() is when the transaction began, and the server reads its own clock a moment later.
+// Work that has begun by the commit may be unsafe, since it's too late to suspend it.
 const work_ahead_is_safe: Sql = """
   create function audit_plant() returns trigger language plpgsql as $$ begin
-    if exists (select 1 from unsafe_permit where starts_at > now() + interval '1 second') then
+    if exists (select 1 from unsafe_permit where starts_at > clock_timestamp()) then
       raise 'a change left an unsafe permit approved';
     end if;
     return null;

@@ -63,7 +63,7 @@ test "an approval that stands when its work starts is never withdrawn, and the c
   with_server(() => {
     team = add_team()
     var outcomes = Set<Bool>()
-    for turn in 1..=16 {
+    for turn in 1..=22 {
       site = team.add_site("Hall {turn}", 900)
       start = Clock.now() + 200ms * turn
       id = add_approved_at(team, site.chillers[0], start)

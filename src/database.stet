@@ -160,5 +160,23 @@ pub Migrations is db.Schema {
           = exists (select 1 from shortfall where decision_id = new.id)
         """,
     ).ignorable(),
+    // A handler reads the clock some time before it commits, and work may start in between. This
+    // looks again at the commit. It reports a conflict, which db_rules can't, so that the
+    // transaction is run again and finds the work under way.
+    db.step(
+      "begun_work_stays_approved",
+      """
+        create function check_work_is_ahead() returns trigger language plpgsql as $$ begin
+          if old.starts_at <= clock_timestamp() then
+            raise serialization_failure using message = 'the work of that permit has begun';
+          end if;
+          return null;
+        end $$;
+        create constraint trigger begun_work_stays_approved after update on permit
+          initially deferred for each row
+          when (old.status = 'approved' and new.status in ('suspended', 'canceled'))
+          execute function check_work_is_ahead()
+        """,
+    ).ignorable(),
   ]
 }

@@ -64,6 +64,15 @@ test "the database keeps a permit to its life" {
   })
 }
 
+test "the database lets work that has begun be finished, and not suspended or canceled" {
+  with_server(() => {
+    team = add_team()
+    id = team.add_approved(team.add_site("A", 900).chillers[0], 9, 12)
+    expect not try_outcome(id, "suspended") and not try_outcome(id, "canceled")
+    expect try_outcome(id, "finished")
+  })
+}
+
 test "the database takes a decision only from someone whose job it is" {
   with_server(() => {
     team = add_team()
