@@ -1,6 +1,6 @@
 import keys
 import tasks
-import server/scenarios { move_clock }
+import server/scenarios { move_clock, set_peer }
 import ./scenes { add_team, test_keys, time_at, with_server }
 
 with scenarios
@@ -144,5 +144,31 @@ test "two changes at once suspend a permit that would have survived either" {
 
     expect raised.int_at("permits.suspended.size") + broken.int_at("permits.suspended.size") == 1
     expect team.status(id) == "suspended"
+  })
+}
+
+// A slow database stands in for a large schedule. Each suspension takes three statements, so the
+// recheck takes about 8 s for 10 permits, and 45 s for 70.
+test "a change is saved even if its recheck is slow, or approvals keep arriving meanwhile" {
+  set_time_limit(5m)
+  (path, change) = each(("/halls/1", `{"load_kw":1100}`), ("/units/2", `{"is_in_service":false}`))
+  (permit_count, rival_count) = each((10, 60), (70, 0))
+  with_server(() => {
+    team = add_team()
+    site = team.add_site("A", 900)
+    for n in 0..permit_count { _ = team.add_approved(site.chillers[0], 10 + n, 11 + n) }
+    rivals = List.filled_by(rival_count, n => team.request(site.pumps[0], 100 + n, 101 + n))
+
+    set_peer("sql", :slow(200ms))
+    (reply, _) = tasks.all(
+      () => team.engineer.with_timeout(10m).patch(path, change),
+      () => {
+        for id in rivals { expect team.approve(id).status() == 200 }
+      },
+    )
+
+    set_peer("sql", :ok)
+    expect reply.status() == 200 and reply.int_at("permits.suspended.size") == permit_count
+    expect team.supervisor.get("/permits?status=suspended").int_at("items.size") == permit_count
   })
 }
