@@ -3,6 +3,7 @@
 import json { Json }
 import time
 import server/db { Tx }
+import server/http
 import ./access { Engineer }
 import ./database { Time }
 import ./history
@@ -10,6 +11,14 @@ import ./plant { Hall, Outage, Window }
 import ./recheck { Finding }
 import ./rule { is_during }
 import ./survey
+
+// The longest that any request computes between two statements. It's the most that a route may
+// have.
+pub const max_cpu = 60s
+
+// For a route that calls `settle`. If it gave up, a broken unit would still be counted as running,
+// and a retry would do no better. So it gets much longer than the others.
+pub const limits = http.Options { cpu: max_cpu, time_limit: 5m }
 
 pub data Fallout is Json { suspended: List<Finding>, at_risk: List<Finding> }
 

@@ -16,7 +16,7 @@ pub fn add_routes(edit router: http.Router<Text>) {
   router.change("POST /halls", add_hall)
   router.read("GET /halls", list_halls)
   router.read("GET /halls/:id", show_hall)
-  router.change("PATCH /halls/:id", change_hall)
+  router.with(fallout.limits, group => group.change("PATCH /halls/:id", change_hall))
 }
 
 data HallFields is Json, Row { name: Name, load_kw: Load }

@@ -115,6 +115,13 @@ fn main() {
   // Transactions behave as if they ran one at a time, across all copies of the server. So what a
   // handler has checked is still true when it commits.
   var opened = db.open_from_settings(db.all_serializable())
+
+  // A transaction is idle while its request computes, so the database has to wait at least as long.
+  opened.idle_transaction_timeout = fallout.max_cpu
+
+  // A recheck that keeps conflicting with approvals has them wait for it, but only if it fits in
+  // this time. A write waits for half of its 30 s at most, so there's no use in more.
+  opened.max_write_pause = 15s
   opened.migrate<database.Migrations>()
 
   // Up to four cores serve requests. They share what's created above, and the database's

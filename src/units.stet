@@ -16,7 +16,7 @@ pub fn add_routes(edit router: http.Router<Text>) {
   router.change("POST /units", add_unit)
   router.query("GET /units", list_units)
   router.query("GET /units/:id", show_unit)
-  router.change("PATCH /units/:id", change_unit)
+  router.with(fallout.limits, group => group.change("PATCH /units/:id", change_unit))
 }
 
 data Supply is Json, Row { hall_id: Int, capacity_kw: Capacity }
