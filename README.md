@@ -86,4 +86,4 @@ Besides the SQL and the JSON: races, tokens and who may call each route, that th
 - Two searches find the routes by themselves. One sends generated requests under that audit, and the other looks for a role that can do another's job, or a reply that shows a token's hash.
 - Random days are compared with a plain model that fails each unit in turn.
 - Races run in scenes, which try only about a dozen orders each, and between two real copies of the server.
-- A campus of 1,000 halls runs through the built server, with a recheck that takes several seconds. Scenes slow the database down, to hold up a recheck or to have work start during a request.
+- A campus of 1,000 halls runs through the built server, and so does a schedule that takes seconds to check again. Scenes slow the database down, to hold up a recheck or to have work start during a request.

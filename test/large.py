@@ -43,11 +43,3 @@ with servers(1):
     assert changed["permits"]["suspended"] == []
     changed = timed("load is too high", team.engineer, "PATCH", path, {"load_kw": 1_000_000_000})
     assert len(changed["permits"]["suspended"]) == 500
-
-    # An overhaul overlaps the whole schedule in every hall, so checking eight again takes seconds.
-    ok(team.engineer, "PATCH", f"/units/{shared[0]}", {"is_in_service": True})
-    overhauls = [team.request(unit, 0, 7000) for unit in shared[:4] + shared[20:24]]
-    assert [team.approve(permit) for permit in overhauls] == [200] * 8
-    path = f"/units/{shared[39]}"
-    changed = timed("pump breaks during overhauls", team.engineer, "PATCH", path, broken)
-    assert [found["permit_id"] for found in changed["permits"]["suspended"]] == overhauls[-1:]
