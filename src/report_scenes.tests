@@ -44,3 +44,15 @@ test "the report leaves out the past, and refuses an empty period" {
     expect supervisor.get("/spare-cooling?starts_at=monday").status() == 400
   })
 }
+
+test "a week that has begun still ends seven days after its start" {
+  with_server(() => {
+    team = add_team()
+    _ = team.add_approved(team.add_site("A", 900).chillers[0], 24 * 5, 24 * 6)
+
+    this_week = team.supervisor.get("/spare-cooling?starts_at={time_at(-24 * 3)}")
+    expect this_week.int_at("halls.0.spare_kw") == 600 and this_week.json_at("permits") == "[]"
+    expect this_week.text_at("ends_at") == time_at(24 * 4)
+    expect team.supervisor.get("/spare-cooling?starts_at={time_at(-24 * 7)}").status() == 400
+  })
+}
