@@ -9,6 +9,7 @@ import ./database { Time }
 import ./outlook { Spare }
 import ./permit { Permit }
 import ./plant { Window }
+import ./rule { is_during }
 import ./survey
 
 pub fn add_routes(edit router: http.Router<Text>) {
@@ -19,8 +20,21 @@ const week = 24h * 7
 
 data Period is http.Query { starts_at: Time? = none, ends_at: Time? = none }
 
+// Unless it says otherwise, a period starts now and lasts seven days.
+spec fn is_asked_about(at: Moment, period: Period, now: Moment) -> Bool {
+  start = period.starts_at else now
+  at >= start and if period.ends_at is some(end) { at < end } else { at - start < 168h }
+}
+
 // The records say how the plant is now, and not how it was, so the past is left out.
 fn Period.window(self, now: Moment) -> Window {
+  // It has just those moments of the period that are still to come.
+  claim if succeeds {
+    every at: Moment {
+      is_during(at, result) == (is_asked_about(at, self, now) and at >= now)
+    }
+  }
+
   starts_at = max(@starts_at else now, now)
   ends_at = error.check_field(
     "ends_at",
