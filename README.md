@@ -42,7 +42,7 @@ Every route takes a bearer token, apart from `GET /healthz`. Heat is in whole kW
 | `POST /permits/:id/approve` | supervisor | Approves it, or refuses with 409 and `shortfalls`: each short hall, its worst time, and the kW it lacks |
 | `POST /permits/:id/cancel` | its technician, or a supervisor | Withdraws or turns down a permit whose work hasn't begun |
 | `POST /permits/:id/finish` | its technician, or a supervisor | Says that the unit is running again, before the window ends |
-| `GET /spare-cooling` | supervisor | Lists the halls, least spare cooling first, with the permits that cause it. It covers the next seven days, or `?starts_at=&ends_at=` |
+| `GET /spare-cooling` | supervisor | Lists the halls, least spare cooling first, with the permits that cause it. It covers the next seven days, or those from `?starts_at=`, or up to `ends_at` |
 | `GET /halls`, `/units`, `/permits`, each also with `/:id` | any role | Units filter by `hall_id`, and permits by `status`, `unit_id` and `requested_by`. A single permit has its `shortfalls` as they are now |
 | `GET /permits/:id/decisions` | any role | Lists who decided what, when and why |
 
@@ -63,7 +63,7 @@ The numbers are those of the rules in NOTES.md. src/rule.stet states the cooling
 - **Suspending (3, 4).** The approvals that are kept and haven't begun pass the rule in those halls. On every route, one is suspended only if it hasn't begun, and is unsafe beside work that's kept and that has begun or comes before it in line. A change that leaves them all safe suspends none. Work under way is listed as at risk exactly when the rest of it is unsafe in those halls.
 - **A permit's life (4).** On every route, only a permit that's pending, refused or suspended, and isn't over, can be approved. Approved work can be canceled only before it starts, and finished only while it's under way.
 - **A permit's page** has the true shortfalls of its whole window if it's waiting, of what's left if it's under way, and otherwise none.
-- **The report (7)** has every hall that was read, least spare cooling first, each with its true least in the period. Any route that calls `outlook.ranking` has to pass it the approved work that was read for those halls and that period.
+- **The report (7)** has every hall that was read, least spare cooling first, each with its true least in the period. That period is just what's left of the one asked for. Any route that calls `outlook.ranking` has to pass it the approved work that was read for those halls and that period.
 
 ### Where the proofs stop
 - **At the SQL.** The proofs know which reads and writes were called, and that the halls and outages are just the rows that came back. That each statement asks for the right rows, in the right order, or writes the right ones, is only tested.
@@ -81,7 +81,7 @@ The numbers are those of the rules in NOTES.md. src/rule.stet states the cooling
 The database doesn't check the cooling rule itself, so another program that writes to it could break that.
 
 ### Only tested
-Besides the SQL and the JSON: races, tokens and who may call each route, that the line is in the order of latest approval, that a time is the *first* of a hall's worst, and the report's period, causes and `spare_without_permits_kw`.
+Besides the SQL and the JSON: races, tokens and who may call each route, that the line is in the order of latest approval, that a time is the *first* of a hall's worst, and the report's causes and `spare_without_permits_kw`.
 - In every scene, the test database works the cooling rule out again in SQL at each commit (src/audit.tests).
 - Two searches find the routes by themselves. One sends generated requests under that audit, and the other looks for a role that can do another's job, or a reply that shows a token's hash.
 - Random days are compared with a plain model that fails each unit in turn.

@@ -35,10 +35,11 @@ fn Period.window(self, now: Moment) -> Window {
     }
   }
 
-  starts_at = max(@starts_at else now, now)
+  asked_start = @starts_at else now
+  starts_at = max(asked_start, now)
   ends_at = error.check_field(
     "ends_at",
-    Time.of(@ends_at else (starts_at + week)),
+    Time.of(@ends_at else (asked_start + week)),
     "must be before the year 10000",
   )
   if ends_at <= starts_at {
@@ -60,10 +61,11 @@ data Report is Json {
 }
 
 fn spare_cooling(_: Supervisor, edit tx: Tx, period: Period) -> Report {
-  // The reply ranks every hall that was read, over the period that it names.
+  // The reply ranks every hall that was read, over the period that was asked for, and names that.
   claim if succeeds {
     any outlook.ranking(halls, approved, window) returned _ {
-      survey.all_halls returned halls
+      (any Clock.now returned now { Period.window(period, now) returned window })
+        and survey.all_halls returned halls
         and survey.were_approved_for(halls, window, approved)
         and window.starts_at == result.starts_at
         and window.ends_at == result.ends_at
