@@ -51,7 +51,7 @@ A list has up to 100 `items`. Pass its `next` as `?after=` for more. A write tha
 ## When a load or a unit changes
 The change is saved whatever it does to the permits, since it's a fact. In the same transaction, approved permits that haven't begun are checked again in the order they were approved. One that no longer passes is **suspended** until a supervisor approves it again. Work that's under way stays approved, since its unit is already offline, and is reported as **at risk** if a hall is now short. The reply to the `PATCH` lists both kinds.
 
-The recheck is given a minute of computing and five minutes in all, and may have other writes wait for up to 15 s. If that isn't enough, the reply is a 5xx, and the change has to be sent again. For scale, it takes about 4 s to check 2,000 permits and six year-long overhauls in 50 halls that share every unit, and about 8 s to suspend as many.
+The recheck is given a minute of computing and five minutes in all, and may have other writes wait for up to 15 s. If that isn't enough, or it still keeps conflicting with them, the reply is a 5xx, and the change has to be sent again. For scale, it takes about 4 s to check 2,000 permits and six year-long overhauls in 50 halls that share every unit, and about 8 s to suspend as many.
 
 ## How it's checked
 The numbers are those of the rules in NOTES.md. src/rule.stet states the cooling rule, and the top of src/main.stet has the claims that bind every route, including any that's added later.
@@ -68,6 +68,7 @@ The numbers are those of the rules in NOTES.md. src/rule.stet states the cooling
 ### Where the proofs stop
 - **At the SQL.** The proofs know which reads and writes were called, and that the halls and outages are just the rows that came back. That each statement asks for the right rows, in the right order, or writes the right ones, is only tested.
 - **At the clock.** In the proofs, "has begun" goes by the server's clock as it's read during the transaction. The database looks again as the commit begins, so only work that starts during the commit itself can still be suspended or canceled.
+- **At success.** The proofs say what may be saved, and not that a request gets that far within its limits.
 - **At the reply's value.** Writing it as JSON is only tested.
 - **At the lists in src/main.stet.** A handler that's added to one of the `except` lists needs a claim of its own, and so would a new function in src/access.stet that hands out a table for writing.
 
@@ -81,7 +82,7 @@ The numbers are those of the rules in NOTES.md. src/rule.stet states the cooling
 The database doesn't check the cooling rule itself, so another program that writes to it could break that.
 
 ### Only tested
-Besides the SQL and the JSON: races, tokens and who may call each route, that the line is in the order of latest approval, that a time is the *first* of a hall's worst, and the report's causes and `spare_without_permits_kw`.
+Besides the SQL and the JSON: races, tokens and who may call each route, that the line is in the order of latest approval, that a time is the *first* of a hall's worst, that a suspension's amounts count all the work ahead of it, and the report's causes and `spare_without_permits_kw`.
 - In every scene, the test database works the cooling rule out again in SQL at each commit (src/audit.tests).
 - Two searches find the routes by themselves. One sends generated requests under that audit, and the other looks for a role that can do another's job, or a reply that shows a token's hash.
 - Random days are compared with a plain model that fails each unit in turn.
