@@ -33,4 +33,5 @@
 - The report names a permit as a cause if it has a unit of the limiting kind offline at any of the hall's worst moments. It names none for a hall that's as low without permits, and leaves out the part of a period that has passed. A period that's wholly past is refused.
 - Halls, units, permits and accounts are never deleted. To retire a unit, have it serve no hall.
 - An account has one role, which never changes. An admin manages accounts and can read the records, but has no other role's rights.
+- Revoking or replacing a token doesn't stop a write that's already running, or one that was sent in the few seconds before.
 - Loads and capacities go up to 1,000,000,000 kW, names up to 100 characters and a permit's `work` up to 2,000. Halls' names are unique, and so are units'.

@@ -1,5 +1,6 @@
 import keys
-import server/scenarios { anonymous }
+import tasks
+import server/scenarios { anonymous, wait }
 import ./scenes { add_account, admin, test_keys, with_server, with_token }
 
 with scenarios
@@ -30,6 +31,23 @@ test "a token stops working once it's replaced or revoked" {
     expect admin().delete("/accounts/2/token").status() == 204
     expect renewed.get("/accounts").status() == 401
     expect admin().delete("/accounts/3/token").status() == 404
+  })
+}
+
+test "an admin whose token is revoked can't get a new account by a request that they held open" {
+  with_server(() => {
+    ada = add_account("Ada", "admin")
+    (held, _) = tasks.all(
+      () => ada.with_slow_body(10s).post("/accounts", `{"name":"Ada again","role":"admin"}`),
+      () => {
+        wait(1s)
+        expect admin().delete("/accounts/2/token").status() == 204
+      },
+    )
+
+    // The library signs a caller in again after a slow body, and this is how it refuses one.
+    expect held.status() == 503
+    expect admin().get("/accounts").int_at("items.size") == 2
   })
 }
 
