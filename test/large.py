@@ -1,16 +1,6 @@
 #!/usr/bin/env python3
 """Runs a large campus, and a hall with a crowd of overlapping permits, through the built server."""
-import time
-
-from service import Team, ok, servers
-
-
-def timed(label, token, method, path, body=None):
-    start = time.monotonic()
-    reply = ok(token, method, path, body)
-    print(f"{label}: {time.monotonic() - start:.2f} s")
-    return reply
-
+from service import Team, ok, servers, timed
 
 with servers(1):
     team = Team()

@@ -29,6 +29,13 @@ def ok(token, method, path, body=None):
     return reply
 
 
+def timed(label, token, method, path, body=None):
+    start = time.monotonic()
+    reply = ok(token, method, path, body)
+    print(f"{label}: {time.monotonic() - start:.2f} s")
+    return reply
+
+
 def wait_until_up(copy):
     for _ in range(300):
         with contextlib.suppress(ConnectionError):

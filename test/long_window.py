@@ -1,0 +1,25 @@
+#!/usr/bin/env python3
+"""Asks about one window that spans years of other work."""
+from service import Team, servers, timed
+
+with servers(1):
+    team = Team()
+    halls = [team.add_hall(f"Hall {n}", 400) for n in range(500)]
+    team.add_units(2, "pump", 5000, halls)
+    chillers = team.add_units(3, "chiller", 500, halls)
+
+    # This one's work is approved before it serves the halls, which is much quicker.
+    [busy] = team.add_units(1, "chiller", 500, [])
+    daily = [team.request(busy, n * 1440, n * 1440 + 60) for n in range(3000)]
+    assert [team.approve(permit) for permit in daily] == [200] * 3000
+    serves = [{"hall_id": hall, "capacity_kw": 500} for hall in halls]
+    changed = timed("recheck", team.engineer, "PATCH", f"/units/{busy}", {"serves": serves})
+    assert changed["permits"]["suspended"] == []
+
+    overhaul = team.request(chillers[0], 0, 3000 * 1440)
+    assert timed("page", team.technician, "GET", f"/permits/{overhaul}")["shortfalls"] == []
+    timed("approval", team.supervisor, "POST", f"/permits/{overhaul}/approve")
+
+    report = timed("report", team.supervisor, "GET", "/spare-cooling?ends_at=9999-01-01T00:00:00Z")
+    assert [hall["spare_kw"] for hall in report["halls"]] == [100] * 500
+    assert all(hall["permit_ids"] == daily + [overhaul] for hall in report["halls"])
