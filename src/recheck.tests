@@ -1,3 +1,4 @@
+import tasks
 import ./samples { hall_with, hour, outage }
 
 fn ids(findings: [Finding]) -> List<Int> { findings.map(finding => finding.permit_id) }
@@ -26,4 +27,14 @@ test "work under way is at risk only for what's still to come" {
   expect ids(at_risk(five_chillers(1000), approved, hour(3))) == [1, 2]
   expect at_risk(five_chillers(1000), approved, hour(3))[0].shortfalls[0].at == hour(3)
   expect ids(at_risk(five_chillers(1000), approved, hour(4))) == []
+}
+
+test "a review doesn't go over every pair of permits again for each hall" {
+  halls = List.filled_by(200, id => Hall { ..hall_with(400, [500, 500, 500], [900, 900]), id })
+  approved = List.filled_by(3000, n => outage(n, 1, 1 + n, 2 + n))
+  found = tasks.isolated(limits: tasks.Limits { cpu: :total(1s) }, () => {
+    review(halls, approved, hour(0))
+  })
+
+  expect found.kept == approved
 }
