@@ -51,7 +51,9 @@ A list has up to 100 `items`. Pass its `next` as `?after=` for more. A write tha
 ## When a load or a unit changes
 The change is saved whatever it does to the permits, since it's a fact. In the same transaction, approved permits that haven't begun are checked again in the order they were approved. One that no longer passes is **suspended** until a supervisor approves it again. Work that's under way stays approved, since its unit is already offline, and is reported as **at risk** if a hall is now short. The reply to the `PATCH` lists both kinds.
 
-The recheck is given a minute of computing and five minutes in all, and may have other writes wait for up to 15 s. If that isn't enough, or it still keeps conflicting with them, the reply is a 5xx, and the change has to be sent again. For scale, it takes about 4 s to check 2,000 permits and six year-long overhauls in 50 halls that share every unit, and about 8 s to suspend as many.
+The recheck is given a minute of computing and five minutes in all, and may have other writes wait for up to 15 s. If that isn't enough, or it still keeps conflicting with them, the reply is a 5xx, and the change has to be sent again. For scale, it takes about 2 s to check 2,000 permits and six year-long overhauls in 100 halls that share every unit, and about 8 s to suspend as many in 50 halls.
+
+Any other request gets 10 s of computing. A permit whose window spans 3,000 others, in each of 500 halls, takes about 1.5 s to show or approve.
 
 ## How it's checked
 The numbers are those of the rules in NOTES.md. src/rule.stet states the cooling rule, and the top of src/main.stet has the claims that bind every route, including any that's added later.
@@ -87,4 +89,4 @@ Besides the SQL and the JSON: races, tokens and who may call each route, that th
 - Two searches find the routes by themselves. One sends generated requests under that audit, and the other looks for a role that can do another's job, or a reply that shows a token's hash.
 - Random days are compared with a plain model that fails each unit in turn.
 - Races run in scenes, which try only about a dozen orders each, and between two real copies of the server.
-- A campus of 1,000 halls runs through the built server, and so does a schedule that takes seconds to check again. Scenes slow the database down, to hold up a recheck or to have work start during a request.
+- A campus of 1,000 halls runs through the built server, and so do a schedule that takes seconds to check again and a window that spans years of other work. Scenes slow the database down, to hold up a recheck or to have work start during a request.

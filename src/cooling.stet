@@ -118,17 +118,37 @@ pub fn turning_points(outages: [Outage], window: Window) -> List<Moment> {
 
   var points: List<Moment> = [window.starts_at]
   for outage in outages {
-    if window.has(outage.window.starts_at) { points.push(outage.window.starts_at) }
-    if window.has(outage.window.ends_at) { points.push(outage.window.ends_at) }
+    if window.surrounds(outage.window.starts_at) { points.push(outage.window.starts_at) }
+    if window.surrounds(outage.window.ends_at) { points.push(outage.window.ends_at) }
   }
 
   points
+}
+
+const few_points = 32
+
+// To look at a turning point takes a pass over the window's outages. So a window that has many is
+// split at the middle one, and each half is left with just the outages that it overlaps.
+pub fn halves_if_busy(window: Window, points: [Moment]) -> (Window, Window)? {
+  claim if result is some((early, late)) {
+    early.starts_at == window.starts_at
+      and early.ends_at == late.starts_at
+      and late.ends_at == window.ends_at
+  }
+
+  if points.size <= few_points { return none }
+
+  // Only one of the points is the window's start, so neither half is empty.
+  middle = points.sorted()[points.size / 2]
+  (Window { ..window, ends_at: middle }, Window { ..window, starts_at: middle })
 }
 
 pub data LowPoint { at: Moment, cooling_kw: Int }
 
 // The first moment in the window at which the hall's cooling is at its least.
 pub fn low_point(hall: Hall, outages: [Outage], window: Window) -> LowPoint {
+  decreases window.ends_at.micros() - window.starts_at.micros()
+  claim terminates
   claim is_during(result.at, window)
     and result.cooling_kw == after_failure(hall, outages, result.at)
   claim every at: Moment {
@@ -137,6 +157,12 @@ pub fn low_point(hall: Hall, outages: [Outage], window: Window) -> LowPoint {
 
   nearby = outages_affecting(hall, outages, window)
   points = turning_points(nearby, window)
+  if halves_if_busy(window, points) is some((early, late)) {
+    // allow(deep-input): each half has about half of the points
+    (first, second) = (low_point(hall, nearby, early), low_point(hall, nearby, late))
+    return if second.cooling_kw < first.cooling_kw { second } else { first }
+  }
+
   var low = LowPoint {
     at: window.starts_at,
     cooling_kw: cooling_kw(hall, nearby, window.starts_at),
@@ -235,8 +261,20 @@ pub fn shortfalls(halls: [Hall], approved: [Outage], wanted: Outage) -> List<Sho
   claim result.is_empty() == is_safe(wanted, halls, approved + [wanted])
   claim are_shortfalls_of(result, wanted, halls, approved + [wanted])
 
-  var outages = copy approved
+  // Most work is at other times, so it's left out once, and not again for each hall.
+  var outages = approved.filter(outage => outage.window.overlaps(wanted.window))
   outages.push(wanted)
+  prove every hall in halls {
+    every at: Moment {
+      if is_during(at, wanted.window) {
+        after_failure(hall, outages, at) == after_failure(hall, approved + [wanted], at)
+      }
+    }
+  } by {
+    if is_during(at, wanted.window) {
+      rule.same_units_same_cooling(hall, outages, at, approved + [wanted], at)
+    }
+  }
 
   var found = List<Shortfall>()
   for hall in halls {

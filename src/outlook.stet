@@ -16,15 +16,26 @@ pub data Spare is Json {
 }
 
 // The permits that hold the hall down to `least_kw`, at any time that it's that low. A permit isn't
-// a cause if the other kind of unit is the limit, or if its unit is out of service anyway.
+// a cause if the other kind of unit is the limit, or if its unit is out of service anyway. One may
+// be listed more than once.
 fn causes(hall: Hall, outages: [Outage], period: Window, least_kw: Int) -> List<Int> {
+  decreases period.ends_at.micros() - period.starts_at.micros()
+  claim terminates
+
+  nearby = cooling.outages_affecting(hall, outages, period)
+  points = cooling.turning_points(nearby, period)
+  if cooling.halves_if_busy(period, points) is some((early, late)) {
+    // allow(deep-input): each half has about half of the points
+    return causes(hall, nearby, early, least_kw) + causes(hall, nearby, late, least_kw)
+  }
+
   var ids = Set<Int>()
   for kind in Kind.all {
-    suspects = outages.filter(outage => {
+    suspects = nearby.filter(outage => {
       hall.units.any(unit => unit.id == outage.unit_id and unit.kind == kind and unit.is_in_service)
     })
 
-    for at in cooling.turning_points(suspects, period) {
+    for at in points {
       if cooling.firm_kw(hall.units, kind, cooling.offline_at(suspects, at)) != least_kw {
         continue
       }
@@ -35,7 +46,7 @@ fn causes(hall: Hall, outages: [Outage], period: Window, least_kw: Int) -> List<
     }
   }
 
-  ids.keys().sorted()
+  ids.keys()
 }
 
 // It has this hall's least spare cooling in the period, and a time at which it's that low.
@@ -77,7 +88,7 @@ fn least_spare(hall: Hall, approved: [Outage], period: Window) -> Spare {
     spare_kw: low.cooling_kw - hall.load_kw,
     spare_without_permits_kw: usual_kw - hall.load_kw,
     permit_ids: if low.cooling_kw < usual_kw {
-      causes(hall, outages, period, low.cooling_kw)
+      Set.of(causes(hall, outages, period, low.cooling_kw)).keys().sorted()
     } else {
       []
     },

@@ -24,6 +24,7 @@ pub data Window { starts_at: Moment, ends_at: Moment } where starts_at < ends_at
 pub data Outage { permit_id: Int, unit_id: Int, window: Window }
 
 pub fn Window.has(self, at: Moment) -> Bool { @starts_at <= at < @ends_at }
+pub fn Window.surrounds(self, at: Moment) -> Bool { @starts_at < at < @ends_at }
 
 pub fn Window.overlaps(self, other: Window) -> Bool {
   @starts_at < other.ends_at and other.starts_at < @ends_at

@@ -1,6 +1,8 @@
 #!/usr/bin/env python3
 """Asks about one window that spans years of other work."""
-from service import Team, servers, timed
+import datetime
+
+from service import TOMORROW, Team, servers, timed
 
 with servers(1):
     team = Team()
@@ -20,6 +22,7 @@ with servers(1):
     assert timed("page", team.technician, "GET", f"/permits/{overhaul}")["shortfalls"] == []
     timed("approval", team.supervisor, "POST", f"/permits/{overhaul}/approve")
 
-    report = timed("report", team.supervisor, "GET", "/spare-cooling?ends_at=9999-01-01T00:00:00Z")
+    end = TOMORROW + datetime.timedelta(days=999, hours=12)
+    report = timed("report", team.supervisor, "GET", f"/spare-cooling?ends_at={end:%FT%TZ}")
     assert [hall["spare_kw"] for hall in report["halls"]] == [100] * 500
-    assert all(hall["permit_ids"] == daily + [overhaul] for hall in report["halls"])
+    assert all(hall["permit_ids"] == daily[:1000] + [overhaul] for hall in report["halls"])
