@@ -61,7 +61,7 @@ The numbers are those of the rules in NOTES.md. src/rule.stet states the cooling
 ### Proved
 - **Approving (1, 6).** On every route, a permit is saved as approved only if each hall that its unit serves stays above its load after the worst single failure, at every instant of the window. It's saved as refused only if one doesn't. That goes by the halls and the approved work that were read for this permit in the same transaction, and since any other decision there. Whichever unit fails, the rest then still carry the load, and earlier approvals stay safe.
 - **Refusing (6).** A saved refusal names every short hall and no other, with a time at which it's at its worst and the true amount then. The approve route answers with the verdict and the shortfalls that it saved.
-- **Changing a load or a unit (3).** `PATCH /halls` and `PATCH /units` only succeed after they've checked again each hall that they touch, for all future times, and saved every suspension that was found. The compiler refuses any other handler that takes the equipment tables for writing, apart from the two that add a hall or a unit. Adding a unit never lowers a hall's cooling.
+- **Changing a load or a unit (3).** `PATCH /halls` and `PATCH /units` only succeed after they've checked again each hall that they touch, for all future times, and saved every suspension that was found. Their replies have what that check found. The compiler refuses any other handler that takes the equipment tables for writing, apart from the two that add a hall or a unit. Adding a unit never lowers a hall's cooling.
 - **Suspending (3, 4).** The approvals that are kept and haven't begun pass the rule in those halls. On every route, one is suspended only if it hasn't begun, and is unsafe beside work that's kept and that has begun or comes before it in line. A change that leaves them all safe suspends none. Work under way is listed as at risk exactly when the rest of it is unsafe in those halls.
 - **A permit's life (4).** On every route, only a permit that's pending, refused or suspended, and isn't over, can be approved. Approved work can be canceled only before it starts, and finished only while it's under way.
 - **A permit's page** has the true shortfalls of its whole window if it's waiting, of what's left if it's under way, and otherwise none.

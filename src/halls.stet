@@ -61,6 +61,9 @@ fn change_hall(
     after write_hall(_, _, written, _) returned _ { fallout.was_settled(written) }
   }
 
+  // The engineer is told what that found.
+  claim if succeeds { fallout.settle returned result.permits }
+
   current = error.found(tx.one<HallFields>("select * from {access.halls()} where id = {id}"))
   new = patch.applied_to(current)
   write_hall(engineer, edit tx, id, new)

@@ -78,7 +78,9 @@ spec fn are_shown_for(shortfalls: [Shortfall], permit: Permit, now: Moment) -> B
 fn show_permit(_: SignedIn<Text>, edit tx: Tx, id: Int) -> PermitNow {
   claim if succeeds {
     any Tx.find<Permit> returned some(permit) {
-      last Clock.now returned now and are_shown_for(result.shortfalls, permit, now)
+      result.permit == Flat(permit)
+        and last Clock.now returned now
+        and are_shown_for(result.shortfalls, permit, now)
     }
   }
 

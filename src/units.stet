@@ -135,6 +135,9 @@ fn change_unit(
     }
   }
 
+  // The engineer is told what that found.
+  claim if succeeds { fallout.settle returned result.permits }
+
   UnitRecord { id: _, name, kind, is_in_service, serves } = find_unit(edit tx, id)
   new = patch.applied_to(UnitFields { name, kind, is_in_service, serves })
   hall_ids = write_unit(engineer, edit tx, id, new)
