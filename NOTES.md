@@ -7,6 +7,7 @@
 - **What if work runs past its window?** The unit is taken to be running again when the window ends. If it isn't, an engineer has to mark it out of service, which checks the other permits again.
 - **Should a technician check in before taking a unit offline?** There's no such step, so work is taken to begin when its window does. A technician who looks early can miss a suspension, and take offline a unit that's counted as running. One who starts late still sees "approved" after a change has made the work unsafe, though the permit's page then has shortfalls. A check-in would close both gaps in rules 3 and 4.
 - **May an admin act as someone else?** An admin can add accounts in any role, and is shown the new token on replacing anyone's. So one admin could request and approve the same permit, under other people's names. Admins are trusted not to.
+- **Should a caller's rate, or a window's length, be limited?** Neither is, since the spec gives no limit and every caller is staff. On a large campus, someone who opens a years-long permit many times at once can still hold up everyone else.
 - **When is "next week"?** It's taken as the seven days from now. A supervisor can name any other period.
 
 ## What must always hold
