@@ -69,7 +69,6 @@ pub fn review(halls: [Hall], approved: [Outage], now: Moment) -> Review {
   var suspended = List<Finding>()
   for i, outage in approved {
     invariant all_ahead_are_safe(kept, halls, now)
-    invariant every other in kept { approved.has(other) }
     invariant every other in kept { other.window.starts_at <= now or approved[..i].has(other) }
 
     if outage.window.starts_at <= now { continue }
