@@ -82,21 +82,24 @@ pub Supervisor is verbs.Caller<Text> {
   }
 }
 
-// Someone who may close permits. A supervisor may close any, and a technician only their own.
-pub check Closer { pub id: Int, is_supervisor: Bool }
+// Someone who may start and close permits: any for a supervisor, and only their own for a
+// technician.
+pub check Operator { pub id: Int, is_supervisor: Bool }
 
-pub Closer is verbs.Caller<Text> {
+pub Operator is verbs.Caller<Text> {
   checks = ["technician or supervisor"]
-  fn admit(take by: SignedIn<Text>, _given: (), edit _tx: NoDatabase) -> Closer {
+  fn admit(take by: SignedIn<Text>, _given: (), edit _tx: NoDatabase) -> Operator {
     is_supervisor = by.role == Int(Role.supervisor)
-    Closer {
+    Operator {
       id: id_in_role(by, if is_supervisor { :supervisor } else { :technician }),
       is_supervisor,
     }
   }
 }
 
-pub fn Closer.may_close(self, requested_by: Int) -> Bool { @is_supervisor or @id == requested_by }
+pub fn Operator.may_act_for(self, requested_by: Int) -> Bool {
+  @is_supervisor or @id == requested_by
+}
 
 // ## Tables
 // Everyone who is signed in may read all but the accounts.

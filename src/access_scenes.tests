@@ -31,6 +31,7 @@ fn calls() -> List<Call> {
     Call { method: "GET", path: "/permits", roles: anyone },
     Call { method: "GET", path: "/permits/1", roles: anyone },
     Call { method: "POST", path: "/permits/1/approve", roles: "supervisor" },
+    Call { method: "POST", path: "/permits/1/start", roles: "technician supervisor" },
     Call { method: "POST", path: "/permits/1/finish", roles: "technician supervisor" },
     Call { method: "POST", path: "/permits/2/cancel", roles: "technician supervisor" },
     Call { method: "GET", path: "/permits/1/decisions", roles: anyone },

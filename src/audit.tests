@@ -5,41 +5,51 @@
 // It's too slow for production. With 1,000 halls, it took one approval from 0.4 s to over 30 s.
 import sql { Sql }
 
-// Cooling only drops when some work starts, so it's enough to look at those times.
-const unsafe_permits: Sql = """
-  create view unsafe_permit as
-  select permit.id, permit.starts_at
-  from permit
-    join supply served on served.unit_id = permit.unit_id
-    join hall on hall.id = served.hall_id
-    join permit step on step.status = 'approved'
-      and step.starts_at >= permit.starts_at and step.starts_at < permit.ends_at
-    cross join (values ('chiller'), ('pump')) as needed (kind)
-  where permit.status = 'approved' and hall.load_kw >= (
-    select coalesce(sum(capacity_kw) - max(capacity_kw), 0)
-    from supply join unit on unit.id = supply.unit_id
-    where supply.hall_id = hall.id and unit.kind = needed.kind and unit.is_in_service
-      and not exists (
-        select 1 from permit work
-        where work.unit_id = unit.id and work.status = 'approved'
-          and work.starts_at <= step.starts_at and step.starts_at < work.ends_at))
+// Whether a hall that the unit serves would be short at some time from `since` to `until`. Cooling
+// only drops when a window opens, so it's enough to look at `since` and at those times.
+const is_unsafe: Sql = """
+  create view held as
+  select unit_id, starts_at, ends_at from permit where status in ('approved', 'started');
+  create function is_unsafe(offline_unit bigint, since timestamptz, until timestamptz)
+  returns boolean language sql as $$ select exists (
+    select 1 from supply served
+      join hall on hall.id = served.hall_id
+      join (select since as at union select starts_at from held) step
+        on since <= step.at and step.at < until
+      cross join (values ('chiller'), ('pump')) as needed (kind)
+    where served.unit_id = offline_unit and hall.load_kw >= (
+      select coalesce(sum(capacity_kw) - max(capacity_kw), 0)
+      from supply join unit on unit.id = supply.unit_id
+      where supply.hall_id = hall.id and unit.kind = needed.kind and unit.is_in_service
+        and not exists (
+          select 1 from held
+          where held.unit_id = unit.id and held.starts_at <= step.at and step.at < held.ends_at)))
+  $$
   """
 
-const approvals_are_safe: Sql = """
-  create function audit_approval() returns trigger language plpgsql as $$ begin
-    if exists (select 1 from unsafe_permit where id = new.permit_id) then
-      raise 'an unsafe permit was approved';
+const grants_are_safe: Sql = """
+  create function audit_grant() returns trigger language plpgsql as $$ begin
+    if exists (
+      select 1 from permit where id = new.permit_id and is_unsafe(
+        unit_id,
+        case new.outcome when 'approved' then starts_at else clock_timestamp() end,
+        ends_at))
+    then
+      raise 'unsafe work was granted';
     end if;
     return null;
   end $$;
   create constraint trigger audit after insert on decision initially deferred
-    for each row when (new.outcome = 'approved') execute function audit_approval()
+    for each row when (new.outcome in ('approved', 'started')) execute function audit_grant()
   """
 
-// Work that has begun by the commit may be unsafe, since it's too late to suspend it.
+// Started work may be unsafe, since it's too late to suspend it.
 const work_ahead_is_safe: Sql = """
   create function audit_plant() returns trigger language plpgsql as $$ begin
-    if exists (select 1 from unsafe_permit where starts_at > clock_timestamp()) then
+    if exists (
+      select 1 from permit where status = 'approved'
+        and is_unsafe(unit_id, greatest(starts_at, clock_timestamp()), ends_at))
+    then
       raise 'a change left an unsafe permit approved';
     end if;
     return null;
@@ -52,4 +62,4 @@ const work_ahead_is_safe: Sql = """
     for each row execute function audit_plant()
   """
 
-pub fn statements() -> List<Sql> { [unsafe_permits, approvals_are_safe, work_ahead_is_safe] }
+pub fn statements() -> List<Sql> { [is_unsafe, grants_are_safe, work_ahead_is_safe] }

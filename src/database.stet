@@ -178,5 +178,79 @@ pub Migrations is db.Schema {
           execute function check_work_is_ahead()
         """,
     ).ignorable(),
+    // An older build would count a started permit's unit as running, so it must not start.
+    db.step(
+      "add_started_status",
+      """
+        alter table permit drop constraint permit_status_check;
+        alter table permit add constraint permit_status_check check (status in (
+          'pending', 'approved', 'refused', 'suspended', 'canceled', 'finished', 'started'));
+        create index started_by_unit on permit (unit_id) where status = 'started';
+        drop trigger begun_work_stays_approved on permit;
+        drop function check_work_is_ahead
+        """,
+    ).block_rollback(),
+    db_rules.drop("status_is_latest_decision"),
+    db_rules.always(
+      "status_follows_decisions",
+      "permit",
+      """
+        status = coalesce(
+          (select outcome from decision
+            where permit_id = permit.id
+              and outcome in ('approved', 'refused', 'suspended', 'canceled', 'finished', 'started')
+            order by id desc limit 1),
+          'pending')
+        """,
+    ),
+    db_rules.drop("permit_follows_its_life"),
+    db_rules.on_update(
+      "permit_follows_its_life_with_starts",
+      "permit",
+      """
+        new.status = old.status or case new.status
+          when 'approved' then old.status in ('pending', 'refused', 'suspended')
+          when 'refused' then old.status in ('pending', 'suspended')
+          when 'canceled' then old.status in ('pending', 'refused', 'suspended', 'approved')
+          when 'suspended' then old.status = 'approved'
+          when 'started' then old.status = 'approved'
+          when 'finished' then old.status = 'started'
+          else false end
+        """,
+    ),
+    db_rules.drop("refusal_has_shortfalls"),
+    db_rules.on_insert(
+      "every_refusal_has_shortfalls",
+      "decision",
+      """
+        (new.outcome like '%refused' or new.outcome = 'suspended')
+          = exists (select 1 from shortfall where decision_id = new.id)
+        """,
+    ),
+    db_rules.drop("decided_in_the_right_role"),
+    // Until now, work was taken to begin with its window. Nobody reported these starts, so they're
+    // in the first admin's name, which the next rule allows for no later one.
+    db.step(
+      "start_open_permits",
+      """
+        with begun as (
+          update permit set status = 'started'
+          where status = 'approved' and starts_at <= now() and now() < ends_at returning id)
+        insert into decision (permit_id, outcome, decided_by) select id, 'started', 1 from begun
+        """,
+    ),
+    db_rules.on_insert(
+      "decided_by_whose_job_it_is",
+      "decision",
+      """
+        case (select role from account where id = new.decided_by)
+          when 'supervisor' then new.outcome in (
+            'approved', 'refused', 'canceled', 'finished', 'started', 'start_refused')
+          when 'engineer' then new.outcome = 'suspended'
+          when 'technician' then new.outcome in ('canceled', 'finished', 'started', 'start_refused')
+            and new.decided_by = (select requested_by from permit where id = new.permit_id)
+          else false end
+        """,
+    ),
   ]
 }

@@ -15,6 +15,7 @@ const engineer = 4
 
 // Saves a decision as history.record does, with or without a shortfall in hall 1.
 fn try_decision(permit_id: Int, outcome: Str, by: Int, has_shortfall: Bool) -> Bool {
+  status = if outcome == "start_refused" { "approved" } else { outcome }
   with db.Pool = db.new_pool(), db.Db = test_db.of_scene() {
     _ = db.execute("""
       with decided as (
@@ -23,7 +24,7 @@ fn try_decision(permit_id: Int, outcome: Str, by: Int, has_shortfall: Bool) -> B
       explained as (
         insert into shortfall select id, 1, 'A', now(), 900, 500, 400 from decided
         where {has_shortfall})
-      update permit set status = {outcome} where id = {permit_id}
+      update permit set status = {status} where id = {permit_id}
       """) catch _ {
       return false
     }
@@ -32,10 +33,12 @@ fn try_decision(permit_id: Int, outcome: Str, by: Int, has_shortfall: Bool) -> B
   true
 }
 
+fn needs_shortfall(outcome: Str) -> Bool { outcome.ends_with("refused") or outcome == "suspended" }
+
 // The same, by the right person and with a shortfall if it needs one.
 fn try_outcome(permit_id: Int, outcome: Str) -> Bool {
   by = if outcome == "suspended" { engineer } else { supervisor }
-  try_decision(permit_id, outcome, by, outcome is "refused" | "suspended")
+  try_decision(permit_id, outcome, by, needs_shortfall(outcome))
 }
 
 test "the database keeps a permit to its life" {
@@ -47,27 +50,29 @@ test "the database keeps a permit to its life" {
     lives: List<(Str, Str)> = [
       ("", "approved refused canceled"),
       ("refused", "approved canceled"),
-      ("approved", "suspended canceled finished"),
+      ("approved", "suspended canceled started start_refused"),
+      ("approved start_refused", "approved suspended canceled started"),
+      ("approved started", "finished"),
       ("approved suspended", "approved refused canceled"),
       ("canceled", ""),
-      ("approved finished", ""),
+      ("approved started finished", ""),
     ]
 
     for (past, allowed) in lives {
-      for outcome in ["pending", "approved", "refused", "suspended", "canceled", "finished"] {
-        if past.ends_with(outcome) { continue }
+      for outcome in "pending approved refused suspended canceled finished started start_refused".words() {
+        if past.words().last() == outcome { continue }
         id = team.request(unit, 10, 12)
         for earlier in past.words() { expect try_outcome(id, earlier) }
-        expect try_outcome(id, outcome) == allowed.contains(outcome)
+        expect try_outcome(id, outcome) == allowed.words().has(outcome)
       }
     }
   })
 }
 
-test "the database lets work that has begun be finished, and not suspended or canceled" {
+test "the database lets started work be finished, and not suspended or canceled" {
   with_server(() => {
     team = add_team()
-    id = team.add_approved(team.add_site("A", 900).chillers[0], 9, 12)
+    id = team.add_started(team.add_site("A", 900).chillers[0], 9, 12)
     expect not try_outcome(id, "suspended") and not try_outcome(id, "canceled")
     expect try_outcome(id, "finished")
   })
@@ -83,15 +88,17 @@ test "the database takes a decision only from someone whose job it is" {
       ("refused", [supervisor]),
       ("suspended", [engineer]),
       ("canceled", [technician, supervisor]),
+      ("started", [technician, supervisor]),
+      ("start_refused", [technician, supervisor]),
       ("finished", [technician, supervisor]),
     ]
 
     for (outcome, allowed) in deciders {
       for by in 1..=5 {
         id = team.request(unit, 10, 12)
-        if outcome is "suspended" | "finished" { expect try_outcome(id, "approved") }
-        has_shortfall = outcome is "refused" | "suspended"
-        expect try_decision(id, outcome, by, has_shortfall) == allowed.has(by)
+        if outcome is not "approved" | "refused" | "canceled" { expect try_outcome(id, "approved") }
+        if outcome == "finished" { expect try_outcome(id, "started") }
+        expect try_decision(id, outcome, by, needs_shortfall(outcome)) == allowed.has(by)
       }
     }
   })
@@ -105,6 +112,8 @@ test "the database wants shortfalls with a refusal or a suspension, and none wit
     expect not try_decision(id, "approved", supervisor, true)
     expect try_decision(id, "approved", supervisor, false)
     expect not try_decision(id, "suspended", engineer, false)
+    expect not try_decision(id, "start_refused", technician, false)
+    expect not try_decision(id, "started", technician, true)
   })
 }
 

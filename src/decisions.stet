@@ -4,28 +4,29 @@ import json { Json }
 import server/db { Page, Tx }
 import server/http { SignedIn }
 import server/verbs { Verbs }
-import ./access { Closer, Supervisor }
+import ./access { Operator, Supervisor }
 import ./cooling { Shortfall }
 import ./database { Paging }
 import ./history { Decision }
-import ./permit { Permit }
+import ./permit { Outcome, Permit }
 import ./survey
 
 pub fn add_routes(edit router: http.Router<Text>) {
   router.change("POST /permits/:id/approve", approve)
+  router.change("POST /permits/:id/start", start)
   router.change("POST /permits/:id/cancel", cancel)
   router.change("POST /permits/:id/finish", finish)
   router.query("GET /permits/:id/decisions", list_decisions)
 }
 
-type Verdict = approved(Permit) | refused(List<Shortfall>)
+type Verdict = granted(Permit) | refused(List<Shortfall>)
 
 data Refusal is Json { error: Text, code: Text, shortfalls: List<Shortfall> }
 
 Verdict is http.Reply {
   fn respond(take self) -> http.Response {
     match take self {
-      :approved(permit) => http.json(200, json.encode(permit))
+      :granted(permit) => http.json(200, json.encode(permit))
       :refused(shortfalls) => {
         error = shortfalls.map(short => short.sentence()).join(" ")
         body = json.encode(Refusal { error, code: "not_enough_cooling", shortfalls })
@@ -35,18 +36,20 @@ Verdict is http.Reply {
   }
 }
 
+// The caller is told what was saved, which is the first of these outcomes or else the second.
+spec fn was_saved(verdict: Verdict, if_granted: Outcome, if_refused: Outcome) -> Bool {
+  any history.record(_, _, outcome, _, shortfalls) returned saved {
+    match verdict {
+      :granted(permit) => outcome == if_granted and permit == saved
+      :refused(reasons) => outcome == if_refused and reasons == shortfalls
+    }
+  }
+}
+
 // The transaction is serializable. So if another changes what this one has read, as by approving
 // an overlapping permit, one of the two is run again and sees what the other did.
 fn approve(supervisor: Supervisor, edit tx: Tx, id: Int) -> Verdict {
-  // The supervisor is told what was saved.
-  claim if succeeds {
-    any history.record(_, _, outcome, _, shortfalls) returned saved {
-      match result {
-        :approved(permit) => outcome is :approved and permit == saved
-        :refused(reasons) => outcome is :refused and reasons == shortfalls
-      }
-    }
-  }
+  claim if succeeds { was_saved(result, :approved, :refused) }
 
   permit = error.found(tx.find<Permit>(access.permits(), id))
   if not permit.awaits_approval(Clock.now()) {
@@ -55,36 +58,58 @@ fn approve(supervisor: Supervisor, edit tx: Tx, id: Int) -> Verdict {
 
   shortfalls = survey.shortfalls(edit tx, permit.outage())
   if shortfalls.is_empty() {
-    return :approved(history.record(edit tx, permit.id, :approved, supervisor.id, []))
+    return :granted(history.record(edit tx, permit.id, :approved, supervisor.id, []))
   }
 
   _ = history.record(edit tx, permit.id, :refused, supervisor.id, shortfalls)
   :refused(shortfalls)
 }
 
-fn find_to_close(closer: Closer, edit tx: Tx, id: Int) -> Permit {
+fn find_for(operator: Operator, edit tx: Tx, id: Int) -> Permit {
   permit = error.found(tx.find<Permit>(access.permits(), id))
-  if not closer.may_close(permit.requested_by) { fail error.forbidden("it's another technician's") }
+  if not operator.may_act_for(permit.requested_by) {
+    fail error.forbidden("it's another technician's")
+  }
+
   permit
 }
 
-fn cancel(closer: Closer, edit tx: Tx, id: Int) -> Permit {
-  permit = find_to_close(closer, edit tx, id)
-  if not permit.may_be_canceled(Clock.now()) {
+// The approval is checked again, since other work may have run late.
+fn start(operator: Operator, edit tx: Tx, id: Int) -> Verdict {
+  claim if succeeds { was_saved(result, :started, :start_refused) }
+
+  permit = find_for(operator, edit tx, id)
+  now = Clock.now()
+  if not permit.may_be_started(now) {
+    fail error.conflict("it isn't approved, or its window isn't open", code: "not_startable")
+  }
+
+  shortfalls = survey.shortfalls(edit tx, permit.outage().remainder(now))
+  if shortfalls.is_empty() {
+    return :granted(history.record(edit tx, permit.id, :started, operator.id, []))
+  }
+
+  _ = history.record(edit tx, permit.id, :start_refused, operator.id, shortfalls)
+  :refused(shortfalls)
+}
+
+fn cancel(operator: Operator, edit tx: Tx, id: Int) -> Permit {
+  permit = find_for(operator, edit tx, id)
+  if not permit.may_be_canceled() {
     fail error.conflict("it's already closed, or its work has begun", code: "not_cancelable")
   }
 
-  history.record(edit tx, permit.id, :canceled, closer.id, [])
+  history.record(edit tx, permit.id, :canceled, operator.id, [])
 }
 
-// The unit is back before the end of its window, so the rest is free for other work.
-fn finish(closer: Closer, edit tx: Tx, id: Int) -> Permit {
-  permit = find_to_close(closer, edit tx, id)
-  if not permit.is_under_way(Clock.now()) {
+// Hands the unit back, however late. Any rest of its window is free for other work.
+fn finish(operator: Operator, edit tx: Tx, id: Int) -> Permit {
+  permit = find_for(operator, edit tx, id)
+  if not permit.is_under_way() {
     fail error.conflict("its work isn't under way", code: "not_under_way")
   }
 
-  history.record(edit tx, permit.id, :finished, closer.id, [])
+  history.record(edit tx, permit.id, :finished, operator.id, [])
 }
 
 fn list_decisions(_: SignedIn<Text>, edit tx: Tx, id: Int, paging: Paging) -> Page<Decision> {

@@ -189,6 +189,7 @@ test "work that's under way holds its unit until it's finished" {
     first = team.add_approved(site.chillers[0], 10, 16)
     second = team.request(site.chillers[1], 12, 14)
     move_clock(2h)
+    expect team.start(first).status() == 200
 
     expect team.supervisor.post("/permits/{first}/cancel", "").text_at("code") == "not_cancelable"
     expect team.approve(second).status() == 409
@@ -200,12 +201,13 @@ test "work that's under way holds its unit until it's finished" {
 test "a finished permit can't come back, though its window is still open" {
   with_server(() => {
     team = add_team()
-    id = team.add_approved(team.add_site("A", 900).chillers[0], 9, 16)
+    id = team.add_started(team.add_site("A", 900).chillers[0], 9, 16)
     expect team.technician.post("/permits/{id}/finish", "").status() == 200
 
     expect team.approve(id).text_at("code") == "not_awaiting_approval"
     expect team.technician.post("/permits/{id}/cancel", "").text_at("code") == "not_cancelable"
     expect team.technician.post("/permits/{id}/finish", "").text_at("code") == "not_under_way"
+    expect team.start(id).text_at("code") == "not_startable"
     expect team.status(id) == "finished"
   })
 }
@@ -214,8 +216,7 @@ test "a permit is closed by its own technician or by a supervisor" {
   with_server(() => {
     team = add_team()
     site = team.add_site("A", 900)
-    (begun, pending) =
-      (team.add_approved(site.pumps[0], 9, 12), team.request(site.pumps[0], 14, 16))
+    (begun, pending) = (team.add_started(site.pumps[0], 9, 12), team.request(site.pumps[0], 14, 16))
 
     for outsider in [add_account("Tess", "technician"), team.engineer] {
       expect outsider.post("/permits/{begun}/finish", "").status() == 403

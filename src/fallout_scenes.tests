@@ -51,15 +51,16 @@ test "a permit that was refused or suspended takes its place in line from its la
   })
 }
 
-test "work under way stays approved, and is reported as at risk" {
+test "started work stays started, and is reported as at risk" {
   with_server(() => {
     team = add_team()
     site = team.add_site("A", 900)
     id = team.add_approved(site.chillers[0], 10, 14)
     move_clock(2h)
+    expect team.start(id).status() == 200
 
     reply = team.set_load(site.hall, 1100)
-    expect reply.int_at("permits.suspended.size") == 0 and team.status(id) == "approved"
+    expect reply.int_at("permits.suspended.size") == 0 and team.status(id) == "started"
     expect reply.int_at("permits.at_risk.0.permit_id") == id
     expect reply.int_at("permits.at_risk.0.shortfalls.0.shortfall_kw") == 100
   })

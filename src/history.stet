@@ -5,7 +5,7 @@ import server/db { Page, Tx }
 import server/row
 import ./access
 import ./cooling { Shortfall }
-import ./permit { Permit, Status }
+import ./permit { Outcome, Permit }
 
 data ShortfallRow is Row { decision_id: Int, shortfall: Shortfall }
 
@@ -13,7 +13,7 @@ data ShortfallRow is Row { decision_id: Int, shortfall: Shortfall }
 pub fn record(
   edit tx: Tx,
   permit_id: Int,
-  outcome: Status,
+  outcome: Outcome,
   by: Int,
   shortfalls: [Shortfall],
 ) -> Permit {
@@ -25,17 +25,16 @@ pub fn record(
   rows = shortfalls.map(shortfall => ShortfallRow { decision_id, shortfall })
   _ = tx.insert_all(access.shortfalls(), rows)
 
-  row.required(
-    tx.execute_one<Permit>(
-      "update {access.permits_to_decide()} set status = {outcome} where id = {permit_id} returning *"
-    )
-  )
+  row.required(tx.execute_one<Permit>("""
+    update {access.permits_to_decide()} set status = {outcome.status}
+    where id = {permit_id} returning *
+    """))
 }
 
-data DecisionRow is Row { id: Int, outcome: Status, decided_by: Int, decided_at: Moment }
+data DecisionRow is Row { id: Int, outcome: Outcome, decided_by: Int, decided_at: Moment }
 
 pub data Decision is Json {
-  outcome: Status,
+  outcome: Outcome,
   decided_by: Int,
   decided_at: Moment,
   shortfalls: List<Shortfall>,

@@ -17,29 +17,40 @@ import ./fallout
 import ./halls
 import ./history
 import ./outlook
-import ./permit { Permit, is_outage_of, may_become }
+import ./permit { Outcome, Permit, may_become }
 import ./permits
+import ./plant { Window }
 import ./recheck
 import ./report
 import ./survey
 import ./units
 
+// An approval is checked for the whole window, and a start from now to its end.
+spec fn is_time_to_check(window: Window, permit: Permit, outcome: Outcome, now: Moment) -> Bool {
+  window.ends_at == permit.ends_at
+    and window.starts_at == if outcome is :approved | :refused { permit.starts_at } else { now }
+}
+
 // The permit's row was read, and then found to have these shortfalls in the plant as it was read.
-spec fn was_checked(permit_id: Int, shortfalls: [Shortfall]) -> Bool {
+spec fn was_checked(permit_id: Int, outcome: Outcome, shortfalls: [Shortfall]) -> Bool {
   any db.Tx.find<Permit>(_, _, _) returned some(permit) {
     permit.id == permit_id and any survey.shortfalls(_, wanted) returned _ {
-      is_outage_of(wanted, permit) and survey.was_checked(wanted, shortfalls)
+      wanted.permit_id == permit.id
+        and wanted.unit_id == permit.unit_id
+        and (any Clock.now returned now { is_time_to_check(wanted.window, permit, outcome, now) })
+        and survey.was_checked(wanted, shortfalls)
     }
   }
 }
 
-// A permit is saved as approved only if it's safe, and as refused only if it isn't, along with the
-// reasons. Its check was made in the same transaction, and since any other decision there.
+// An approval or a start is saved as granted only if it's safe, and as refused only if it isn't,
+// along with the reasons. Its check was made in the same transaction, and since any other decision
+// there.
 claim before history.record(_, permit_id, outcome, _, shortfalls) inside db.change {
-  if outcome is :approved | :refused {
-    (outcome is :approved) == shortfalls.is_empty()
-      and was_checked(permit_id, shortfalls)
-      and after history.record returned _ { was_checked(permit_id, shortfalls) }
+  if outcome is not :suspended | :canceled | :finished {
+    (outcome is :approved | :started) == shortfalls.is_empty()
+      and was_checked(permit_id, outcome, shortfalls)
+      and after history.record returned _ { was_checked(permit_id, outcome, shortfalls) }
   }
 }
 
@@ -61,7 +72,12 @@ claim before history.record(_, permit_id, outcome, _, shortfalls) inside db.chan
 claim before history.record(_, permit_id, outcome, _, _) inside db.change {
   if outcome is not :suspended {
     any db.Tx.find<Permit>(_, _, _) returned some(permit) {
-      permit.id == permit_id and any Clock.now returned now { may_become(permit, outcome, now) }
+      permit.id == permit_id
+        and if outcome is :canceled | :finished {
+          every now: Moment { may_become(permit, outcome, now) }
+        } else {
+          any Clock.now returned now { may_become(permit, outcome, now) }
+        }
     }
   }
 }

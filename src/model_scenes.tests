@@ -18,11 +18,13 @@ fn Machine.halls(self) -> List<Int> { [0, 1].filter(hall => @kw[hall] > 0) }
 // A short hall, its worst hour, and the kW that it lacks then.
 type Lack = (Int, Int, Int)
 
-// `approved` is in the order of approval. `seen` names the kinds of event that have come up.
+// `approved` is in the order of approval, and keeps the jobs whose ids are in `started`. `seen`
+// names the kinds of event that have come up.
 data Model {
   loads: List<Int>,
   machines: List<Machine>,
   approved: List<Job> = [],
+  started: Set<Int> = Set(),
   waiting: List<Job> = [],
   closed: List<Job> = [],
   now: Int = 9,
@@ -67,9 +69,9 @@ fn Model.lacks(self, job: Job, start: Int) -> List<Lack> {
   lacks
 }
 
-// Approves the job, or leaves it waiting and returns why.
-fn Model.approve(edit self, job: Job) -> List<Lack> {
-  lacks = @lacks(job, job.start)
+// Approves the job if it's safe from `start` on, or leaves it waiting and returns why.
+fn Model.approve(edit self, job: Job, start: Int) -> List<Lack> {
+  lacks = @lacks(job, start)
   @waiting.retain(other => other != job)
   if lacks.is_empty() { @approved.push(job) } else { @waiting.push(job) }
   lacks
@@ -77,11 +79,12 @@ fn Model.approve(edit self, job: Job) -> List<Lack> {
 
 // Returns the ids of the jobs that it suspends.
 fn Model.approve_again(edit self) -> List<Int> {
-  (before, now) = (copy @approved, @now)
-  @approved.retain(job => job.start <= now)
+  before = copy @approved
+  unstarted = before.filter(job => not @is_under_way(job) and @now < job.end)
+  @approved.retain(job => not unstarted.has(job))
   var suspended = List<Int>()
-  for job in before {
-    if job.start > now and not @approve(job).is_empty() { suspended.push(job.id) }
+  for job in unstarted {
+    if not @approve(job, max(job.start, @now)).is_empty() { suspended.push(job.id) }
   }
 
   // Each keeps its place in line.
@@ -89,7 +92,11 @@ fn Model.approve_again(edit self) -> List<Int> {
   suspended
 }
 
-fn Model.is_under_way(self, job: Job) -> Bool { @approved.has(job) and job.start <= @now < job.end }
+fn Model.is_under_way(self, job: Job) -> Bool { @started.has(job.id) }
+
+fn Model.is_startable(self, job: Job) -> Bool {
+  @approved.has(job) and not @is_under_way(job) and job.start <= @now < job.end
+}
 
 // The jobs that have a working unit of the limiting kind offline in one of the hall's worst hours.
 fn Model.causes(self, hall: Int, start: Int, end: Int) -> List<Int> {
@@ -138,7 +145,7 @@ fn ids_at(reply: Reply, list: Str, field: Str) -> List<Int> {
 
 fn approve(team: Team, edit model: Model, job: Job) {
   reply = team.approve(job.id)
-  refusals = model.approve(job)
+  refusals = model.approve(job, job.start)
 
   expect reply.status() == if refusals.is_empty() { 200 } else { 409 }
   for i, refusal in refusals {
@@ -162,6 +169,15 @@ fn ask_again(team: Team, edit model: Model, edit rng: random.Rng) {
   if model.approved.has(job) { model.seen.add("approved at a later try") }
 }
 
+fn start_work(team: Team, edit model: Model, edit rng: random.Rng) {
+  due = model.approved.filter(job => model.is_startable(job))
+  job = rng.choice(due) else return
+  lacks = model.lacks(job, model.now)
+  reply = team.start(job.id)
+  expect reply.status() == if lacks.is_empty() { 200 } else { 409 }
+  if lacks.is_empty() { model.started.add(job.id) } else { expect_lacks(reply, lacks) }
+}
+
 // Tries each action that a permit's state rules out.
 fn misuse_permit(team: Team, model: Model, edit rng: random.Rng) {
   jobs = model.approved + model.waiting + model.closed
@@ -172,21 +188,22 @@ fn misuse_permit(team: Team, model: Model, edit rng: random.Rng) {
   }
 
   path = "/permits/{job.id}"
-  if not is_waiting and (model.closed.has(job) or job.start <= model.now) {
+  if model.closed.has(job) or model.is_under_way(job) {
     expect team.technician.post("{path}/cancel", "").text_at("code") == "not_cancelable"
   }
 
+  if not model.is_startable(job) { expect team.start(job.id).text_at("code") == "not_startable" }
   if not model.is_under_way(job) {
     expect team.technician.post("{path}/finish", "").text_at("code") == "not_under_way"
   }
 }
 
 fn close_permit(team: Team, edit model: Model, edit rng: random.Rng) {
-  open = model.approved.filter(job => job.end > model.now)
-  job = rng.choice(open) else return
-  action = if job.start <= model.now { "finish" } else { "cancel" }
+  job = rng.choice(model.approved) else return
+  action = if model.is_under_way(job) { "finish" } else { "cancel" }
   expect team.technician.post("/permits/{job.id}/{action}", "").status() == 200
   model.approved.retain(other => other.id != job.id)
+  model.started.swap_remove(job.id)
   model.closed.push(job)
 }
 
@@ -203,10 +220,23 @@ fn settle(edit model: Model, halls: [Int], reply: Reply) {
   if not at_risk.is_empty() { model.seen.add("at risk") }
 }
 
-fn change_load(team: Team, edit model: Model, edit rng: random.Rng) {
-  (hall, load) = (rng.below(2), 100 * rng.below(8))
+fn set_load(team: Team, edit model: Model, hall: Int, load: Int) {
   model.loads[hall] = load
   settle(edit model, [hall], team.set_load(hall + 1, load))
+}
+
+fn change_load(team: Team, edit model: Model, edit rng: random.Rng) {
+  set_load(team, edit model, rng.below(2), 100 * rng.below(8))
+}
+
+// For a moment, a hall with started work has just the load that it could carry.
+fn strain_hall(team: Team, edit model: Model, edit rng: random.Rng) {
+  under_way = model.approved.filter(job => model.is_under_way(job))
+  halls = under_way.flat_map(job => model.machines[job.unit].halls())
+  hall = rng.choice(halls) else return
+  usual = model.loads[hall]
+  set_load(team, edit model, hall, usual + model.worst(hall, model.now, model.now + 1).0)
+  set_load(team, edit model, hall, usual)
 }
 
 // Breaks a unit, or mends the one that's broken.
@@ -237,15 +267,18 @@ fn rebuild_unit(team: Team, edit model: Model, edit rng: random.Rng) {
 fn is_in_hour(time: Str, hour: Int) -> Bool { time.starts_with(time_at(hour).first_bytes(13)) }
 
 fn compare_shortfalls(team: Team, model: Model, job: Job) {
-  lacks: List<Lack> = if model.is_under_way(job) {
-    model.lacks(job, model.now)
+  lacks: List<Lack> = if model.approved.has(job) {
+    model.lacks(job, max(job.start, model.now))
   } else if model.waiting.has(job) and model.now < job.end {
     model.lacks(job, job.start)
   } else {
     []
   }
 
-  shown = team.technician.get("/permits/{job.id}")
+  expect_lacks(team.technician.get("/permits/{job.id}"), lacks)
+}
+
+fn expect_lacks(shown: Reply, lacks: [Lack]) {
   expect ids_at(shown, "shortfalls", ".hall_id") == lacks.map(lack => lack.0 + 1)
   for i, lack in lacks {
     expect is_in_hour(shown.text_at("shortfalls.{i}.at"), lack.1)
@@ -253,9 +286,14 @@ fn compare_shortfalls(team: Team, model: Model, job: Job) {
   }
 }
 
+fn listed(team: Team, filter: Str) -> List<Int> {
+  ids_at(team.supervisor.get("/permits?{filter}"), "items", ".id")
+}
+
 fn compare(team: Team, model: Model) {
-  listed = team.supervisor.get("/permits?status=approved")
-  expect ids_at(listed, "items", ".id") == model.approved.map(job => job.id).sorted()
+  unstarted = model.approved.filter(job => not model.is_under_way(job))
+  expect listed(team, "status=approved") == unstarted.map(job => job.id).sorted()
+  expect listed(team, "status=started") == model.started.keys().sorted()
   for job in model.approved + model.waiting + model.closed {
     if job.start <= model.now <= job.end { compare_shortfalls(team, model, job) }
   }
@@ -290,18 +328,21 @@ test "the server decides and reports as the model does" {
   with_server(() => {
     team = add_team()
     var model = set_up(team, edit rng)
-    for _ in 0..120 {
-      match rng.below(17) {
+    for _ in 0..140 {
+      match rng.below(21) {
         0 => close_permit(team, edit model, edit rng)
         1 | 2 => change_load(team, edit model, edit rng)
         3 => break_or_mend(team, edit model, edit rng)
         4 => {
           move_clock(1h)
           model.now += 1
+          for _ in 0..2 { start_work(team, edit model, edit rng) }
         }
         5 => rebuild_unit(team, edit model, edit rng)
         6 => misuse_permit(team, model, edit rng)
         7..=9 => ask_again(team, edit model, edit rng)
+        10..=12 => start_work(team, edit model, edit rng)
+        13 => strain_hall(team, edit model, edit rng)
         else => ask_for_permit(team, edit model, edit rng)
       }
 

@@ -4,10 +4,24 @@ import sql { Row }
 import server/row_ids
 import ./plant { Outage, Window }
 
-// A permit is pending until its first decision, and then has the outcome of its latest.
-pub type Status = pending | approved | refused | suspended | canceled | finished
+// A permit is pending until its first decision, and then has the status that its latest gives it.
+pub type Status = pending | approved | refused | suspended | canceled | finished | started
 pub Status is Json
 pub Status is Row
+
+// What a decision can be, and the status that it leaves the permit in.
+pub table Outcome | status: Status {
+  approved        | :approved
+  refused         | :refused
+  suspended       | :suspended
+  canceled        | :canceled
+  finished        | :finished
+  started         | :started
+  start_refused   | :approved
+}
+
+pub Outcome is Json
+pub Outcome is Row
 
 pub data Permit is Json, Row {
   id: Int,
@@ -28,20 +42,21 @@ pub spec fn is_outage_of(outage: Outage, permit: Permit) -> Bool {
     and outage.unit_id == permit.unit_id
     and outage.window.starts_at == permit.starts_at
     and outage.window.ends_at == permit.ends_at
+    and outage.is_started == (permit.status is :started)
 }
 
 // A permit's life, in terms that claims use: whether a decision at `now` may have this outcome.
 // - Nothing follows a cancellation or a finish.
-// - Once approved work may have begun, only finishing it frees its unit.
-pub spec fn may_become(permit: Permit, outcome: Status, now: Moment) -> Bool {
+// - Once work is started, only finishing it frees its unit.
+pub spec fn may_become(permit: Permit, outcome: Outcome, now: Moment) -> Bool {
   is_approved = permit.status is :approved
-  is_waiting = not is_approved and permit.status is not :canceled and permit.status is not :finished
+  is_waiting = permit.status is :pending | :refused | :suspended
   match outcome {
-    :pending => false
     :approved | :refused => is_waiting and now < permit.ends_at
-    :suspended => is_approved and now < permit.starts_at
-    :canceled => is_waiting or (is_approved and now < permit.starts_at)
-    :finished => is_approved and permit.starts_at <= now < permit.ends_at
+    :suspended => is_approved and now < permit.ends_at
+    :canceled => is_waiting or is_approved
+    :started | :start_refused => is_approved and permit.starts_at <= now < permit.ends_at
+    :finished => permit.status is :started
   }
 }
 
@@ -49,7 +64,7 @@ pub fn Permit.outage(self) -> Outage {
   claim is_outage_of(result, self)
 
   window = Window { starts_at: @starts_at, ends_at: @ends_at }
-  Outage { permit_id: @id, unit_id: @unit_id, window }
+  Outage { permit_id: @id, unit_id: @unit_id, window, is_started: @status is :started }
 }
 
 // A refusal isn't final, since the work or the load that was in the way may change.
@@ -59,21 +74,26 @@ pub fn Permit.awaits_approval(self, now: Moment) -> Bool {
   @status is :pending | :refused | :suspended and now < @ends_at
 }
 
-// Its unit is offline, as far as anyone knows.
-pub fn Permit.is_under_way(self, now: Moment) -> Bool {
-  claim result == may_become(self, :finished, now)
+pub fn Permit.may_be_started(self, now: Moment) -> Bool {
+  claim result == may_become(self, :started, now)
 
   @status is :approved and @starts_at <= now < @ends_at
 }
 
-// Once work may have begun, it can only be finished, which says that the unit is running again.
-pub fn Permit.may_be_canceled(self, now: Moment) -> Bool {
-  claim if result and @status is :approved { now < @starts_at }
-  claim result == may_become(self, :canceled, now)
+// Its unit is offline, and hasn't been handed back.
+pub fn Permit.is_under_way(self) -> Bool {
+  claim every now: Moment { result == may_become(self, :finished, now) }
+
+  @status is :started
+}
+
+// Once work is started, it can only be finished, which says that the unit is running again.
+pub fn Permit.may_be_canceled(self) -> Bool {
+  claim if result { @status is not :started }
+  claim every now: Moment { result == may_become(self, :canceled, now) }
 
   match @status {
-    :pending | :refused | :suspended => true
-    :approved => now < @starts_at
-    :canceled | :finished => false
+    :pending | :refused | :suspended | :approved => true
+    :started | :canceled | :finished => false
   }
 }

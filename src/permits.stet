@@ -55,18 +55,19 @@ fn list_permits(_: SignedIn<Text>, filter: Filter, paging: Paging) -> Page<Permi
   db.page<Permit>(rows, "id", paging.page())
 }
 
-// `shortfalls` is worked out afresh. It shows what an approval would be refused for, or that work
-// under way is at risk.
+// `shortfalls` is worked out afresh. It shows what an approval or a start would be refused for, or
+// that started work is at risk.
 data PermitNow is Json { permit: Flat<Permit>, shortfalls: List<Shortfall> }
 
-// A permit that waits is checked for its whole window, as its approval would be. Work under way is
-// checked from now on. Any other has no shortfalls to show.
+// A permit that waits is checked for its whole window, as its approval would be. One that's
+// approved or started is checked for what's left of it. Any other has no shortfalls to show.
 spec fn are_shown_for(shortfalls: [Shortfall], permit: Permit, now: Moment) -> Bool {
   is_waiting = may_become(permit, :approved, now)
-  if is_waiting or may_become(permit, :finished, now) {
+  if is_waiting or (permit.status is :approved | :started and now < permit.ends_at) {
     any survey.shortfalls(_, checked) returned _ {
       checked.unit_id == permit.unit_id
-        and checked.window.starts_at == (if is_waiting { permit.starts_at } else { now })
+        and checked.window.starts_at
+          == (if is_waiting { permit.starts_at } else { max(permit.starts_at, now) })
         and checked.window.ends_at == permit.ends_at
         and survey.was_checked(checked, shortfalls)
     }
@@ -88,7 +89,7 @@ fn show_permit(_: SignedIn<Text>, edit tx: Tx, id: Int) -> PermitNow {
   now = Clock.now()
   shortfalls: List<Shortfall> = if permit.awaits_approval(now) {
     survey.shortfalls(edit tx, permit.outage())
-  } else if permit.is_under_way(now) {
+  } else if permit.status is :approved | :started and now < permit.ends_at {
     survey.shortfalls(edit tx, permit.outage().remainder(now))
   } else {
     []

@@ -67,6 +67,7 @@ test "a permit shows what would refuse it, and later whether its work is at risk
 
     expect team.set_load(site.hall, 900).status() == 200 and team.approve(id).status() == 200
     move_clock(2h)
+    expect team.start(id).status() == 200
     expect team.technician.get(path).json_at("shortfalls") == "[]"
     expect team.set_load(site.hall, 1200).status() == 200
     expect team.technician.get(path).int_at("shortfalls.0.shortfall_kw") == 200
@@ -80,8 +81,8 @@ test "work under way doesn't show a shortfall that has passed" {
   with_server(() => {
     team = add_team()
     site = team.add_site("A", 400)
-    path = "/permits/{team.add_approved(site.chillers[0], 9, 16)}"
-    _ = team.add_approved(site.chillers[1], 9, 11)
+    path = "/permits/{team.add_started(site.chillers[0], 9, 16)}"
+    _ = team.add_started(site.chillers[1], 9, 11)
     expect team.set_load(site.hall, 700).status() == 200
     expect team.technician.get(path).int_at("shortfalls.0.shortfall_kw") == 200
 

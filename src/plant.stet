@@ -20,8 +20,8 @@ pub data Hall { id: Int, name: Text, load_kw: Load, units: List<Unit> }
 // A window includes its start and not its end, so one permit can begin as another ends.
 pub data Window { starts_at: Moment, ends_at: Moment } where starts_at < ends_at
 
-// The time for which a permit takes a unit offline.
-pub data Outage { permit_id: Int, unit_id: Int, window: Window }
+// The time for which a permit takes a unit offline. Until it's started, that's only a plan.
+pub data Outage { permit_id: Int, unit_id: Int, window: Window, is_started: Bool = false }
 
 pub fn Window.has(self, at: Moment) -> Bool { @starts_at <= at < @ends_at }
 pub fn Window.surrounds(self, at: Moment) -> Bool { @starts_at < at < @ends_at }
@@ -32,9 +32,13 @@ pub fn Window.overlaps(self, other: Window) -> Bool {
 
 pub fn Hall.is_served_by(self, unit_id: Int) -> Bool { @units.any(unit => unit.id == unit_id) }
 
+// It hasn't been started, and still could be.
+pub fn Outage.is_ahead(self, now: Moment) -> Bool { not @is_started and now < @window.ends_at }
+
 // The part of an outage that's still to come.
 pub fn Outage.remainder(self, now: Moment) -> Outage {
   require now < @window.ends_at
+  claim result == rule.rest_of(self, now)
   claim result.permit_id == @permit_id and result.unit_id == @unit_id
   claim every at: Moment {
     rule.is_during(at, result.window) == (rule.is_during(at, @window) and at >= now)

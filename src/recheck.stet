@@ -2,15 +2,20 @@
 import json { Json }
 import ./cooling { Shortfall, are_shortfalls_of }
 import ./plant { Hall, Outage }
-import ./rule { is_during, is_safe }
+import ./rule { is_safe, rest_of }
 
 pub data Finding is Json { permit_id: Int, shortfalls: List<Shortfall> }
 
 pub data Review { kept: List<Outage>, suspended: List<Finding> }
 
+// It hasn't been started, and still could be.
+spec fn is_ahead(outage: Outage, now: Moment) -> Bool {
+  not outage.is_started and now < outage.window.ends_at
+}
+
 spec fn all_ahead_are_safe(outages: [Outage], halls: [Hall], now: Moment) -> Bool {
   every outage in outages {
-    if outage.window.starts_at > now { is_safe(outage, halls, outages) }
+    if is_ahead(outage, now) { is_safe(rest_of(outage, now), halls, outages) }
   }
 }
 
@@ -18,8 +23,8 @@ spec fn is_settled(outage: Outage, kept: [Outage], suspended: [Finding]) -> Bool
   kept.has(outage) or any finding in suspended { finding.permit_id == outage.permit_id }
 }
 
-// The finding is about work that hasn't begun, and its shortfalls are true even if the only other
-// work is `ahead`, all of which has begun or was approved before it.
+// The finding is about what's left of work that isn't started, and its shortfalls are true even if
+// the only other work is `ahead`, all of which is started, is over or was approved before it.
 spec fn gives_way_to(
   ahead: [Outage],
   finding: Finding,
@@ -28,11 +33,12 @@ spec fn gives_way_to(
   now: Moment,
 ) -> Bool {
   any i, outage in approved {
+    rest = rest_of(outage, now)
     outage.permit_id == finding.permit_id
-      and outage.window.starts_at > now
-      and not is_safe(outage, halls, ahead + [outage])
-      and are_shortfalls_of(finding.shortfalls, outage, halls, ahead + [outage])
-      and every other in ahead { other.window.starts_at <= now or approved[..i].has(other) }
+      and is_ahead(outage, now)
+      and not is_safe(rest, halls, ahead + [rest])
+      and are_shortfalls_of(finding.shortfalls, rest, halls, ahead + [rest])
+      and every other in ahead { not is_ahead(other, now) or approved[..i].has(other) }
   }
 }
 
@@ -50,12 +56,12 @@ spec fn has_to_go(
   }
 }
 
-// `approved` is in the order of approval. Work that has begun is kept, since its unit is offline
-// whatever a record says. The rest is approved again in that order, so the latest gives way.
+// `approved` is in the order of approval. Started work is kept, since its unit is offline. What's
+// left of each other window is approved again in that order, so the latest gives way.
 pub fn review(halls: [Hall], approved: [Outage], now: Moment) -> Review {
   claim all_ahead_are_safe(result.kept, halls, now)
   claim every outage in approved {
-    if outage.window.starts_at <= now { result.kept.has(outage) }
+    if not is_ahead(outage, now) { result.kept.has(outage) }
   }
 
   claim every outage in approved { is_settled(outage, result.kept, result.suspended) }
@@ -65,26 +71,32 @@ pub fn review(halls: [Hall], approved: [Outage], now: Moment) -> Review {
   // A change that leaves every approval safe costs nobody their permit.
   claim if all_ahead_are_safe(approved, halls, now) { result.suspended.is_empty() }
 
-  var kept = approved.filter(outage => outage.window.starts_at <= now)
+  var kept = approved.filter(outage => not outage.is_ahead(now))
   var suspended = List<Finding>()
   for i, outage in approved {
     invariant all_ahead_are_safe(kept, halls, now)
-    invariant every other in kept { other.window.starts_at <= now or approved[..i].has(other) }
+    invariant every other in kept { not is_ahead(other, now) or approved[..i].has(other) }
 
-    if outage.window.starts_at <= now { continue }
-    shortfalls = cooling.shortfalls(halls, kept, outage)
+    if not outage.is_ahead(now) { continue }
+    rest = outage.remainder(now)
+    shortfalls = cooling.shortfalls(halls, kept, rest)
     if shortfalls.is_empty() {
       prove every earlier in kept {
-        if earlier.window.starts_at > now { is_safe(earlier, halls, kept + [outage]) }
+        if is_ahead(earlier, now) { is_safe(rest_of(earlier, now), halls, kept + [outage]) }
       } by {
-        if earlier.window.starts_at > now { rule.earlier_stays_safe(earlier, halls, kept, outage) }
+        if is_ahead(earlier, now) {
+          rule.earlier_stays_safe(rest_of(earlier, now), halls, kept, rest)
+          rule.past_is_no_matter(rest_of(earlier, now), halls, kept, outage, now)
+        }
       }
 
+      proof rule.past_is_no_matter(rest, halls, kept, outage, now)
       kept.push(outage)
     } else {
       prove not all_ahead_are_safe(approved, halls, now) by {
-        if is_safe(outage, halls, approved) {
-          rule.safe_with_fewer(outage, halls, kept + [outage], approved)
+        if is_safe(rest, halls, approved) {
+          rule.safe_with_fewer(rest, halls, kept + [outage], approved)
+          rule.past_is_no_matter(rest, halls, kept, outage, now)
         }
       }
 
@@ -95,7 +107,7 @@ pub fn review(halls: [Hall], approved: [Outage], now: Moment) -> Review {
   Review { kept, suspended }
 }
 
-// The finding has the shortfalls of what's left of this work, which is under way and isn't safe.
+// The finding has the shortfalls of what's left of this work, which is started and isn't safe.
 spec fn is_risk_of(
   finding: Finding,
   outage: Outage,
@@ -103,29 +115,29 @@ spec fn is_risk_of(
   approved: [Outage],
   now: Moment,
 ) -> Bool {
-  if not is_during(now, outage.window) { return false }
-  rest = outage.remainder(now)
+  if not outage.is_started or outage.window.ends_at <= now { return false }
+  rest = rest_of(outage, now)
   finding.permit_id == outage.permit_id
     and not is_safe(rest, halls, approved + [rest])
     and are_shortfalls_of(finding.shortfalls, rest, halls, approved + [rest])
 }
 
-// The work under way that leaves a hall short from now on.
+// The started work that leaves a hall short from now on.
 pub fn at_risk(halls: [Hall], approved: [Outage], now: Moment) -> List<Finding> {
   claim every finding in result {
     any outage in approved { is_risk_of(finding, outage, halls, approved, now) }
   }
 
   claim every outage in approved {
-    if is_during(now, outage.window) {
-      rest = outage.remainder(now)
+    if outage.is_started and now < outage.window.ends_at {
+      rest = rest_of(outage, now)
       is_safe(rest, halls, approved + [rest])
         or any finding in result { finding.permit_id == outage.permit_id }
     }
   }
 
   approved
-    .filter(outage => outage.window.has(now))
+    .filter(outage => outage.is_started and now < outage.window.ends_at)
     .map(outage => Finding {
       permit_id: outage.permit_id,
       shortfalls: cooling.shortfalls(halls, approved, outage.remainder(now)),

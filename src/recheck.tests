@@ -1,5 +1,5 @@
 import tasks
-import ./samples { hall_with, hour, outage }
+import ./samples { hall_with, hour, outage, started }
 
 fn ids(findings: [Finding]) -> List<Int> { findings.map(finding => finding.permit_id) }
 
@@ -15,15 +15,23 @@ test "the latest approval gives way, even if its work comes first" {
   expect ids(review(five_chillers(1500), approved, hour(0)).suspended) == [1, 2, 3]
 }
 
-test "work that has begun stays, and an earlier approval gives way to it" {
-  approved = [outage(1, 1, 5, 9), outage(2, 2, 4, 6)]
+test "started work stays, and an earlier approval gives way to it" {
+  approved = [outage(1, 1, 5, 9), started(2, 2, 4, 6)]
   reviewed = review(five_chillers(1000), approved, hour(4))
   expect ids(reviewed.suspended) == [1]
   expect ids(at_risk(five_chillers(1000), reviewed.kept, hour(4))) == []
 }
 
+test "work that's due and isn't started is checked for what's left of its window" {
+  approved = [outage(1, 1, 0, 4), outage(2, 2, 0, 9)]
+  suspended = review(five_chillers(1000), approved, hour(3)).suspended
+  expect ids(suspended) == [2] and suspended[0].shortfalls[0].at == hour(3)
+  expect ids(review(five_chillers(1000), approved, hour(4)).suspended) == []
+  expect ids(at_risk(five_chillers(1000), approved, hour(3))) == []
+}
+
 test "work under way is at risk only for what's still to come" {
-  approved = [outage(1, 1, 0, 9), outage(2, 2, 0, 4)]
+  approved = [started(1, 1, 0, 9), started(2, 2, 0, 4)]
   expect ids(at_risk(five_chillers(1000), approved, hour(3))) == [1, 2]
   expect at_risk(five_chillers(1000), approved, hour(3))[0].shortfalls[0].at == hour(3)
   expect ids(at_risk(five_chillers(1000), approved, hour(4))) == []

@@ -14,6 +14,12 @@ pub spec fn is_offline(unit_id: Int, outages: [Outage], at: Moment) -> Bool {
   any outage in outages { outage.unit_id == unit_id and is_during(at, outage.window) }
 }
 
+// What's left of an outage, unless it's over.
+pub spec fn rest_of(outage: Outage, now: Moment) -> Outage {
+  if not is_during(now, outage.window) { return outage }
+  Outage { ..outage, window: Window { starts_at: now, ends_at: outage.window.ends_at } }
+}
+
 // What one unit adds to the running capacity of a kind.
 pub spec fn output(unit: Unit, kind: Kind, outages: [Outage], at: Moment) -> Int {
   is_running = unit.is_in_service and not is_offline(unit.id, outages, at)
@@ -109,6 +115,32 @@ proof fn hall_stays_cool(hall: Hall, window: Window, approved: [Outage], new: Ou
   } by {
     if not (serves(new.unit_id, hall) and is_during(at, new.window)) {
       same_units_same_cooling(hall, approved + [new], at, approved, at)
+    }
+  }
+}
+
+// For work that's still to come, it makes no difference whether another's past is counted.
+pub proof fn past_is_no_matter(
+  checked: Outage,
+  halls: [Hall],
+  others: [Outage],
+  outage: Outage,
+  now: Moment,
+) {
+  require now <= checked.window.starts_at
+  claim is_safe(checked, halls, others + [outage])
+    == is_safe(checked, halls, others + [rest_of(outage, now)])
+
+  prove every hall in halls {
+    every at: Moment {
+      if at >= now {
+        after_failure(hall, others + [outage], at)
+          == after_failure(hall, others + [rest_of(outage, now)], at)
+      }
+    }
+  } by {
+    if at >= now {
+      same_units_same_cooling(hall, others + [outage], at, others + [rest_of(outage, now)], at)
     }
   }
 }

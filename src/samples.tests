@@ -11,6 +11,10 @@ pub fn outage(permit_id: Int, unit_id: Int, start: Int, end: Int) -> Outage {
   Outage { permit_id, unit_id, window: hours(start, end) }
 }
 
+pub fn started(permit_id: Int, unit_id: Int, start: Int, end: Int) -> Outage {
+  Outage { ..outage(permit_id, unit_id, start, end), is_started: true }
+}
+
 // The chillers' ids count from 1, and the pumps' from 11.
 pub fn hall_with(load_kw: Load, chillers: [Capacity], pumps: [Capacity]) -> Hall {
   var units = List<Unit>()

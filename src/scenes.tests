@@ -100,8 +100,32 @@ pub fn Team.approve(self, permit_id: Int) -> Reply {
   @supervisor.post("/permits/{permit_id}/approve", "")
 }
 
+pub fn Team.start(self, permit_id: Int) -> Reply {
+  @technician.post("/permits/{permit_id}/start", "")
+}
+
+pub fn Team.finish(self, permit_id: Int) -> Reply {
+  @technician.post("/permits/{permit_id}/finish", "")
+}
+
+pub fn Team.cancel(self, permit_id: Int) -> Reply {
+  @technician.post("/permits/{permit_id}/cancel", "")
+}
+
+pub fn Team.outcomes(self, permit_id: Int) -> List<Text> {
+  history = @technician.get("/permits/{permit_id}/decisions")
+  List.filled_by(history.int_at("items.size"), i => history.text_at("items.{i}.outcome"))
+}
+
 pub fn Team.add_approved(self, unit_id: Int, start: Int, end: Int) -> Int {
   id = @request(unit_id, start, end)
   expect @approve(id).status() == 200
+  id
+}
+
+// Its window has to be open.
+pub fn Team.add_started(self, unit_id: Int, start: Int, end: Int) -> Int {
+  id = @add_approved(unit_id, start, end)
+  expect @start(id).status() == 200
   id
 }

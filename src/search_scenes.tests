@@ -15,7 +15,7 @@ const token_hashes: Sql = """
   where token_hash is not null
   """
 
-// Leaves a hall with no room for more work, and permits that are under way, ahead and refused.
+// Leaves a hall with no room for more work, and permits that are started, due, ahead and refused.
 fn set_up(name: Str) -> Customer {
   (technician, supervisor, engineer) = (
     add_account("{name} technician", "technician"),
@@ -30,7 +30,8 @@ fn set_up(name: Str) -> Customer {
   shared = unit_body("{name} shared pump", "pump", [(site.hall, 2000), (annex, 2000)])
   expect engineer.patch("/units/{site.pumps[2]}", shared).status() == 200
 
-  _ = team.add_approved(site.chillers[0], 9, 24)
+  _ = team.add_started(site.chillers[0], 9, 24)
+  _ = team.add_approved(site.pumps[1], 9, 12)
   _ = team.add_approved(site.chillers[1], 24, 24 * 400)
   expect team.approve(team.request(site.chillers[2], 12, 24 * 400)).status() == 409
   _ = team.request(site.pumps[0], 12, 48)

@@ -115,7 +115,9 @@ pub spec fn were_approved_for(halls: [Hall], window: Window, found: [Outage]) ->
   }
 }
 
-// The approved outages of these halls' units that overlap the window, in the order of approval.
+// The outages of these halls' units that are approved and overlap the window, or are started, in
+// the order of approval. Started work is read whatever its window, so that of two starts in a hall,
+// one always sees the other.
 pub fn approved_outages(edit tx: Tx, halls: [Hall], window: Window) -> List<Outage> {
   claim if succeeds {
     any Tx.all<Permit> returned permits {
@@ -126,9 +128,11 @@ pub fn approved_outages(edit tx: Tx, halls: [Hall], window: Window) -> List<Outa
   unit_ids = halls.flat_map(hall => hall.units.map(unit => unit.id))
   permits = tx.all<Permit>("""
     select * from {access.permits()}
-    where status = 'approved' and unit_id = any({unit_ids})
-      and ends_at > {window.starts_at} and starts_at < {window.ends_at}
-    order by (select max(decision.id) from {access.decisions()} where decision.permit_id = permit.id)
+    where unit_id = any({unit_ids}) and (status = 'started'
+      or status = 'approved' and ends_at > {window.starts_at} and starts_at < {window.ends_at})
+    order by (
+      select max(decision.id) from {access.decisions()}
+      where decision.permit_id = permit.id and decision.outcome = 'approved')
     """)
 
   permits.map(permit => permit.outage())
