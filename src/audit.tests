@@ -5,12 +5,14 @@
 // It's too slow for production. With 1,000 halls, it took one approval from 0.4 s to over 30 s.
 import sql { Sql }
 
-// Whether a hall that the unit serves would be short at some time from `since` to `until`. Cooling
-// only drops when a window opens, so it's enough to look at `since` and at those times.
+// Whether a hall that the unit serves would be short at some time from `since` to `until`. Work has
+// no end if it's overdue by `judged_at`. Cooling only drops when a window opens, so it's enough to
+// look at `since` and at those times.
 const is_unsafe: Sql = """
   create view held as
-  select unit_id, starts_at, ends_at from permit where status in ('approved', 'started');
-  create function is_unsafe(offline_unit bigint, since timestamptz, until timestamptz)
+  select unit_id, starts_at, ends_at, status from permit where status in ('approved', 'started');
+  create function is_unsafe(
+    offline_unit bigint, since timestamptz, until timestamptz, judged_at timestamptz)
   returns boolean language sql as $$ select exists (
     select 1 from supply served
       join hall on hall.id = served.hall_id
@@ -23,7 +25,8 @@ const is_unsafe: Sql = """
       where supply.hall_id = hall.id and unit.kind = needed.kind and unit.is_in_service
         and not exists (
           select 1 from held
-          where held.unit_id = unit.id and held.starts_at <= step.at and step.at < held.ends_at)))
+          where held.unit_id = unit.id and held.starts_at <= step.at
+            and (step.at < held.ends_at or held.status = 'started' and held.ends_at <= judged_at))))
   $$
   """
 
@@ -33,7 +36,8 @@ const grants_are_safe: Sql = """
       select 1 from permit where id = new.permit_id and is_unsafe(
         unit_id,
         case new.outcome when 'approved' then starts_at else clock_timestamp() end,
-        ends_at))
+        ends_at,
+        now()))
     then
       raise 'unsafe work was granted';
     end if;
@@ -43,12 +47,12 @@ const grants_are_safe: Sql = """
     for each row when (new.outcome in ('approved', 'started')) execute function audit_grant()
   """
 
-// Started work may be unsafe, since it's too late to suspend it.
+// Started work may be unsafe, since it's too late to suspend it. An overrun suspends nothing.
 const work_ahead_is_safe: Sql = """
   create function audit_plant() returns trigger language plpgsql as $$ begin
     if exists (
       select 1 from permit where status = 'approved'
-        and is_unsafe(unit_id, greatest(starts_at, clock_timestamp()), ends_at))
+        and is_unsafe(unit_id, greatest(starts_at, clock_timestamp()), ends_at, '-infinity'))
     then
       raise 'a change left an unsafe permit approved';
     end if;

@@ -8,7 +8,7 @@ import ./access { Operator, Supervisor }
 import ./cooling { Shortfall }
 import ./database { Paging }
 import ./history { Decision }
-import ./permit { Outcome, Permit }
+import ./permit { Outcome, Permit, ShownPermit, shows }
 import ./survey
 
 pub fn add_routes(edit router: http.Router<Text>) {
@@ -19,7 +19,7 @@ pub fn add_routes(edit router: http.Router<Text>) {
   router.query("GET /permits/:id/decisions", list_decisions)
 }
 
-type Verdict = granted(Permit) | refused(List<Shortfall>)
+type Verdict = granted(ShownPermit) | refused(List<Shortfall>)
 
 data Refusal is Json { error: Text, code: Text, shortfalls: List<Shortfall> }
 
@@ -40,7 +40,8 @@ Verdict is http.Reply {
 spec fn was_saved(verdict: Verdict, if_granted: Outcome, if_refused: Outcome) -> Bool {
   any history.record(_, _, outcome, _, shortfalls) returned saved {
     match verdict {
-      :granted(permit) => outcome == if_granted and permit == saved
+      :granted(shown) => outcome == if_granted
+        and any Clock.now returned now { shows(shown, saved, now) }
       :refused(reasons) => outcome == if_refused and reasons == shortfalls
     }
   }
@@ -52,13 +53,14 @@ fn approve(supervisor: Supervisor, edit tx: Tx, id: Int) -> Verdict {
   claim if succeeds { was_saved(result, :approved, :refused) }
 
   permit = error.found(tx.find<Permit>(access.permits(), id))
-  if not permit.awaits_approval(Clock.now()) {
+  now = Clock.now()
+  if not permit.awaits_approval(now) {
     fail error.conflict("it's already approved, closed or over", code: "not_awaiting_approval")
   }
 
-  shortfalls = survey.shortfalls(edit tx, permit.outage())
+  shortfalls = survey.shortfalls(edit tx, permit.outage(), now)
   if shortfalls.is_empty() {
-    return :granted(history.record(edit tx, permit.id, :approved, supervisor.id, []))
+    return :granted(history.record(edit tx, permit.id, :approved, supervisor.id, []).shown(now))
   }
 
   _ = history.record(edit tx, permit.id, :refused, supervisor.id, shortfalls)
@@ -84,32 +86,32 @@ fn start(operator: Operator, edit tx: Tx, id: Int) -> Verdict {
     fail error.conflict("it isn't approved, or its window isn't open", code: "not_startable")
   }
 
-  shortfalls = survey.shortfalls(edit tx, permit.outage().remainder(now))
+  shortfalls = survey.shortfalls(edit tx, permit.outage().remainder(now), now)
   if shortfalls.is_empty() {
-    return :granted(history.record(edit tx, permit.id, :started, operator.id, []))
+    return :granted(history.record(edit tx, permit.id, :started, operator.id, []).shown(now))
   }
 
   _ = history.record(edit tx, permit.id, :start_refused, operator.id, shortfalls)
   :refused(shortfalls)
 }
 
-fn cancel(operator: Operator, edit tx: Tx, id: Int) -> Permit {
+fn cancel(operator: Operator, edit tx: Tx, id: Int) -> ShownPermit {
   permit = find_for(operator, edit tx, id)
   if not permit.may_be_canceled() {
     fail error.conflict("it's already closed, or its work has begun", code: "not_cancelable")
   }
 
-  history.record(edit tx, permit.id, :canceled, operator.id, [])
+  history.record(edit tx, permit.id, :canceled, operator.id, []).shown(Clock.now())
 }
 
 // Hands the unit back, however late. Any rest of its window is free for other work.
-fn finish(operator: Operator, edit tx: Tx, id: Int) -> Permit {
+fn finish(operator: Operator, edit tx: Tx, id: Int) -> ShownPermit {
   permit = find_for(operator, edit tx, id)
   if not permit.is_under_way() {
     fail error.conflict("its work isn't under way", code: "not_under_way")
   }
 
-  history.record(edit tx, permit.id, :finished, operator.id, [])
+  history.record(edit tx, permit.id, :finished, operator.id, []).shown(Clock.now())
 }
 
 fn list_decisions(_: SignedIn<Text>, edit tx: Tx, id: Int, paging: Paging) -> Page<Decision> {

@@ -1,13 +1,12 @@
 // A change to a load or a unit is a fact, so it's always saved. This deals with the permits that it
 // makes unsafe, in the same transaction.
 import json { Json }
-import time
 import server/db { Tx }
 import server/http
 import ./access { Engineer }
 import ./database { Time }
 import ./history
-import ./plant { Hall, Outage, Window }
+import ./plant { Hall, Outage, Window, end_of_time }
 import ./recheck { Finding }
 import ./rule { is_during }
 import ./survey
@@ -55,7 +54,7 @@ pub fn settle(engineer: Engineer, edit tx: Tx, hall_ids: [Int]) -> Fallout {
   }
 
   now = Clock.now()
-  future = Window { starts_at: now, ends_at: Moment.from_ms(time.max_millis + 1) }
+  future = Window { starts_at: now, ends_at: end_of_time }
   halls = survey.halls(edit tx, hall_ids)
   review = recheck.review(halls, survey.approved_outages(edit tx, halls, future), now)
   for finding in review.suspended {

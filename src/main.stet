@@ -34,11 +34,12 @@ spec fn is_time_to_check(window: Window, permit: Permit, outcome: Outcome, now: 
 // The permit's row was read, and then found to have these shortfalls in the plant as it was read.
 spec fn was_checked(permit_id: Int, outcome: Outcome, shortfalls: [Shortfall]) -> Bool {
   any db.Tx.find<Permit>(_, _, _) returned some(permit) {
-    permit.id == permit_id and any survey.shortfalls(_, wanted) returned _ {
+    permit.id == permit_id and any survey.shortfalls(_, wanted, now) returned _ {
       wanted.permit_id == permit.id
         and wanted.unit_id == permit.unit_id
-        and (any Clock.now returned now { is_time_to_check(wanted.window, permit, outcome, now) })
-        and survey.was_checked(wanted, shortfalls)
+        and (any Clock.now returned time { time == now })
+        and is_time_to_check(wanted.window, permit, outcome, now)
+        and survey.was_checked(wanted, now, shortfalls)
     }
   }
 }
@@ -95,10 +96,11 @@ claim never uses access.supplies_for except [units.add_unit, units.write_unit]
 claim never uses halls.write_hall except [halls.change_hall]
 claim never uses units.write_unit except [units.change_unit]
 
-// Whichever route ranks halls counts the approved work that it has just read for them.
+// Whichever route ranks halls counts the approved, started and overdue work that it has just read
+// for them.
 claim before outlook.ranking(halls, approved, period) inside db.snapshot {
   (any survey.halls returned found { found == halls })
-    and survey.were_approved_for(halls, period, approved)
+    and any Clock.now returned now { survey.were_counted_for(halls, period, now, approved) }
 }
 
 fn add_routes(edit router: http.Router<Text>) {

@@ -31,11 +31,20 @@ data Model {
   seen: Set<Text> = Set(),
 }
 
+fn Model.is_overdue(self, job: Job) -> Bool { @is_under_way(job) and job.end <= @now }
+
+// No job ends this far ahead, so nothing changes from then on.
+const horizon = 16
+
+fn Model.end_of(self, job: Job) -> Int {
+  if @is_overdue(job) { @now + horizon } else { job.end }
+}
+
 // What the chillers can remove, and what the pumps can.
 fn Model.capacities(self, hall: Int, hour: Int, failed: Int) -> (Int, Int) {
   var chillers = 0, pumps = 0
   for unit, machine in @machines {
-    is_off = @approved.any(job => job.unit == unit and job.start <= hour < job.end)
+    is_off = @approved.any(job => job.unit == unit and job.start <= hour < @end_of(job))
     if is_off or machine.is_broken or unit == failed { continue }
     if machine.is_pump { pumps += machine.kw[hall] } else { chillers += machine.kw[hall] }
   }
@@ -62,7 +71,7 @@ fn Model.lacks(self, job: Job, start: Int) -> List<Lack> {
   with_job = Model { ..self, approved: @approved + [job] }
   var lacks = List<Lack>()
   for hall in 0..@loads.size {
-    (spare, hour) = with_job.worst(hall, start, job.end)
+    (spare, hour) = with_job.worst(hall, start, @end_of(job))
     if @machines[job.unit].kw[hall] > 0 and spare <= 0 { lacks.push((hall, hour, -spare)) }
   }
 
@@ -77,11 +86,12 @@ fn Model.approve(edit self, job: Job, start: Int) -> List<Lack> {
   lacks
 }
 
-// Returns the ids of the jobs that it suspends.
+// Returns the ids of the jobs that it suspends. Overdue work is taken to have ended on time.
 fn Model.approve_again(edit self) -> List<Int> {
   before = copy @approved
+  overdue = before.filter(job => @is_overdue(job))
   unstarted = before.filter(job => not @is_under_way(job) and @now < job.end)
-  @approved.retain(job => not unstarted.has(job))
+  @approved.retain(job => not unstarted.has(job) and not overdue.has(job))
   var suspended = List<Int>()
   for job in unstarted {
     if not @approve(job, max(job.start, @now)).is_empty() { suspended.push(job.id) }
@@ -107,7 +117,7 @@ fn Model.causes(self, hall: Int, start: Int, end: Int) -> List<Int> {
   for job in @approved {
     machine = @machines[job.unit]
     if machine.is_broken or machine.kw[hall] == 0 { continue }
-    for hour in max(job.start, start)..min(job.end, end) {
+    for hour in max(job.start, start)..min(@end_of(job), end) {
       for failed in 0..@machines.size {
         (chillers, pumps) = @capacities(hall, hour, failed)
         of_its_kind = if machine.is_pump { pumps } else { chillers }
@@ -176,6 +186,14 @@ fn start_work(team: Team, edit model: Model, edit rng: random.Rng) {
   reply = team.start(job.id)
   expect reply.status() == if lacks.is_empty() { 200 } else { 409 }
   if lacks.is_empty() { model.started.add(job.id) } else { expect_lacks(reply, lacks) }
+}
+
+// Goes on to the hour in which the next started job becomes overdue.
+fn run_late(edit model: Model) {
+  on_time = model.approved.filter(job => model.is_under_way(job) and not model.is_overdue(job))
+  end = on_time.map(job => job.end).min() else return
+  move_clock(1h * (end - model.now))
+  model.now = end
 }
 
 // Tries each action that a permit's state rules out.
@@ -294,18 +312,23 @@ fn compare(team: Team, model: Model) {
   unstarted = model.approved.filter(job => not model.is_under_way(job))
   expect listed(team, "status=approved") == unstarted.map(job => job.id).sorted()
   expect listed(team, "status=started") == model.started.keys().sorted()
+  overdue = model.approved.filter(job => model.is_overdue(job))
+  expect listed(team, "overdue=true") == overdue.map(job => job.id).sorted()
   for job in model.approved + model.waiting + model.closed {
-    if job.start <= model.now <= job.end { compare_shortfalls(team, model, job) }
+    if job.start <= model.now + 1 and model.now <= model.end_of(job) {
+      compare_shortfalls(team, model, job)
+    }
   }
 
   report = team.supervisor.get("/spare-cooling")
-  spares = List.filled_by(2, hall => (model.worst(hall, model.now, model.now + 12).0, hall + 1))
+  spares =
+    List.filled_by(2, hall => (model.worst(hall, model.now, model.now + horizon).0, hall + 1))
   shown = List.filled_by(2, i => {
     (report.int_at("halls.{i}.spare_kw"), report.int_at("halls.{i}.hall_id"))
   })
 
   expect shown == spares.sorted()
-  (start, end) = (model.now, model.now + 12)
+  (start, end) = (model.now, model.now + horizon)
   without_permits = Model { ..model, approved: [] }
   var named = Set<Int>()
   for i, (_, hall_id) in shown {
@@ -329,7 +352,7 @@ test "the server decides and reports as the model does" {
     team = add_team()
     var model = set_up(team, edit rng)
     for _ in 0..140 {
-      match rng.below(21) {
+      match rng.below(22) {
         0 => close_permit(team, edit model, edit rng)
         1 | 2 => change_load(team, edit model, edit rng)
         3 => break_or_mend(team, edit model, edit rng)
@@ -343,14 +366,17 @@ test "the server decides and reports as the model does" {
         7..=9 => ask_again(team, edit model, edit rng)
         10..=12 => start_work(team, edit model, edit rng)
         13 => strain_hall(team, edit model, edit rng)
+        14 => run_late(edit model)
         else => ask_for_permit(team, edit model, edit rng)
       }
 
       compare(team, model)
+      if model.approved.any(job => model.is_overdue(job)) { model.seen.add("overdue") }
     }
 
     // Otherwise the day was too easy to show anything.
     expect model.seen.has("at risk") and model.seen.has("approved at a later try")
+    expect model.seen.has("overdue")
     for status in ["refused", "suspended"] {
       expect team.supervisor.get("/permits?status={status}").int_at("items.size") > 0
     }

@@ -1,4 +1,5 @@
 // A permit, and what may be done with it at each point in its life.
+import format { Flat }
 import json { Json }
 import sql { Row }
 import server/row_ids
@@ -36,6 +37,21 @@ pub data Permit is Json, Row {
 
 // A permit is never deleted, so a repeated request may always be shown its text.
 pub Permit is row_ids.Searchable { skip work }
+
+// A permit as any reply shows it.
+pub data ShownPermit is Json { permit: Flat<Permit>, is_overdue: Bool }
+
+pub spec fn shows(shown: ShownPermit, permit: Permit, now: Moment) -> Bool {
+  shown.permit == Flat(permit)
+    and shown.is_overdue == (permit.status is :started and permit.ends_at <= now)
+}
+
+pub fn Permit.shown(take self, now: Moment) -> ShownPermit {
+  claim shows(result, old self, now)
+
+  is_overdue = @is_under_way() and @ends_at <= now
+  ShownPermit { permit: Flat(self), is_overdue }
+}
 
 pub spec fn is_outage_of(outage: Outage, permit: Permit) -> Bool {
   outage.permit_id == permit.id

@@ -73,6 +73,8 @@ test "a permit shows what would refuse it, and later whether its work is at risk
     expect team.technician.get(path).int_at("shortfalls.0.shortfall_kw") == 200
 
     move_clock(2h)
+    expect team.technician.get(path).int_at("shortfalls.0.shortfall_kw") == 200
+    expect team.finish(id).status() == 200
     expect team.technician.get(path).json_at("shortfalls") == "[]"
   })
 }
@@ -82,11 +84,13 @@ test "work under way doesn't show a shortfall that has passed" {
     team = add_team()
     site = team.add_site("A", 400)
     path = "/permits/{team.add_started(site.chillers[0], 9, 16)}"
-    _ = team.add_started(site.chillers[1], 9, 11)
+    other = team.add_started(site.chillers[1], 9, 11)
     expect team.set_load(site.hall, 700).status() == 200
     expect team.technician.get(path).int_at("shortfalls.0.shortfall_kw") == 200
 
     move_clock(2h)
+    expect team.technician.get(path).int_at("shortfalls.0.shortfall_kw") == 200
+    expect team.finish(other).status() == 200
     expect team.technician.get(path).json_at("shortfalls") == "[]"
   })
 }

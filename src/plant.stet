@@ -1,6 +1,7 @@
 // The halls, their equipment and its planned outages, as plain values.
 import json { Json }
 import sql { Row }
+import time
 import ./rule
 
 // Loads and capacities are both heat, in whole kilowatts.
@@ -16,6 +17,9 @@ pub Kind is Row
 pub data Unit is Row { id: Int, kind: Kind, capacity_kw: Capacity, is_in_service: Bool = true }
 
 pub data Hall { id: Int, name: Text, load_kw: Load, units: List<Unit> }
+
+// A window that ends here has no end, since it's after any time that a caller can name.
+pub const end_of_time = Moment.from_ms(time.max_millis + 1)
 
 // A window includes its start and not its end, so one permit can begin as another ends.
 pub data Window { starts_at: Moment, ends_at: Moment } where starts_at < ends_at
@@ -34,6 +38,20 @@ pub fn Hall.is_served_by(self, unit_id: Int) -> Bool { @units.any(unit => unit.i
 
 // It hasn't been started, and still could be.
 pub fn Outage.is_ahead(self, now: Moment) -> Bool { not @is_started and now < @window.ends_at }
+
+// The outage as it's counted now. Overdue work has no end.
+pub fn Outage.as_of(self, now: Moment) -> Outage {
+  claim result == rule.as_of(self, now)
+
+  if not @is_started or now < @window.ends_at { return self }
+  Outage { ..self, window: Window { ..@window, ends_at: max(@window.ends_at, end_of_time) } }
+}
+
+pub fn with_overruns(outages: [Outage], now: Moment) -> List<Outage> {
+  claim result == rule.with_overruns(outages, now)
+
+  outages.map(outage => outage.as_of(now))
+}
 
 // The part of an outage that's still to come.
 pub fn Outage.remainder(self, now: Moment) -> Outage {

@@ -57,7 +57,8 @@ spec fn has_to_go(
 }
 
 // `approved` is in the order of approval. Started work is kept, since its unit is offline. What's
-// left of each other window is approved again in that order, so the latest gives way.
+// left of each other window is approved again in that order, so the latest gives way. Overdue work
+// keeps the end that it had, so an overrun suspends nothing.
 pub fn review(halls: [Hall], approved: [Outage], now: Moment) -> Review {
   claim all_ahead_are_safe(result.kept, halls, now)
   claim every outage in approved {
@@ -122,25 +123,27 @@ spec fn is_risk_of(
     and are_shortfalls_of(finding.shortfalls, rest, halls, approved + [rest])
 }
 
-// The started work that leaves a hall short from now on.
+// The started work that leaves a hall short from now on. Here, overdue work has no end.
 pub fn at_risk(halls: [Hall], approved: [Outage], now: Moment) -> List<Finding> {
+  spec counted = rule.with_overruns(approved, now)
   claim every finding in result {
-    any outage in approved { is_risk_of(finding, outage, halls, approved, now) }
+    any outage in counted { is_risk_of(finding, outage, halls, counted, now) }
   }
 
-  claim every outage in approved {
+  claim every outage in counted {
     if outage.is_started and now < outage.window.ends_at {
       rest = rest_of(outage, now)
-      is_safe(rest, halls, approved + [rest])
+      is_safe(rest, halls, counted + [rest])
         or any finding in result { finding.permit_id == outage.permit_id }
     }
   }
 
-  approved
+  outages = plant.with_overruns(approved, now)
+  outages
     .filter(outage => outage.is_started and now < outage.window.ends_at)
     .map(outage => Finding {
       permit_id: outage.permit_id,
-      shortfalls: cooling.shortfalls(halls, approved, outage.remainder(now)),
+      shortfalls: cooling.shortfalls(halls, outages, outage.remainder(now)),
     })
     .filter(finding => not finding.shortfalls.is_empty())
 }

@@ -34,7 +34,17 @@ test "work under way is at risk only for what's still to come" {
   approved = [started(1, 1, 0, 9), started(2, 2, 0, 4)]
   expect ids(at_risk(five_chillers(1000), approved, hour(3))) == [1, 2]
   expect at_risk(five_chillers(1000), approved, hour(3))[0].shortfalls[0].at == hour(3)
-  expect ids(at_risk(five_chillers(1000), approved, hour(4))) == []
+
+  never_started = [started(1, 1, 0, 9), outage(2, 2, 0, 4)]
+  expect ids(at_risk(five_chillers(1000), never_started, hour(4))) == []
+}
+
+test "from the instant that its window ends, started work is at risk, and suspends nothing" {
+  approved = [started(1, 1, 0, 4), outage(2, 2, 9000, 9001)]
+  halls = five_chillers(1000)
+  expect at_risk(halls, approved, hour(4) - 1us) == []
+  expect at_risk(halls, approved, hour(4))[0].shortfalls[0].at == hour(9000)
+  expect review(halls, approved, hour(4)).kept == approved
 }
 
 test "a review doesn't go over every pair of permits again for each hall" {

@@ -7,7 +7,7 @@ import server/verbs { Verbs }
 import ./access { Supervisor }
 import ./database { Time }
 import ./outlook { Spare }
-import ./permit { Permit }
+import ./permit { Permit, ShownPermit }
 import ./plant { Window }
 import ./rule { is_during }
 import ./survey
@@ -57,30 +57,34 @@ data Report is Json {
   starts_at: Moment,
   ends_at: Moment,
   halls: List<Spare>,
-  permits: List<Permit>,
+  permits: List<ShownPermit>,
 }
 
 fn spare_cooling(_: Supervisor, edit tx: Tx, period: Period) -> Report {
   // The reply ranks every hall that was read, over the period that was asked for, and names that.
   claim if succeeds {
     any outlook.ranking(halls, approved, window) returned _ {
-      (any Clock.now returned now { Period.window(period, now) returned window })
+      (any Clock.now returned now {
+        Period.window(period, now) returned window
+          and survey.were_counted_for(halls, window, now, approved)
+      })
         and survey.all_halls returned halls
-        and survey.were_approved_for(halls, window, approved)
         and window.starts_at == result.starts_at
         and window.ends_at == result.ends_at
         and outlook.is_ranking(result.halls, halls, approved, window)
     }
   }
 
-  window = period.window(Clock.now())
+  now = Clock.now()
+  window = period.window(now)
   halls = survey.all_halls(edit tx)
-  ranking = outlook.ranking(halls, survey.approved_outages(edit tx, halls, window), window)
+  ranking = outlook.ranking(halls, survey.counted_outages(edit tx, halls, window, now), window)
   ids = ranking.flat_map(spare => spare.permit_ids)
+  causes = tx.all<Permit>("select * from {access.permits()} where id = any({ids}) order by id")
   Report {
     starts_at: window.starts_at,
     ends_at: window.ends_at,
     halls: ranking,
-    permits: tx.all<Permit>("select * from {access.permits()} where id = any({ids}) order by id"),
+    permits: causes.map(permit => permit.shown(now)),
   }
 }

@@ -1,6 +1,7 @@
 // The spec's rule, in terms that claims use. None of this runs, and it calls none of the code that
 // it judges.
-import ./plant { Hall, Kind, Outage, Unit, Window }
+import ./database { Time }
+import ./plant { Hall, Kind, Outage, Unit, Window, end_of_time }
 
 pub spec fn is_during(at: Moment, window: Window) -> Bool {
   window.starts_at <= at < window.ends_at
@@ -18,6 +19,30 @@ pub spec fn is_offline(unit_id: Int, outages: [Outage], at: Moment) -> Bool {
 pub spec fn rest_of(outage: Outage, now: Moment) -> Outage {
   if not is_during(now, outage.window) { return outage }
   Outage { ..outage, window: Window { starts_at: now, ends_at: outage.window.ends_at } }
+}
+
+// Started work whose window is over has its unit offline with no end.
+pub spec fn as_of(outage: Outage, now: Moment) -> Outage {
+  is_overdue = outage.is_started and outage.window.ends_at <= now
+  ends_at = if is_overdue { max(outage.window.ends_at, end_of_time) } else { outage.window.ends_at }
+  Outage { ..outage, window: Window { starts_at: outage.window.starts_at, ends_at } }
+}
+
+pub spec fn with_overruns(outages: [Outage], now: Moment) -> [Outage] {
+  outages.map(outage => as_of(outage, now))
+}
+
+// The harm that an overrun could do: a unit that hasn't been handed back is never counted as
+// running now, whatever its window says. Once it's late, nobody counts on it for any later time
+// either.
+pub proof fn started_unit_is_offline(outages: [Outage], work: Outage, now: Time, later: Time) {
+  require outages.has(work), work.is_started, work.window.starts_at <= now <= later
+  claim is_offline(work.unit_id, with_overruns(outages, now), now)
+  claim if work.window.ends_at <= now {
+    is_offline(work.unit_id, with_overruns(outages, now), later)
+  }
+
+  prove with_overruns(outages, now).has(as_of(work, now))
 }
 
 // What one unit adds to the running capacity of a kind.

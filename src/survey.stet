@@ -87,37 +87,44 @@ fn halls_served_by(edit tx: Tx, unit_id: Int) -> List<Hall> {
   halls(edit tx, ids)
 }
 
-// The halls that this outage's unit serves were read, and so was their approved work in its window.
+// The halls that this outage's unit serves were read, and so was the other work in its window.
 // `found` has the outage's shortfalls with those, so it's empty only if the outage is safe.
-pub spec fn was_checked(wanted: Outage, found: [Shortfall]) -> Bool {
+pub spec fn was_checked(wanted: Outage, now: Moment, found: [Shortfall]) -> Bool {
   any halls_served_by(_, unit_id) returned affected {
-    unit_id == wanted.unit_id and any approved_outages(_, asked, window) returned approved {
-      asked == affected
-        and window == wanted.window
-        and found.is_empty() == is_safe(wanted, affected, approved + [wanted])
-        and are_shortfalls_of(found, wanted, affected, approved + [wanted])
+    unit_id == wanted.unit_id and any counted_outages(_, _, _, _) returned counted {
+      were_counted_for(affected, wanted.window, now, counted)
+        and found.is_empty() == is_safe(wanted, affected, counted + [wanted])
+        and are_shortfalls_of(found, wanted, affected, counted + [wanted])
     }
   }
 }
 
-// What would stand in the way of approving this outage, with the records as they now are.
-pub fn shortfalls(edit tx: Tx, wanted: Outage) -> List<Shortfall> {
-  claim if succeeds { was_checked(wanted, result) }
+// What would stand in the way of this outage, with the records as they now are.
+pub fn shortfalls(edit tx: Tx, wanted: Outage, now: Moment) -> List<Shortfall> {
+  claim if succeeds { was_checked(wanted, now, result) }
 
   affected = halls_served_by(edit tx, wanted.unit_id)
-  cooling.shortfalls(affected, approved_outages(edit tx, affected, wanted.window), wanted)
+  cooling.shortfalls(affected, counted_outages(edit tx, affected, wanted.window, now), wanted)
 }
 
-// These are the approved outages that were read for these halls and this window.
-pub spec fn were_approved_for(halls: [Hall], window: Window, found: [Outage]) -> Bool {
+// These are the outages that were read for these halls and this window, and those that are overdue
+// by `now` have no end.
+pub spec fn were_counted_for(halls: [Hall], window: Window, now: Moment, found: [Outage]) -> Bool {
   any approved_outages(_, asked, period) returned answer {
-    asked == halls and period == window and answer == found
+    asked == halls and period == window and found == rule.with_overruns(answer, now)
   }
 }
 
+// The outages that count against these halls in the window.
+pub fn counted_outages(edit tx: Tx, halls: [Hall], window: Window, now: Moment) -> List<Outage> {
+  claim if succeeds { were_counted_for(halls, window, now, result) }
+
+  plant.with_overruns(approved_outages(edit tx, halls, window), now)
+}
+
 // The outages of these halls' units that are approved and overlap the window, or are started, in
-// the order of approval. Started work is read whatever its window, so that of two starts in a hall,
-// one always sees the other.
+// the order of approval. Started work is read whatever its window, since it may be overdue. That
+// also has any two starts or extensions in a hall conflict, so that one always sees the other.
 pub fn approved_outages(edit tx: Tx, halls: [Hall], window: Window) -> List<Outage> {
   claim if succeeds {
     any Tx.all<Permit> returned permits {

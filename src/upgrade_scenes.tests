@@ -34,6 +34,7 @@ test "the upgrade starts the approved permits whose windows are open, and no oth
     expect List.filled_by(6, i => team.status(i + 1))
       == ["started", "approved", "approved", "pending", "canceled", "finished"]
 
+    expect team.supervisor.get("/permits?overdue=true").json_at("items") == "[]"
     expect team.outcomes(1) == ["approved", "started"] and team.outcomes(2) == ["approved"]
     expect team.supervisor.get("/permits/1/decisions").int_at("items.1.decided_by") == 1
     expect team.supervisor.post("/permits/1/finish", "").text_at("status") == "finished"

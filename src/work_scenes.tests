@@ -1,7 +1,8 @@
-// Starting work and handing its unit back. These scenes run on the day after a scene begins.
+// Starting work, running late and handing the unit back. These scenes run on the day after a scene
+// begins.
 import keys
 import server/scenarios { Reply, move_clock }
-import ./scenes { Site, Team, add_account, add_team, test_keys, time_at, with_server }
+import ./scenes { Site, Team, add_account, add_team, permit_body, test_keys, time_at, with_server }
 
 with scenarios
 with Keys, keys.KeyChecks = test_keys()
@@ -17,6 +18,8 @@ fn go_to(hour: Int, minute: Int = 0) { move_clock(clock_at(hour, minute) - Clock
 fn Team.book(self, unit_id: Int, start: Int, end: Int) -> Int {
   @add_approved(unit_id, day + start, day + end)
 }
+
+fn Team.page(self, permit_id: Int) -> Reply { @technician.get("/permits/{permit_id}") }
 
 // The hall has 100 kW spare with one chiller offline, and is 400 kW short with two. The scene is
 // given a permit for the first chiller, which is approved from 08:00 to 10:00.
@@ -42,6 +45,18 @@ fn expect_conflict(reply: Reply, code: Str) {
 fn expect_short(reply: Reply, list: Str, kw: Int, at: Moment) {
   expect reply.int_at("{list}.size") == 1 and reply.int_at("{list}.0.shortfall_kw") == kw
   expect reply.text_at("{list}.0.at").first_bytes(16) == "{at}".first_bytes(16)
+}
+
+fn expect_refusal(reply: Reply, kw: Int, at: Moment) {
+  expect_conflict(reply, "not_enough_cooling")
+  expect_short(reply, "shortfalls", kw, at)
+}
+
+// Starts the permit at 08:00, and goes on to five minutes after its end.
+fn run_late(team: Team, permit_id: Int) {
+  go_to(8)
+  expect team.start(permit_id).status() == 200
+  go_to(10, 5)
 }
 
 test "work is started once, in its window, and can then only be finished" {
@@ -95,12 +110,99 @@ test "a change suspends work that's due, and lists started work as at risk" {
 test "a permit that's never started stays approved, and holds nothing after its window" {
   with_permit((team, site, a) => {
     go_to(10)
-    expect team.status(a) == "approved"
+    expect team.status(a) == "approved" and team.page(a).json_at("is_overdue") == "false"
     expect_conflict(team.start(a), "not_startable")
     expect team.start(team.book(site.chillers[1], 10, 12)).status() == 200
 
     expect team.set_load(site.hall, 1000).json_at("permits.suspended") == "[]"
-    expect team.technician.get("/permits/{a}").json_at("shortfalls") == "[]"
+    expect team.page(a).json_at("shortfalls") == "[]"
     expect team.cancel(a).status() == 200
+  })
+}
+
+test "overdue work holds up the next start until its unit is handed back" {
+  with_permit((team, site, a) => {
+    b = team.book(site.chillers[1], 10, 12)
+    run_late(team, a)
+    expect team.page(a).json_at("is_overdue") == "true"
+    for (is_overdue, id) in [("true", a), ("false", b)] {
+      listed = team.technician.get("/permits?overdue={is_overdue}")
+      expect listed.int_at("items.size") == 1 and listed.int_at("items.0.id") == id
+      expect listed.json_at("items.0.is_overdue") == is_overdue
+    }
+
+    expect team.technician.get("/permits?overdue=maybe").status() == 400
+    expect_short(team.page(b), "shortfalls", 400, clock_at(10, 5))
+    expect_refusal(team.start(b), 400, clock_at(10, 5))
+    expect team.status(b) == "approved"
+
+    finished = team.finish(a)
+    expect finished.status() == 200 and finished.json_at("is_overdue") == "false"
+    expect team.start(b).status() == 200
+    expect team.outcomes(b) == ["approved", "start_refused", "started"]
+    history = team.technician.get("/permits/{b}/decisions")
+    expect_short(history, "items.1.shortfalls", 400, clock_at(10, 5))
+  })
+}
+
+test "overdue work has no end, in approvals and in the report" {
+  with_permit((team, site, a) => {
+    run_late(team, a)
+    month = 24 * 31
+    next_month = team.request(site.chillers[1], day + month, day + month + 2)
+    expect_refusal(team.approve(next_month), 400, clock_at(month))
+
+    last = permit_body(site.chillers[1], "9999-12-31T23:59:59.998Z", "9999-12-31T23:59:59.999Z")
+    expect team.approve(team.technician.post("/permits", last).int_at("id")).status() == 409
+
+    report = team.supervisor.get("/spare-cooling?starts_at={time_at(day + month)}")
+    expect report.int_at("halls.0.spare_kw") == 100
+    expect report.int_at("halls.0.spare_without_permits_kw") == 600
+    expect report.json_at("halls.0.permit_ids") == "[{a}]"
+    expect report.json_at("permits.0.is_overdue") == "true"
+    _ = team.book(site.pumps[0], month, month + 2)
+  })
+}
+
+test "an overrun suspends nothing, though it's at risk and shows on the other's page" {
+  with_permit((team, site, a) => {
+    b = team.book(site.chillers[1], 24 + 8, 24 + 10)
+    run_late(team, a)
+
+    change = team.set_load(site.hall, 950)
+    expect change.json_at("permits.suspended") == "[]" and team.status(b) == "approved"
+    expect change.int_at("permits.at_risk.size") == 1
+    expect change.int_at("permits.at_risk.0.permit_id") == a
+    expect_short(change, "permits.at_risk.0.shortfalls", 450, clock_at(24 + 8))
+    for id in [a, b] {
+      expect_short(team.page(id), "shortfalls", 450, clock_at(24 + 8))
+    }
+  })
+}
+
+test "a refused start doesn't cost a permit its place in line" {
+  with_permit((team, site, a) => {
+    expect team.set_load(site.hall, 400).status() == 200
+    late = team.book(site.chillers[3], 8, 10)
+    (first, second) = (team.book(site.chillers[1], 10, 12), team.book(site.chillers[2], 10, 12))
+    go_to(8)
+    expect team.start(late).status() == 200
+    run_late(team, a)
+    expect_conflict(team.start(first), "not_enough_cooling")
+
+    expect team.set_load(site.hall, 900).status() == 200
+    expect team.status(first) == "approved" and team.status(second) == "suspended"
+  })
+}
+
+test "each reply that shows a permit says whether it's overdue" {
+  with_permit((team, site, a) => {
+    go_to(8)
+    body = permit_body(site.pumps[0], time_at(day + 8), time_at(day + 9))
+    requested = team.technician.post("/permits", body)
+    b = requested.int_at("id")
+    for reply in [requested, team.approve(b), team.cancel(b), team.start(a), team.finish(a)] {
+      expect reply.json_at("is_overdue") == "false"
+    }
   })
 }
