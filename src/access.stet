@@ -133,10 +133,10 @@ pub fn supplies_for(_: Engineer) -> sql.Writable<Supplies, sql.Everyone> { Suppl
 
 pub type Permits {}
 
-// An approval is for one unit and one window, so those never change.
+// An approval is for one unit and one start, so those never change. Its end can be extended.
 Permits is tables.Shared {
   name = "permit"
-  fixed = ["unit_id", "starts_at", "ends_at", "requested_by"]
+  fixed = ["unit_id", "starts_at", "requested_by"]
 }
 
 pub fn permits() -> sql.Rows<Permits> { Permits.rows().read_only() }
@@ -145,8 +145,8 @@ pub fn new_permits_for(technician: Technician) -> sql.Writable<Permits, sql.Ever
   Permits.rows().restrict_to("status = 'pending' and requested_by = {technician.id}")
 }
 
-// A permit's status only changes along with a new decision. package.stet lets only history.stet
-// have the three tables that that writes.
+// A permit's status or end only changes along with a new decision. package.stet lets only
+// history.stet have the three tables that that writes.
 pub fn permits_to_decide() -> sql.Writable<Permits, sql.Everyone> { Permits.rows() }
 
 pub type Decisions {}

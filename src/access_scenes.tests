@@ -1,6 +1,8 @@
 import keys
 import server/scenarios { Reply, TestClient, anonymous }
-import ./scenes { add_team, admin, permit_body, test_keys, time_at, unit_body, with_server }
+import ./scenes {
+  add_team, admin, end_body, permit_body, test_keys, time_at, unit_body, with_server,
+}
 
 with scenarios
 with Keys, keys.KeyChecks = test_keys()
@@ -12,6 +14,7 @@ const anyone: Str = "technician supervisor engineer admin"
 // Every route, in an order in which each works. `roles` lists who may call it.
 fn calls() -> List<Call> {
   new_account = `{"name":"Eve","role":"admin"}`
+  new_end = end_body(time_at(13))
   new_permit = permit_body(1, time_at(9), time_at(12))
   [
     Call { method: "POST", path: "/accounts", body: new_account, roles: "admin" },
@@ -32,6 +35,7 @@ fn calls() -> List<Call> {
     Call { method: "GET", path: "/permits/1", roles: anyone },
     Call { method: "POST", path: "/permits/1/approve", roles: "supervisor" },
     Call { method: "POST", path: "/permits/1/start", roles: "technician supervisor" },
+    Call { method: "POST", path: "/permits/1/extend", body: new_end, roles: "supervisor" },
     Call { method: "POST", path: "/permits/1/finish", roles: "technician supervisor" },
     Call { method: "POST", path: "/permits/2/cancel", roles: "technician supervisor" },
     Call { method: "GET", path: "/permits/1/decisions", roles: anyone },

@@ -35,7 +35,8 @@ const grants_are_safe: Sql = """
     if exists (
       select 1 from permit where id = new.permit_id and is_unsafe(
         unit_id,
-        case new.outcome when 'approved' then starts_at else clock_timestamp() end,
+        case new.outcome when 'approved' then starts_at
+          else greatest(new.previous_ends_at, clock_timestamp()) end,
         ends_at,
         now()))
     then
@@ -44,7 +45,8 @@ const grants_are_safe: Sql = """
     return null;
   end $$;
   create constraint trigger audit after insert on decision initially deferred
-    for each row when (new.outcome in ('approved', 'started')) execute function audit_grant()
+    for each row when (new.outcome in ('approved', 'started', 'extended'))
+    execute function audit_grant()
   """
 
 // Started work may be unsafe, since it's too late to suspend it. An overrun suspends nothing.

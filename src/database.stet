@@ -252,5 +252,53 @@ pub Migrations is db.Schema {
           else false end
         """,
     ),
+    // An extension's decision has the end that the permit had, and the one that was asked for.
+    db.step(
+      "add_decision_ends",
+      """
+        alter table decision
+          add column previous_ends_at timestamptz,
+          add column ends_at timestamptz,
+          add constraint only_extensions_have_ends check (
+            case when outcome in ('extended', 'extension_refused')
+              then (previous_ends_at < ends_at) is true
+              else previous_ends_at is null and ends_at is null end)
+        """,
+    ),
+    db_rules.on_update(
+      "only_extensions_change_terms",
+      "permit",
+      """
+        new.unit_id = old.unit_id and new.starts_at = old.starts_at
+          and new.requested_by = old.requested_by
+          and (new.ends_at = old.ends_at or old.status = 'started' and exists (
+            select 1 from decision
+            where permit_id = new.id and outcome = 'extended'
+              and previous_ends_at = old.ends_at and decision.ends_at = new.ends_at))
+        """,
+    ),
+    db_rules.drop("permit_keeps_its_terms"),
+    db_rules.on_insert(
+      "extension_is_applied",
+      "decision",
+      """
+        new.outcome <> 'extended'
+          or new.ends_at = (select permit.ends_at from permit where id = new.permit_id)
+        """,
+    ),
+    db_rules.on_insert(
+      "decided_or_extended_in_the_right_role",
+      "decision",
+      """
+        case (select role from account where id = new.decided_by)
+          when 'supervisor' then new.outcome in ('approved', 'refused', 'canceled', 'finished',
+            'started', 'start_refused', 'extended', 'extension_refused')
+          when 'engineer' then new.outcome = 'suspended'
+          when 'technician' then new.outcome in ('canceled', 'finished', 'started', 'start_refused')
+            and new.decided_by = (select requested_by from permit where id = new.permit_id)
+          else false end
+        """,
+    ),
+    db_rules.drop("decided_by_whose_job_it_is"),
   ]
 }

@@ -135,6 +135,48 @@ test "the database keeps a permit's terms, an account's role and every decision"
   })
 }
 
+// Records an extension from and to these hours after the permit's end, and moves that end.
+fn try_extension(id: Int, outcome: Str, by: Int, previous: Int, asked: Int, moved: Int) -> Bool {
+  with db.Pool = db.new_pool(), db.Db = test_db.of_scene() {
+    _ = db.execute("""
+      with decided as (
+        insert into decision (permit_id, outcome, decided_by, previous_ends_at, ends_at)
+        select id, {outcome}, {by}, ends_at + {1h * previous}, ends_at + {1h * asked}
+        from permit where id = {id} returning id),
+      explained as (
+        insert into shortfall select id, 1, 'A', now(), 900, 500, 400 from decided
+        where {needs_shortfall(outcome)})
+      update permit set ends_at = ends_at + {1h * moved} where id = {id}
+      """) catch _ {
+      return false
+    }
+  }
+
+  true
+}
+
+test "the database moves a permit's end only for a supervisor's recorded extension" {
+  with_server(() => {
+    team = add_team()
+    id = team.add_approved(team.add_site("A", 900).chillers[0], 9, 12)
+    expect not try_extension(id, "extended", supervisor, 0, 1, 1)
+
+    expect team.start(id).status() == 200
+    for by in [1, technician, engineer] {
+      expect not try_extension(id, "extended", by, 0, 1, 1)
+      expect not try_extension(id, "extension_refused", by, 0, 1, 0)
+    }
+
+    for (previous, asked, moved) in [(0, 1, 0), (0, 1, 2), (-1, 1, 1), (0, -1, -1)] {
+      expect not try_extension(id, "extended", supervisor, previous, asked, moved)
+    }
+
+    expect not try_extension(id, "extension_refused", supervisor, 0, 1, 1)
+    expect try_extension(id, "extension_refused", supervisor, 0, 1, 0)
+    expect try_extension(id, "extended", supervisor, 0, 1, 1)
+  })
+}
+
 test "the database takes a request only from a technician" {
   with_server(() => {
     _ = add_team().add_unit("P", "pump", [])

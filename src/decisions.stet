@@ -6,14 +6,16 @@ import server/http { SignedIn }
 import server/verbs { Verbs }
 import ./access { Operator, Supervisor }
 import ./cooling { Shortfall }
-import ./database { Paging }
+import ./database { Paging, Time }
 import ./history { Decision }
-import ./permit { Outcome, Permit, ShownPermit, shows }
+import ./permit { Extension, Outcome, Permit, ShownPermit, shows }
+import ./plant { Outage, Window }
 import ./survey
 
 pub fn add_routes(edit router: http.Router<Text>) {
   router.change("POST /permits/:id/approve", approve)
   router.change("POST /permits/:id/start", start)
+  router.change("POST /permits/:id/extend", extend)
   router.change("POST /permits/:id/cancel", cancel)
   router.change("POST /permits/:id/finish", finish)
   router.query("GET /permits/:id/decisions", list_decisions)
@@ -95,6 +97,45 @@ fn start(operator: Operator, edit tx: Tx, id: Int) -> Verdict {
   :refused(shortfalls)
 }
 
+data NewEnd is Json { ends_at: Time }
+
+// Only the added time is checked. All other approved work counts, so none of it is displaced.
+fn extend(supervisor: Supervisor, edit tx: Tx, id: Int, new: NewEnd) -> Verdict {
+  claim if succeeds { was_saved(result, :extended, :extension_refused) }
+
+  // The end that's saved is the one that was asked for.
+  claim before history.record(_, _, _, _, _, saved) {
+    saved is some(asked) and asked.ends_at == new.ends_at
+  }
+
+  permit = error.found(tx.find<Permit>(access.permits(), id))
+  if not permit.is_under_way() { fail not_under_way() }
+
+  now = Clock.now()
+  starts_at = max(permit.ends_at, now)
+  if new.ends_at <= starts_at {
+    fail error.with_field(
+      error.bad_request("must be in the future, and after the permit's present end"),
+      "ends_at",
+    )
+  }
+
+  added = Outage { ..permit.outage(), window: Window { starts_at, ends_at: new.ends_at } }
+  shortfalls = survey.shortfalls(edit tx, added, now)
+  extension = Extension { previous_ends_at: permit.ends_at, ends_at: new.ends_at }
+  if shortfalls.is_empty() {
+    extended = history.record(edit tx, permit.id, :extended, supervisor.id, [], extension)
+    return :granted(extended.shown(now))
+  }
+
+  _ = history.record(edit tx, permit.id, :extension_refused, supervisor.id, shortfalls, extension)
+  :refused(shortfalls)
+}
+
+fn not_under_way() -> error.Error {
+  error.conflict("its work isn't under way", code: "not_under_way")
+}
+
 fn cancel(operator: Operator, edit tx: Tx, id: Int) -> ShownPermit {
   permit = find_for(operator, edit tx, id)
   if not permit.may_be_canceled() {
@@ -107,10 +148,7 @@ fn cancel(operator: Operator, edit tx: Tx, id: Int) -> ShownPermit {
 // Hands the unit back, however late. Any rest of its window is free for other work.
 fn finish(operator: Operator, edit tx: Tx, id: Int) -> ShownPermit {
   permit = find_for(operator, edit tx, id)
-  if not permit.is_under_way() {
-    fail error.conflict("its work isn't under way", code: "not_under_way")
-  }
-
+  if not permit.is_under_way() { fail not_under_way() }
   history.record(edit tx, permit.id, :finished, operator.id, []).shown(Clock.now())
 }
 

@@ -1,11 +1,11 @@
-// The record of decisions. A permit's status is changed here, and nowhere else.
+// The record of decisions. A permit's status and its end are changed here, and nowhere else.
 import json { Json }
 import sql { Row }
 import server/db { Page, Tx }
 import server/row
 import ./access
 import ./cooling { Shortfall }
-import ./permit { Outcome, Permit }
+import ./permit { Extension, Outcome, Permit }
 
 data ShortfallRow is Row { decision_id: Int, shortfall: Shortfall }
 
@@ -16,27 +16,41 @@ pub fn record(
   outcome: Outcome,
   by: Int,
   shortfalls: [Shortfall],
+  extension: Extension? = none,
 ) -> Permit {
+  (previous_ends_at, ends_at) = (extension?.previous_ends_at, extension?.ends_at)
   decision_id = row.required(tx.execute_one<Int>("""
-    insert into {access.new_decisions()} (permit_id, outcome, decided_by)
-    values ({permit_id}, {outcome}, {by}) returning id
+    insert into {access.new_decisions()} (permit_id, outcome, decided_by, previous_ends_at, ends_at)
+    values ({permit_id}, {outcome}, {by}, {previous_ends_at}, {ends_at}) returning id
     """))
 
   rows = shortfalls.map(shortfall => ShortfallRow { decision_id, shortfall })
   _ = tx.insert_all(access.shortfalls(), rows)
 
+  granted_end: Moment? = if outcome is :extended { ends_at } else { none }
   row.required(tx.execute_one<Permit>("""
-    update {access.permits_to_decide()} set status = {outcome.status}
+    update {access.permits_to_decide()}
+    set status = {outcome.status}, ends_at = coalesce({granted_end}, ends_at)
     where id = {permit_id} returning *
     """))
 }
 
-data DecisionRow is Row { id: Int, outcome: Outcome, decided_by: Int, decided_at: Moment }
+data DecisionRow is Row {
+  id: Int,
+  outcome: Outcome,
+  decided_by: Int,
+  decided_at: Moment,
+  previous_ends_at: Moment?,
+  ends_at: Moment?,
+}
 
+// Only an extension's decision has the two ends.
 pub data Decision is Json {
   outcome: Outcome,
   decided_by: Int,
   decided_at: Moment,
+  previous_ends_at: Moment?,
+  ends_at: Moment?,
   shortfalls: List<Shortfall>,
 }
 
@@ -52,6 +66,8 @@ pub fn decisions(edit tx: Tx, permit_id: Int, wanted: db.PageRequest) -> Page<De
     outcome: decision.outcome,
     decided_by: decision.decided_by,
     decided_at: decision.decided_at,
+    previous_ends_at: decision.previous_ends_at,
+    ends_at: decision.ends_at,
     shortfalls: rows.filter(each => each.decision_id == decision.id).map(each => each.shortfall),
   })
 

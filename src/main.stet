@@ -17,7 +17,7 @@ import ./fallout
 import ./halls
 import ./history
 import ./outlook
-import ./permit { Outcome, Permit, may_become }
+import ./permit { Extension, Outcome, Permit, may_become }
 import ./permits
 import ./plant { Window }
 import ./recheck
@@ -25,33 +25,52 @@ import ./report
 import ./survey
 import ./units
 
-// An approval is checked for the whole window, and a start from now to its end.
-spec fn is_time_to_check(window: Window, permit: Permit, outcome: Outcome, now: Moment) -> Bool {
-  window.ends_at == permit.ends_at
-    and window.starts_at == if outcome is :approved | :refused { permit.starts_at } else { now }
+// An approval is checked for the whole window, a start from now to its end, and an extension for
+// the time that it adds. An extension also records the end that the permit had.
+spec fn is_time_to_check(
+  window: Window,
+  permit: Permit,
+  outcome: Outcome,
+  extension: Extension?,
+  now: Moment,
+) -> Bool {
+  if outcome is :extended | :extension_refused {
+    extension is some(asked)
+      and asked.previous_ends_at == permit.ends_at
+      and window.starts_at == max(permit.ends_at, now)
+      and window.ends_at == asked.ends_at
+  } else {
+    window.ends_at == permit.ends_at
+      and window.starts_at == if outcome is :approved | :refused { permit.starts_at } else { now }
+  }
 }
 
 // The permit's row was read, and then found to have these shortfalls in the plant as it was read.
-spec fn was_checked(permit_id: Int, outcome: Outcome, shortfalls: [Shortfall]) -> Bool {
+spec fn was_checked(
+  permit_id: Int,
+  outcome: Outcome,
+  extension: Extension?,
+  shortfalls: [Shortfall],
+) -> Bool {
   any db.Tx.find<Permit>(_, _, _) returned some(permit) {
     permit.id == permit_id and any survey.shortfalls(_, wanted, now) returned _ {
       wanted.permit_id == permit.id
         and wanted.unit_id == permit.unit_id
         and (any Clock.now returned time { time == now })
-        and is_time_to_check(wanted.window, permit, outcome, now)
+        and is_time_to_check(wanted.window, permit, outcome, extension, now)
         and survey.was_checked(wanted, now, shortfalls)
     }
   }
 }
 
-// An approval or a start is saved as granted only if it's safe, and as refused only if it isn't,
-// along with the reasons. Its check was made in the same transaction, and since any other decision
-// there.
-claim before history.record(_, permit_id, outcome, _, shortfalls) inside db.change {
+// An approval, a start or an extension is saved as granted only if it's safe, and as refused only
+// if it isn't, along with the reasons. Its check was made in the same transaction, and since any
+// other decision there.
+claim before history.record(_, permit_id, outcome, _, shortfalls, extension) inside db.change {
   if outcome is not :suspended | :canceled | :finished {
-    (outcome is :approved | :started) == shortfalls.is_empty()
-      and was_checked(permit_id, outcome, shortfalls)
-      and after history.record returned _ { was_checked(permit_id, outcome, shortfalls) }
+    (outcome is :approved | :started | :extended) == shortfalls.is_empty()
+      and was_checked(permit_id, outcome, extension, shortfalls)
+      and after history.record returned _ { was_checked(permit_id, outcome, extension, shortfalls) }
   }
 }
 

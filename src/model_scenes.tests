@@ -188,6 +188,24 @@ fn start_work(team: Team, edit model: Model, edit rng: random.Rng) {
   if lacks.is_empty() { model.started.add(job.id) } else { expect_lacks(reply, lacks) }
 }
 
+fn extend_work(team: Team, edit model: Model, edit rng: random.Rng) {
+  under_way = model.approved.filter(job => model.is_under_way(job))
+  job = rng.choice(under_way) else return
+  longer = Job { ..job, end: model.now + rng.below(10) }
+  start = max(job.end, model.now)
+  reply = team.extend(job.id, time_at(longer.end))
+  if longer.end <= start {
+    expect reply.status() == 400
+    return
+  }
+
+  lacks = model.lacks(longer, start)
+  expect reply.status() == if lacks.is_empty() { 200 } else { 409 }
+  if not lacks.is_empty() { return expect_lacks(reply, lacks) }
+  model.approved = model.approved.map(other => if other == job { longer } else { other })
+  model.seen.add("extended")
+}
+
 // Goes on to the hour in which the next started job becomes overdue.
 fn run_late(edit model: Model) {
   on_time = model.approved.filter(job => model.is_under_way(job) and not model.is_overdue(job))
@@ -213,6 +231,7 @@ fn misuse_permit(team: Team, model: Model, edit rng: random.Rng) {
   if not model.is_startable(job) { expect team.start(job.id).text_at("code") == "not_startable" }
   if not model.is_under_way(job) {
     expect team.technician.post("{path}/finish", "").text_at("code") == "not_under_way"
+    expect team.extend(job.id, time_at(job.end + 1)).text_at("code") == "not_under_way"
   }
 }
 
@@ -345,14 +364,19 @@ fn compare(team: Team, model: Model) {
   expect ids_at(report, "permits", ".id") == named.keys().sorted()
 }
 
+const events: List<Text> = ["at risk", "approved at a later try", "overdue", "extended"]
+
 test "the server decides and reports as the model does" {
   set_time_limit(5m)
   var rng = random.new(each(1, 2, 3))
   with_server(() => {
     team = add_team()
     var model = set_up(team, edit rng)
-    for _ in 0..140 {
-      match rng.below(22) {
+
+    // A day goes on until it has had each kind of event.
+    for turn in 0..400 {
+      if turn >= 140 and model.seen.has_all(Set.of(events)) { break }
+      match rng.below(24) {
         0 => close_permit(team, edit model, edit rng)
         1 | 2 => change_load(team, edit model, edit rng)
         3 => break_or_mend(team, edit model, edit rng)
@@ -367,6 +391,7 @@ test "the server decides and reports as the model does" {
         10..=12 => start_work(team, edit model, edit rng)
         13 => strain_hall(team, edit model, edit rng)
         14 => run_late(edit model)
+        15 | 16 => extend_work(team, edit model, edit rng)
         else => ask_for_permit(team, edit model, edit rng)
       }
 
@@ -375,8 +400,7 @@ test "the server decides and reports as the model does" {
     }
 
     // Otherwise the day was too easy to show anything.
-    expect model.seen.has("at risk") and model.seen.has("approved at a later try")
-    expect model.seen.has("overdue")
+    for event in events { expect model.seen.has(event) }
     for status in ["refused", "suspended"] {
       expect team.supervisor.get("/permits?status={status}").int_at("items.size") > 0
     }

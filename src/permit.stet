@@ -11,18 +11,23 @@ pub Status is Json
 pub Status is Row
 
 // What a decision can be, and the status that it leaves the permit in.
-pub table Outcome | status: Status {
-  approved        | :approved
-  refused         | :refused
-  suspended       | :suspended
-  canceled        | :canceled
-  finished        | :finished
-  started         | :started
-  start_refused   | :approved
+pub table Outcome   | status: Status {
+  approved          | :approved
+  refused           | :refused
+  suspended         | :suspended
+  canceled          | :canceled
+  finished          | :finished
+  started           | :started
+  start_refused     | :approved
+  extended          | :started
+  extension_refused | :started
 }
 
 pub Outcome is Json
 pub Outcome is Row
+
+// The end that a permit had, and the one that a supervisor asked for.
+pub data Extension { previous_ends_at: Moment, ends_at: Moment }
 
 pub data Permit is Json, Row {
   id: Int,
@@ -72,7 +77,7 @@ pub spec fn may_become(permit: Permit, outcome: Outcome, now: Moment) -> Bool {
     :suspended => is_approved and now < permit.ends_at
     :canceled => is_waiting or is_approved
     :started | :start_refused => is_approved and permit.starts_at <= now < permit.ends_at
-    :finished => permit.status is :started
+    :finished | :extended | :extension_refused => permit.status is :started
   }
 }
 

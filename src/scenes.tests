@@ -104,6 +104,12 @@ pub fn Team.start(self, permit_id: Int) -> Reply {
   @technician.post("/permits/{permit_id}/start", "")
 }
 
+pub fn end_body(ends_at: Str) -> Text { json.object().put("ends_at", ends_at).finish() }
+
+pub fn Team.extend(self, permit_id: Int, ends_at: Str) -> Reply {
+  @supervisor.post("/permits/{permit_id}/extend", end_body(ends_at))
+}
+
 pub fn Team.finish(self, permit_id: Int) -> Reply {
   @technician.post("/permits/{permit_id}/finish", "")
 }

@@ -42,7 +42,9 @@ fn set_up(name: Str) -> Customer {
       ([technician, supervisor, admin()], "select * from hall"),
       ([technician, supervisor, admin()], "select * from unit"),
       ([technician, supervisor, admin()], "select * from supply"),
-      ([supervisor, engineer, admin()], "select id, unit_id, starts_at, ends_at from permit"),
+      ([supervisor, engineer, admin()], "select id, unit_id, starts_at from permit"),
+      ([engineer, admin()], "select id, ends_at from permit"),
+      ([technician, engineer, admin()], "select * from decision where ends_at is not null"),
       ([technician, engineer, admin()], "select * from decision where outcome = 'approved'"),
       ([technician, supervisor, engineer], "select id, name, token_hash::text from account"),
     ],

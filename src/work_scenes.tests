@@ -1,8 +1,10 @@
-// Starting work, running late and handing the unit back. These scenes run on the day after a scene
-// begins.
+// Starting work, running late, extending and handing the unit back. These scenes run on the day
+// after a scene begins.
 import keys
 import server/scenarios { Reply, move_clock }
-import ./scenes { Site, Team, add_account, add_team, permit_body, test_keys, time_at, with_server }
+import ./scenes {
+  Site, Team, add_account, add_team, end_body, permit_body, test_keys, time_at, with_server,
+}
 
 with scenarios
 with Keys, keys.KeyChecks = test_keys()
@@ -204,5 +206,72 @@ test "each reply that shows a permit says whether it's overdue" {
     for reply in [requested, team.approve(b), team.cancel(b), team.start(a), team.finish(a)] {
       expect reply.json_at("is_overdue") == "false"
     }
+  })
+}
+
+test "a supervisor extends started work, up to the next permit that needs the cooling" {
+  with_permit((team, site, a) => {
+    b = team.book(site.chillers[1], 11, 13)
+    go_to(8)
+    expect team.start(a).status() == 200
+
+    go_to(9)
+    (ten, eleven, half_past) = ("{clock_at(10)}", "{clock_at(11)}", "{clock_at(11, 30)}")
+    expect team.technician.post("/permits/{a}/extend", end_body(eleven)).status() == 403
+    expect team.extend(a, eleven).text_at("ends_at") == eleven
+    expect_refusal(team.extend(a, half_past), 400, clock_at(11))
+    for too_early in ["{clock_at(10, 30)}", eleven] {
+      reply = team.extend(a, too_early)
+      expect reply.status() == 400 and reply.text_at("field") == "ends_at"
+    }
+
+    expect_conflict(team.extend(b, "{clock_at(14)}"), "not_under_way")
+    expect team.page(a).text_at("ends_at") == eleven and team.status(b) == "approved"
+
+    expect team.outcomes(a) == ["approved", "started", "extended", "extension_refused"]
+    history = team.technician.get("/permits/{a}/decisions")
+    for (i, previous, asked) in [(2, ten, eleven), (3, eleven, half_past)] {
+      expect history.text_at("items.{i}.previous_ends_at") == previous
+      expect history.text_at("items.{i}.ends_at") == asked
+    }
+
+    expect_short(history, "items.3.shortfalls", 400, clock_at(11))
+    expect not history.json_at("items.1").contains("ends_at")
+  })
+}
+
+test "an extension gives overdue work an end again" {
+  with_permit((team, site, a) => {
+    run_late(team, a)
+    expect team.extend(a, "{clock_at(10, 3)}").status() == 400
+
+    extended = team.extend(a, "{clock_at(12)}")
+    expect extended.status() == 200 and extended.text_at("status") == "started"
+    expect extended.json_at("is_overdue") == "false"
+
+    overlapping = team.request(site.chillers[1], day + 11, day + 13)
+    expect_refusal(team.approve(overlapping), 400, clock_at(11))
+    _ = team.book(site.chillers[1], 12, 13)
+  })
+}
+
+test "only an extension's added time is checked, and other overdue work counts in it" {
+  with_permit((team, site, a) => {
+    expect team.set_load(site.hall, 400).status() == 200
+    b = team.book(site.chillers[1], 8, 11)
+    go_to(8)
+    expect team.start(a).status() == 200 and team.start(b).status() == 200
+    expect team.set_load(site.hall, 900).int_at("permits.at_risk.size") == 2
+    expect team.extend(b, "{clock_at(12)}").status() == 200
+
+    go_to(10, 5)
+    expect_refusal(team.extend(b, "{clock_at(13)}"), 400, clock_at(12))
+    expect_refusal(team.extend(a, "{clock_at(13)}"), 400, clock_at(10, 5))
+    expect team.page(a).json_at("is_overdue") == "true"
+
+    expect team.finish(a).status() == 200
+    expect_conflict(team.extend(a, "{clock_at(13)}"), "not_under_way")
+    expect team.extend(b, "9999-12-31T23:59:59-23:00").status() == 400
+    expect team.extend(b, "9999-12-31T23:59:59.999Z").status() == 200
   })
 }
