@@ -1,8 +1,9 @@
-// What happens when work is started while a change to its permit is still being saved.
+// What happens when work is started while a change is still being saved, or as its window ends.
 import keys
 import tasks
 import server/scenarios { Reply, set_peer, wait }
-import ./scenes { Site, Team, add_team, test_keys, with_server }
+import server/test_db
+import ./scenes { Site, Team, add_team, permit_body, test_keys, with_server }
 
 with scenarios
 with Keys, keys.KeyChecks = test_keys()
@@ -75,6 +76,51 @@ test "work that's started is never withdrawn, and both callers are told which ca
         expect reply.text_at("code") == "not_cancelable"
       } else {
         expect reply.text_at("status") == "canceled"
+      }
+
+      outcomes.add(has_begun)
+    }
+
+    expect outcomes.size == 2
+  })
+}
+
+fn add_approved_between(team: Team, unit_id: Int, start: Moment, end: Moment) -> Int {
+  id = team.technician.post("/permits", permit_body(unit_id, "{start}", "{end}")).int_at("id")
+  expect team.approve(id).status() == 200
+  id
+}
+
+// Each turn has the window end at a later point in the request, and the last is after its end. The
+// hall has room for one chiller's work, and another's window opens just then.
+test "a slow start never lands after its window, or beside the start that follows it" {
+  set_time_limit(5m)
+  with_server(() => {
+    team = add_team()
+    var outcomes = Set<Bool>()
+    for turn in 1..=18 {
+      site = team.add_site("Hall {turn}", 900)
+      end = Clock.now() + 200ms * turn
+      next = add_approved_between(team, site.chillers[1], end, end + 1h)
+      id = add_approved_between(team, site.chillers[0], end - 1h, end)
+
+      set_peer("sql", :slow(200ms))
+      (start, (has_begun, next_start)) = tasks.all(
+        () => team.start(id),
+        () => {
+          wait(end - Clock.now())
+
+          // This asks the database directly, so it takes no time.
+          status = test_db.rows("select status from permit order by id desc limit 1")[0][0]
+          (status == "started", team.start(next))
+        },
+      )
+
+      set_peer("sql", :ok)
+      if has_begun {
+        expect start.status() == 200 and next_start.text_at("code") == "not_enough_cooling"
+      } else {
+        expect start.text_at("code") == "not_startable" and next_start.status() == 200
       }
 
       outcomes.add(has_begun)

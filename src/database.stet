@@ -300,5 +300,23 @@ pub Migrations is db.Schema {
         """,
     ),
     db_rules.drop("decided_by_whose_job_it_is"),
+    // A handler reads the clock some time before it commits, and a window may end in between.
+    // Others may by then have counted on its unit, so this looks again at the commit. It reports a
+    // conflict, which db_rules can't, so that the start is run again and finds the window over.
+    db.step(
+      "work_starts_in_its_window",
+      """
+        create function check_window_is_open() returns trigger language plpgsql as $$ begin
+          if new.ends_at <= clock_timestamp() then
+            raise serialization_failure using message = 'the window of that permit has ended';
+          end if;
+          return null;
+        end $$;
+        create constraint trigger work_starts_in_its_window after update on permit
+          initially deferred for each row
+          when (old.status = 'approved' and new.status = 'started')
+          execute function check_window_is_open()
+        """,
+    ).ignorable(),
   ]
 }

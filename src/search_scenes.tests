@@ -5,7 +5,7 @@ import server/access_test { Customer }
 import server/request_search
 import server/scenarios
 import server/test_db
-import ./scenes { Team, add_account, admin, test_keys, unit_body, with_server }
+import ./scenes { Team, add_account, admin, test_keys, time_at, unit_body, with_server }
 
 with scenarios
 with Keys, keys.KeyChecks = test_keys()
@@ -30,7 +30,7 @@ fn set_up(name: Str) -> Customer {
   shared = unit_body("{name} shared pump", "pump", [(site.hall, 2000), (annex, 2000)])
   expect engineer.patch("/units/{site.pumps[2]}", shared).status() == 200
 
-  _ = team.add_started(site.chillers[0], 9, 24)
+  expect team.extend(team.add_started(site.chillers[0], 9, 20), time_at(24)).status() == 200
   _ = team.add_approved(site.pumps[1], 9, 12)
   _ = team.add_approved(site.chillers[1], 24, 24 * 400)
   expect team.approve(team.request(site.chillers[2], 12, 24 * 400)).status() == 409

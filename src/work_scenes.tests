@@ -1,6 +1,7 @@
 // Starting work, running late, extending and handing the unit back. These scenes run on the day
 // after a scene begins.
 import keys
+import tasks
 import server/scenarios { Reply, move_clock }
 import ./scenes {
   Site, Team, add_account, add_team, end_body, permit_body, test_keys, time_at, with_server,
@@ -273,5 +274,64 @@ test "only an extension's added time is checked, and other overdue work counts i
     expect_conflict(team.extend(a, "{clock_at(13)}"), "not_under_way")
     expect team.extend(b, "9999-12-31T23:59:59-23:00").status() == 400
     expect team.extend(b, "9999-12-31T23:59:59.999Z").status() == 200
+  })
+}
+
+test "an extension and an approval at once don't both get the last of the cooling" {
+  set_time_limit(5m)
+  with_permit((team, site, a) => {
+    b = team.request(site.chillers[1], day + 10, day + 12)
+    go_to(8)
+    expect team.start(a).status() == 200
+    statuses = simulate(only: [], () => {
+      tasks.all(() => team.extend(a, "{clock_at(11)}").status(), () => team.approve(b).status())
+    })
+
+    expect [(200, 409), (409, 200)].has(statuses)
+  })
+}
+
+test "nor do two extensions at once" {
+  set_time_limit(5m)
+  with_permit((team, site, a) => {
+    expect team.set_load(site.hall, 400).status() == 200
+    ids = [a, team.book(site.chillers[1], 8, 10)]
+    go_to(8)
+    for id in ids { expect team.start(id).status() == 200 }
+    expect team.set_load(site.hall, 900).status() == 200
+
+    statuses = simulate(only: [], () => {
+      tasks.map_index(2, i => team.extend(ids[i], "{clock_at(11)}").status())
+    })
+
+    expect statuses.sorted() == [200, 409]
+  })
+}
+
+test "a start can't slip past a load that rises at the same time" {
+  set_time_limit(5m)
+  with_permit((team, site, a) => {
+    go_to(8)
+    (start, change) = simulate(only: [], () => {
+      tasks.all(() => team.start(a).status(), () => team.set_load(site.hall, 1000))
+    })
+
+    expect [(200, "started"), (409, "suspended")].has((start, team.status(a)))
+    expect change.int_at("permits.at_risk.size") == if start == 200 { 1 } else { 0 }
+  })
+}
+
+test "work that's extended as it's finished ends up finished, with the end that's recorded" {
+  set_time_limit(5m)
+  with_permit((team, _, a) => {
+    run_late(team, a)
+    (extension, finish) = simulate(only: [], () => {
+      tasks.all(() => team.extend(a, "{clock_at(11)}").status(), () => team.finish(a).status())
+    })
+
+    expect finish == 200 and team.status(a) == "finished"
+    expect [(200, "{clock_at(11)}"), (409, "{clock_at(10)}")].has(
+      (extension, team.page(a).text_at("ends_at"))
+    )
   })
 }

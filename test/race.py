@@ -1,9 +1,9 @@
 #!/usr/bin/env python3
-"""Sends approvals at the same time to two copies of the server that share a database."""
+"""Sends approvals, starts and extensions at the same time to two copies of the server that share a database."""
 import threading
 from concurrent.futures import ThreadPoolExecutor
 
-from service import Team, call, ok, servers
+from service import NOW, Team, call, ok, servers
 
 
 def at_once(actions):
@@ -62,3 +62,19 @@ with servers(2):
         *statuses, first, second = at_once(approvals(team, permits[2:]) + breakdowns(team, units))
         assert (first, second) == (200, 200) and set(statuses) == {200, 409}, (first, second, statuses)
         assert count_approved(team, permits) == 1
+
+        # Six chillers go offline at once. The load then leaves room for three to stay so, or be next.
+        hall = team.add_hall(f"Working {turn}", 0)
+        team.add_units(2, "pump", 5000, [hall])
+        chillers = team.add_units(12, "chiller", 100, [hall])
+        due = [team.request(unit, NOW, 0) for unit in chillers[:6]]
+        assert [team.approve(permit) for permit in due] == [200] * 6
+        starts = [lambda permit=permit, copy=copy: team.start(permit, copy) for permit in due for copy in (0, 1)]
+        statuses = at_once(starts)
+        assert sorted(statuses) == [200] * 6 + [409] * 6, statuses
+
+        ok(team.engineer, "PATCH", f"/halls/{hall}", {"load_kw": 750})
+        extensions = [lambda permit=permit: team.extend(permit, 60, permit % 2) for permit in due]
+        following = [team.request(unit, 0, 60) for unit in chillers[6:]]
+        statuses = at_once(extensions + approvals(team, following))
+        assert sorted(statuses) == [200] * 3 + [409] * 9, statuses

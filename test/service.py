@@ -11,6 +11,12 @@ import time
 ADMIN_TOKEN = secrets.token_hex(16)
 FIRST_PORT = int(os.environ["PORT"])
 TOMORROW = datetime.datetime.now(datetime.timezone.utc) + datetime.timedelta(days=1)
+NOW = -24 * 60
+
+
+def time_at(minutes):
+    """Counts from this time tomorrow."""
+    return (TOMORROW + datetime.timedelta(minutes=minutes)).isoformat()
 
 
 def call(token, method, path, body=None, copy=0):
@@ -85,11 +91,16 @@ class Team:
 
     def request(self, unit, start, end):
         """The window is in minutes from this time tomorrow."""
-        starts_at, ends_at = (
-            (TOMORROW + datetime.timedelta(minutes=n)).isoformat() for n in (start, end)
-        )
+        starts_at, ends_at = time_at(start), time_at(end)
         body = {"unit_id": unit, "starts_at": starts_at, "ends_at": ends_at, "work": "Service"}
         return ok(self.technician, "POST", "/permits", body)["id"]
 
     def approve(self, permit, copy=0):
         return call(self.supervisor, "POST", f"/permits/{permit}/approve", copy=copy)[0]
+
+    def start(self, permit, copy=0):
+        return call(self.technician, "POST", f"/permits/{permit}/start", copy=copy)[0]
+
+    def extend(self, permit, end, copy=0):
+        body = {"ends_at": time_at(end)}
+        return call(self.supervisor, "POST", f"/permits/{permit}/extend", body, copy)[0]
