@@ -104,8 +104,10 @@ fn extend(supervisor: Supervisor, edit tx: Tx, id: Int, new: NewEnd) -> Verdict 
   claim if succeeds { was_saved(result, :extended, :extension_refused) }
 
   // The end that's saved is the one that was asked for.
-  claim before history.record(_, _, _, _, _, saved) {
-    saved is some(asked) and asked.ends_at == new.ends_at
+  claim if succeeds {
+    any history.record(_, _, _, _, _, saved) returned _ {
+      saved is some(asked) and asked.ends_at == new.ends_at
+    }
   }
 
   permit = error.found(tx.find<Permit>(access.permits(), id))
