@@ -286,3 +286,47 @@ pub fn shortfalls(halls: [Hall], approved: [Outage], wanted: Outage) -> List<Sho
 
   found
 }
+
+// It has each hall's shortfall in the window, or none if that hall stays cool.
+pub spec fn are_by_hall(found: [Shortfall?], halls: [Hall], outages: [Outage], window: Window) -> Bool {
+  found.size == halls.size and every i, hall in halls {
+    (found[i] is none) == stays_cool(hall, outages, window)
+      and if found[i] is some(short) { is_true_of(short, hall, outages, window) }
+  }
+}
+
+pub fn by_hall(halls: [Hall], outages: [Outage], window: Window) -> List<Shortfall?> {
+  claim are_by_hall(result, halls, outages, window)
+
+  halls.map(hall => shortfall(hall, outages, window))
+}
+
+// The same as `shortfalls`, for work that `outages` already counts, once `by_hall` has been over its
+// window.
+pub fn shortfalls_from(
+  known: [Shortfall?],
+  halls: [Hall],
+  outages: [Outage],
+  work: Outage,
+) -> List<Shortfall> {
+  proved require are_by_hall(known, halls, outages, work.window)
+  proved require every at: Moment {
+    if is_during(at, work.window) { is_offline(work.unit_id, outages, at) }
+  }
+
+  claim result.is_empty() == is_safe(work, halls, outages + [work])
+  claim are_shortfalls_of(result, work, halls, outages + [work])
+
+  prove every hall in halls {
+    every at: Moment { after_failure(hall, outages, at) == after_failure(hall, outages + [work], at) }
+  } by {
+    rule.same_units_same_cooling(hall, outages, at, outages + [work], at)
+  }
+
+  var found = List<Shortfall>()
+  for i, hall in halls {
+    if hall.is_served_by(work.unit_id) and known[i] is some(short) { found.push(short) }
+  }
+
+  found
+}

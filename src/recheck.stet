@@ -1,7 +1,7 @@
 // What becomes of approved permits when a load or a unit changes.
 import json { Json }
 import ./cooling { Shortfall, are_shortfalls_of }
-import ./plant { Hall, Outage }
+import ./plant { Hall, Outage, Window, end_of_time }
 import ./rule { is_safe, rest_of }
 
 pub data Finding is Json { permit_id: Int, shortfalls: List<Shortfall> }
@@ -139,11 +139,31 @@ pub fn at_risk(halls: [Hall], approved: [Outage], now: Moment) -> List<Finding> 
   }
 
   outages = plant.with_overruns(approved, now)
-  outages
-    .filter(outage => outage.is_started and now < outage.window.ends_at)
-    .map(outage => Finding {
-      permit_id: outage.permit_id,
-      shortfalls: cooling.shortfalls(halls, outages, outage.remainder(now)),
-    })
-    .filter(finding => not finding.shortfalls.is_empty())
+
+  // All overdue work has the same time left, which spans the whole schedule. So that's gone over
+  // once, however many permits are late.
+  future = Window { starts_at: now, ends_at: end_of_time }
+  is_any_endless = outages.any(outage => outage.is_started and outage.window.ends_at == end_of_time)
+  known: List<Shortfall?> = if is_any_endless {
+    cooling.by_hall(halls, outages, future)
+  } else {
+    []
+  }
+
+  var found = List<Finding>()
+  for outage in outages {
+    if not outage.is_started or outage.window.ends_at <= now { continue }
+    rest = outage.remainder(now)
+    shortfalls = if rest.window == future {
+      cooling.shortfalls_from(known, halls, outages, rest)
+    } else {
+      cooling.shortfalls(halls, outages, rest)
+    }
+
+    if not shortfalls.is_empty() {
+      found.push(Finding { permit_id: outage.permit_id, shortfalls })
+    }
+  }
+
+  found
 }

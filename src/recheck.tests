@@ -56,3 +56,14 @@ test "a review doesn't go over every pair of permits again for each hall" {
 
   expect found.kept == approved
 }
+
+test "the schedule isn't gone over again for each overdue permit" {
+  halls = List.filled_by(20, id => Hall { ..hall_with(500, [500, 500, 500, 500], [900, 900]), id })
+  late = List.filled_by(100, n => started(n, 1, 0, 1))
+  approved = late + List.filled_by(1000, n => outage(100 + n, 2, 2 + n, 3 + n))
+  found = tasks.isolated(limits: tasks.Limits { cpu: :total(2s) }, () => {
+    at_risk(halls, approved, hour(1))
+  })
+
+  expect found.size == 100 and found.all(finding => finding.shortfalls.size == 20)
+}
