@@ -1,7 +1,7 @@
 // Sends the database what a faulty route might, to see that its own rules refuse it.
 import keys
 import server/db
-import server/scenarios
+import server/scenarios { move_clock }
 import server/test_db
 import ./scenes { add_account, add_team, test_keys, with_server }
 
@@ -209,5 +209,20 @@ test "the scenes' audit refuses an unsafe approval, and a change that leaves one
       expect db.execute("update unit set is_in_service = false where id = 4") fails _
       expect db.execute("delete from supply where unit_id = 4") fails _
     }
+  })
+}
+
+test "the scenes' audit refuses an unsafe extension, and a start beside overdue work" {
+  with_server(() => {
+    team = add_team()
+    site = team.add_site("A", 900)
+    late = team.add_started(site.chillers[0], 9, 10)
+    next = team.add_approved(site.chillers[1], 11, 14)
+    expect not try_extension(late, "extended", supervisor, 0, 2, 2)
+    expect try_extension(late, "extended", supervisor, 0, 1, 1)
+
+    move_clock(2h)
+    expect not try_outcome(next, "started")
+    expect team.finish(late).status() == 200 and try_outcome(next, "started")
   })
 }
