@@ -288,7 +288,12 @@ pub fn shortfalls(halls: [Hall], approved: [Outage], wanted: Outage) -> List<Sho
 }
 
 // It has each hall's shortfall in the window, or none if that hall stays cool.
-pub spec fn are_by_hall(found: [Shortfall?], halls: [Hall], outages: [Outage], window: Window) -> Bool {
+pub spec fn are_by_hall(
+  found: [Shortfall?],
+  halls: [Hall],
+  outages: [Outage],
+  window: Window,
+) -> Bool {
   found.size == halls.size and every i, hall in halls {
     (found[i] is none) == stays_cool(hall, outages, window)
       and if found[i] is some(short) { is_true_of(short, hall, outages, window) }
@@ -301,8 +306,8 @@ pub fn by_hall(halls: [Hall], outages: [Outage], window: Window) -> List<Shortfa
   halls.map(hall => shortfall(hall, outages, window))
 }
 
-// The same as `shortfalls`, for work that `outages` already counts, once `by_hall` has been over its
-// window.
+// The same as `shortfalls`, for work that `outages` already counts, once `by_hall` has been over
+// its window.
 pub fn shortfalls_from(
   known: [Shortfall?],
   halls: [Hall],
@@ -318,7 +323,9 @@ pub fn shortfalls_from(
   claim are_shortfalls_of(result, work, halls, outages + [work])
 
   prove every hall in halls {
-    every at: Moment { after_failure(hall, outages, at) == after_failure(hall, outages + [work], at) }
+    every at: Moment {
+      after_failure(hall, outages, at) == after_failure(hall, outages + [work], at)
+    }
   } by {
     rule.same_units_same_cooling(hall, outages, at, outages + [work], at)
   }
