@@ -97,7 +97,6 @@ pub fn review(halls: [Hall], approved: [Outage], now: Moment) -> Review {
       prove not all_ahead_are_safe(approved, halls, now) by {
         if is_safe(rest, halls, approved) {
           rule.safe_with_fewer(rest, halls, kept + [outage], approved)
-          rule.past_is_no_matter(rest, halls, kept, outage, now)
         }
       }
 

@@ -41,8 +41,6 @@ pub proof fn started_unit_is_offline(outages: [Outage], work: Outage, now: Time,
   claim if work.window.ends_at <= now {
     is_offline(work.unit_id, with_overruns(outages, now), later)
   }
-
-  prove with_overruns(outages, now).has(as_of(work, now))
 }
 
 // What one unit adds to the running capacity of a kind.
