@@ -7,12 +7,14 @@ None.
 1. A permit is approved only if every hall that its unit serves stays cool through the whole window, with all other approved and started work going on, even if any one more unit fails.
 2. Approvals that are given at the same time never break that rule together, and nor do an approval and a change to a load or a unit.
 3. No work starts on an approval that a later change to a load or a unit has made unsafe.
-4. Until started work is handed back, no approval, start, extension or report treats its unit as already running again.
+4. From when work is started, however early, until it's handed back, no approval, start, extension or report treats its unit as running.
 5. Only technicians request, only supervisors approve, and only engineers change the equipment records. So nobody approves their own permit.
 6. A refusal names the hall, the time and the shortfall. Every decision is kept, with who made it, and is never rewritten.
 7. The report never shows a hall with more spare cooling than it has at its worst moment.
 8. No start or extension is granted unless every affected hall would survive one more failure throughout the time checked, whatever is sent simultaneously.
 9. A permit's end changes only by a supervisor's recorded extension, and its unit and start never change.
+10. No permit is started more than 30 minutes before its window, or once its window has ended.
+11. Only an approved permit can be started, early or not, and only by its own technician or a supervisor.
 
 ## Other rules
 ### A permit's life
@@ -21,8 +23,10 @@ None.
 - To move a permit that hasn't been started, cancel it and request another.
 - A refused or suspended permit may be put up for approval again. A started, canceled or finished one may not.
 - An approved permit holds its whole window, and nothing after it. It can be canceled at any time, and can't be finished. If it's never started, it stays approved.
-- Its technician or a supervisor starts it while its window is open. The rule is checked from now to the window's end, and after a refusal it stays approved.
-- Started work holds its window too, and can't be canceled or suspended. Finishing it hands the unit back, however late.
+- It can be started from 30 minutes before its window, that instant included. The rule is checked from now to the window's end, and after a refusal it stays approved.
+- An approval doesn't hold those 30 minutes, and an early start never displaces another permit. So it's refused if the cooling is needed for other work until then, even work that's approved and hasn't been started.
+- Only an approved permit's start is told that it's too early, and from when it can be sent. That adds no decision.
+- Started work holds its window too, and the time from its start if that was early. It can't be canceled or suspended. Finishing it hands the unit back, however late.
 - Started work is overdue from its window's end until it's finished or extended. Its unit then counts as offline with no end.
 - Only a supervisor extends a permit, and only one that's started. The new end has to be after both the present end and now, and only the time from the later of those is checked. An extension never displaces another permit.
 - A refused start or extension is kept as a decision, with its shortfalls. Both outcomes of an extension have `previous_ends_at`, and the `ends_at` that was asked for.
@@ -35,7 +39,7 @@ None.
 - An engineer states a unit's capacity for each hall that it serves, and should split a shared unit's between them. Nothing compares those numbers with a nameplate.
 - A hall has one load, which applies to all future times. So an engineer should record the peak that's expected.
 - Spare cooling is what's left above the load after one more failure. A hall at 0 or less is short, so cooling that equals the load is refused.
-- An approved or started permit's page has the shortfalls of what's left of its window, or from now on with no end if it's overdue.
+- An approved permit's page has the shortfalls of what's left of its window, so it doesn't show what would hold up an early start. A started one's has those from now to its end, or with no end if it's overdue.
 
 ### Changes and the report
 - A change to a load or a unit checks what's left of each approved permit's window, and may suspend it until that ends. It decides that as if overdue work had ended on time, so an overrun never suspends another permit.
