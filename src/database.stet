@@ -318,5 +318,16 @@ pub Migrations is db.Schema {
           execute function check_window_is_open()
         """,
     ).ignorable(),
+    // An older build would count a unit as running until its window, even if its work was started
+    // early, so it must not start. Its own starts were never early, and need no time here.
+    db.step(
+      "add_started_at",
+      """
+        alter table permit
+          add column started_at timestamptz,
+          add constraint started_within_leeway check (
+            starts_at - interval '30 minutes' <= started_at and started_at < ends_at)
+        """,
+    ).block_rollback(),
   ]
 }

@@ -177,6 +177,19 @@ test "the database moves a permit's end only for a supervisor's recorded extensi
   })
 }
 
+test "the database takes a start's time only from 30 minutes before the window to its end" {
+  with_server(() => {
+    team = add_team()
+    _ = team.add_approved(team.add_site("A", 900).chillers[0], 10, 12)
+    with db.Pool = db.new_pool(), db.Db = test_db.of_scene() {
+      expect db.execute("update permit set started_at = starts_at - {30m + 1us}") fails _
+      expect db.execute("update permit set started_at = starts_at - {30m}") == 1
+      expect db.execute("update permit set started_at = ends_at - {1us}") == 1
+      expect db.execute("update permit set started_at = ends_at") fails _
+    }
+  })
+}
+
 test "the database takes a request only from a technician" {
   with_server(() => {
     _ = add_team().add_unit("P", "pump", [])

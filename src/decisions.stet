@@ -90,7 +90,8 @@ fn start(operator: Operator, edit tx: Tx, id: Int) -> Verdict {
 
   shortfalls = survey.shortfalls(edit tx, permit.outage().remainder(now), now)
   if shortfalls.is_empty() {
-    return :granted(history.record(edit tx, permit.id, :started, operator.id, []).shown(now))
+    started = history.record(edit tx, permit.id, :started, operator.id, [], started_at: now)
+    return :granted(started.shown(now))
   }
 
   _ = history.record(edit tx, permit.id, :start_refused, operator.id, shortfalls)

@@ -1,4 +1,4 @@
-// The record of decisions. A permit's status and its end are changed here, and nowhere else.
+// The record of decisions. A permit's status and its times are changed here, and nowhere else.
 import json { Json }
 import sql { Row }
 import server/db { Page, Tx }
@@ -9,7 +9,8 @@ import ./permit { Extension, Outcome, Permit }
 
 data ShortfallRow is Row { decision_id: Int, shortfall: Shortfall }
 
-// Saves a decision and the shortfalls that led to it, and returns the permit as it now is.
+// Saves a decision and the shortfalls that led to it, and returns the permit as it now is. A start
+// is dated `started_at`, the time that it was checked for, and not by when its transaction began.
 pub fn record(
   edit tx: Tx,
   permit_id: Int,
@@ -17,11 +18,15 @@ pub fn record(
   by: Int,
   shortfalls: [Shortfall],
   extension: Extension? = none,
+  started_at: Moment? = none,
 ) -> Permit {
   (previous_ends_at, ends_at) = (extension?.previous_ends_at, extension?.ends_at)
   decision_id = row.required(tx.execute_one<Int>("""
-    insert into {access.new_decisions()} (permit_id, outcome, decided_by, previous_ends_at, ends_at)
-    values ({permit_id}, {outcome}, {by}, {previous_ends_at}, {ends_at}) returning id
+    insert into {access.new_decisions()}
+      (permit_id, outcome, decided_by, decided_at, previous_ends_at, ends_at)
+    values (
+      {permit_id}, {outcome}, {by}, coalesce({started_at}, now()), {previous_ends_at}, {ends_at})
+    returning id
     """))
 
   rows = shortfalls.map(shortfall => ShortfallRow { decision_id, shortfall })
@@ -30,7 +35,8 @@ pub fn record(
   granted_end: Moment? = if outcome is :extended { ends_at } else { none }
   row.required(tx.execute_one<Permit>("""
     update {access.permits_to_decide()}
-    set status = {outcome.status}, ends_at = coalesce({granted_end}, ends_at)
+    set status = {outcome.status}, ends_at = coalesce({granted_end}, ends_at),
+      started_at = coalesce({started_at}, started_at)
     where id = {permit_id} returning *
     """))
 }

@@ -46,10 +46,12 @@ spec fn is_time_to_check(
 }
 
 // The permit's row was read, and then found to have these shortfalls in the plant as it was read.
+// A start is saved with the time from which it was checked.
 spec fn was_checked(
   permit_id: Int,
   outcome: Outcome,
   extension: Extension?,
+  started_at: Moment?,
   shortfalls: [Shortfall],
 ) -> Bool {
   any db.Tx.find<Permit>(_, _, _) returned some(permit) {
@@ -58,6 +60,7 @@ spec fn was_checked(
         and wanted.unit_id == permit.unit_id
         and (any Clock.now returned time { time == now })
         and is_time_to_check(wanted.window, permit, outcome, extension, now)
+        and (outcome is not :started or started_at == some(now))
         and survey.was_checked(wanted, now, shortfalls)
     }
   }
@@ -66,11 +69,15 @@ spec fn was_checked(
 // An approval, a start or an extension is saved as granted only if it's safe, and as refused only
 // if it isn't, along with the reasons. Its check was made in the same transaction, and since any
 // other decision there.
-claim before history.record(_, permit_id, outcome, _, shortfalls, extension) inside db.change {
+claim before history.record(
+  _, permit_id, outcome, _, shortfalls, extension, started_at,
+) inside db.change {
   if outcome is not :suspended | :canceled | :finished {
     (outcome is :approved | :started | :extended) == shortfalls.is_empty()
-      and was_checked(permit_id, outcome, extension, shortfalls)
-      and after history.record returned _ { was_checked(permit_id, outcome, extension, shortfalls) }
+      and was_checked(permit_id, outcome, extension, started_at, shortfalls)
+      and after history.record returned _ {
+        was_checked(permit_id, outcome, extension, started_at, shortfalls)
+      }
   }
 }
 
@@ -100,6 +107,11 @@ claim before history.record(_, permit_id, outcome, _, _) inside db.change {
         }
     }
   }
+}
+
+// No other decision moves the time of a start.
+claim before history.record(_, _, outcome, _, _, _, started_at) {
+  outcome is :started or started_at is none
 }
 
 // There's no other way to decide a permit.

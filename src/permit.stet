@@ -29,7 +29,8 @@ pub Outcome is Row
 // The end that a permit had, and the one that a supervisor asked for.
 pub data Extension { previous_ends_at: Moment, ends_at: Moment }
 
-pub data Permit is Json, Row {
+// `started_at` is none until work is started, or if that was before starts could be early.
+pub data Permit is Row {
   id: Int,
   unit_id: Int,
   starts_at: Moment,
@@ -38,7 +39,11 @@ pub data Permit is Json, Row {
   requested_by: Int,
   requested_at: Moment,
   status: Status,
+  started_at: Moment? = none,
 }
+
+// Callers find that time in the permit's decisions.
+pub Permit is Json { skip started_at }
 
 // A permit is never deleted, so a repeated request may always be shown its text.
 pub Permit is row_ids.Searchable { skip work }
@@ -58,10 +63,19 @@ pub fn Permit.shown(take self, now: Moment) -> ShownPermit {
   ShownPermit { permit: Flat(self), is_overdue }
 }
 
+// Work that's started early has its unit offline from then, and any other from its window's start.
+pub spec fn offline_from(permit: Permit) -> Moment {
+  if permit.status is :started and permit.started_at is some(at) and at < permit.starts_at {
+    at
+  } else {
+    permit.starts_at
+  }
+}
+
 pub spec fn is_outage_of(outage: Outage, permit: Permit) -> Bool {
   outage.permit_id == permit.id
     and outage.unit_id == permit.unit_id
-    and outage.window.starts_at == permit.starts_at
+    and outage.window.starts_at == offline_from(permit)
     and outage.window.ends_at == permit.ends_at
     and outage.is_started == (permit.status is :started)
 }
@@ -84,7 +98,13 @@ pub spec fn may_become(permit: Permit, outcome: Outcome, now: Moment) -> Bool {
 pub fn Permit.outage(self) -> Outage {
   claim is_outage_of(result, self)
 
-  window = Window { starts_at: @starts_at, ends_at: @ends_at }
+  starts_at = if @is_under_way() and @started_at is some(at) {
+    min(at, @starts_at)
+  } else {
+    @starts_at
+  }
+
+  window = Window { starts_at, ends_at: @ends_at }
   Outage { permit_id: @id, unit_id: @unit_id, window, is_started: @status is :started }
 }
 

@@ -9,7 +9,7 @@ import server/verbs { Verbs }
 import ./access { Technician }
 import ./cooling { Shortfall }
 import ./database { Paging, Time }
-import ./permit { Permit, ShownPermit, Status, may_become, shows }
+import ./permit { Permit, ShownPermit, Status, may_become, offline_from, shows }
 import ./plant { end_of_time }
 import ./survey
 
@@ -77,8 +77,8 @@ fn list_permits(_: SignedIn<Text>, filter: Filter, paging: Paging) -> Page<Shown
 data PermitNow is Json { permit: Flat<ShownPermit>, shortfalls: List<Shortfall> }
 
 // A permit that waits is checked for its whole window, as its approval would be. One that's
-// approved or started is checked for what's left of it, or with no end if it's overdue. Any other
-// has no shortfalls to show.
+// approved or started is checked for what's left of its outage, which has no end if it's overdue.
+// Any other has no shortfalls to show.
 spec fn are_shown_for(shortfalls: [Shortfall], permit: Permit, now: Moment) -> Bool {
   is_waiting = may_become(permit, :approved, now)
   is_over = permit.ends_at <= now
@@ -87,7 +87,7 @@ spec fn are_shown_for(shortfalls: [Shortfall], permit: Permit, now: Moment) -> B
     any survey.shortfalls(_, checked, _) returned _ {
       checked.unit_id == permit.unit_id
         and checked.window.starts_at
-          == (if is_waiting { permit.starts_at } else { max(permit.starts_at, now) })
+          == (if is_waiting { permit.starts_at } else { max(offline_from(permit), now) })
         and checked.window.ends_at == ends_at
         and survey.was_checked(checked, now, shortfalls)
     }
