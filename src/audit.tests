@@ -6,11 +6,14 @@
 import sql { Sql }
 
 // Whether a hall that the unit serves would be short at some time from `since` to `until`. Work has
-// no end if it's overdue by `judged_at`. Cooling only drops when a window opens, so it's enough to
-// look at `since` and at those times.
+// no end if it's overdue by `judged_at`. It begins with its window, or with its `started` decision
+// if that's sooner. Cooling only drops then, so it's enough to look at `since` and at those times.
 const is_unsafe: Sql = """
   create view held as
-  select unit_id, starts_at, ends_at, status from permit where status in ('approved', 'started');
+  select unit_id, ends_at, status, least(starts_at, (
+      select min(decided_at) from decision where permit_id = permit.id and outcome = 'started'
+    )) as starts_at
+  from permit where status in ('approved', 'started');
   create function is_unsafe(
     offline_unit bigint, since timestamptz, until timestamptz, judged_at timestamptz)
   returns boolean language sql as $$ select exists (

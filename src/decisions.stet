@@ -78,17 +78,24 @@ fn find_for(operator: Operator, edit tx: Tx, id: Int) -> Permit {
   permit
 }
 
-// The approval is checked again, since other work may have run late.
+// The approval is checked again, since other work may have run late. An early start also adds time
+// that was never approved. All other approved work counts in it, so none is displaced.
 fn start(operator: Operator, edit tx: Tx, id: Int) -> Verdict {
   claim if succeeds { was_saved(result, :started, :start_refused) }
 
   permit = find_for(operator, edit tx, id)
   now = Clock.now()
+  earliest = permit.earliest_start()
+  if permit.status is :approved and now < earliest {
+    fail error.conflict("it's too early: it can be started from {earliest}", code: "not_startable")
+  }
+
   if not permit.may_be_started(now) {
     fail error.conflict("it isn't approved, or its window isn't open", code: "not_startable")
   }
 
-  shortfalls = survey.shortfalls(edit tx, permit.outage().remainder(now), now)
+  wanted = Outage { ..permit.outage(), window: Window { starts_at: now, ends_at: permit.ends_at } }
+  shortfalls = survey.shortfalls(edit tx, wanted, now)
   if shortfalls.is_empty() {
     started = history.record(edit tx, permit.id, :started, operator.id, [], started_at: now)
     return :granted(started.shown(now))

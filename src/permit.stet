@@ -90,7 +90,7 @@ pub spec fn may_become(permit: Permit, outcome: Outcome, now: Moment) -> Bool {
     :approved | :refused => is_waiting and now < permit.ends_at
     :suspended => is_approved and now < permit.ends_at
     :canceled => is_waiting or is_approved
-    :started | :start_refused => is_approved and permit.starts_at <= now < permit.ends_at
+    :started | :start_refused => is_approved and permit.starts_at - 30m <= now < permit.ends_at
     :finished | :extended | :extension_refused => permit.status is :started
   }
 }
@@ -115,10 +115,15 @@ pub fn Permit.awaits_approval(self, now: Moment) -> Bool {
   @status is :pending | :refused | :suspended and now < @ends_at
 }
 
+// How long before its window a permit can be started.
+const leeway = 30m
+
+pub fn Permit.earliest_start(self) -> Moment { @starts_at - leeway }
+
 pub fn Permit.may_be_started(self, now: Moment) -> Bool {
   claim result == may_become(self, :started, now)
 
-  @status is :approved and @starts_at <= now < @ends_at
+  @status is :approved and @earliest_start() <= now < @ends_at
 }
 
 // Its unit is offline, and hasn't been handed back.

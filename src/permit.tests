@@ -26,3 +26,13 @@ test "a reply doesn't show the time of the start" {
   shown = json.encode(permit_with(:started, hour(9)).shown(hour(9)))
   expect shown == json.encode(permit_with(:started, none).shown(hour(9)))
 }
+
+test "only an approved permit can be started, from 30 minutes before its window until its end" {
+  status = each(Status.all)
+  permit = permit_with(status)
+  for now in [hour(8) - 30m, hour(8), hour(10) - 1us] {
+    expect permit.may_be_started(now) == (status is :approved)
+  }
+
+  for now in [hour(8) - 30m - 1us, hour(10)] { expect not permit.may_be_started(now) }
+}

@@ -72,8 +72,8 @@ fn list_permits(_: SignedIn<Text>, filter: Filter, paging: Paging) -> Page<Shown
   Page { items: page.items.map(permit => permit.shown(now)), next: page.next }
 }
 
-// `shortfalls` is worked out afresh. It shows what an approval or a start would be refused for, or
-// that started work is at risk.
+// `shortfalls` is worked out afresh. It shows what an approval, or a start that isn't early, would
+// be refused for, or that started work is at risk.
 data PermitNow is Json { permit: Flat<ShownPermit>, shortfalls: List<Shortfall> }
 
 // A permit that waits is checked for its whole window, as its approval would be. One that's

@@ -3,7 +3,7 @@
 import json { Json }
 import keys { FakeKeys }
 import server/db { Schema }
-import server/scenarios { Reply, TestClient, as_user }
+import server/scenarios { Reply, TestClient, as_user, move_clock }
 import server/test_db
 import ./audit
 import ./database
@@ -134,4 +134,50 @@ pub fn Team.add_started(self, unit_id: Int, start: Int, end: Int) -> Int {
   id = @add_approved(unit_id, start, end)
   expect @start(id).status() == 200
   id
+}
+
+// The helpers from here on are for the day after a scene begins.
+pub const day = 24
+
+pub fn clock_at(hour: Int, minute: Int = 0) -> Moment {
+  Moment.from_seconds(1_803_859_200) + 1h * (day + hour) + 1m * minute
+}
+
+pub fn go_to(hour: Int, minute: Int = 0) { move_clock(clock_at(hour, minute) - Clock.now()) }
+
+pub fn Team.book(self, unit_id: Int, start: Int, end: Int) -> Int {
+  @add_approved(unit_id, day + start, day + end)
+}
+
+pub fn Team.page(self, permit_id: Int) -> Reply { @technician.get("/permits/{permit_id}") }
+
+// The hall has 100 kW spare with one chiller offline, and is 400 kW short with two. The scene is
+// given a permit for the first chiller, which is approved from 08:00 to 10:00.
+pub fn with_permit(scene: fn(Team, Site, Int)) {
+  with_server(() => {
+    team = add_team()
+    hall = team.add_hall("Hall", 900)
+    site = Site {
+      hall,
+      chillers: List.filled_by(4, i => team.add_unit("C{i + 1}", "chiller", [(hall, 500)])),
+      pumps: List.filled_by(4, i => team.add_unit("P{i + 1}", "pump", [(hall, 500)])),
+    }
+
+    scene(team, site, team.book(site.chillers[0], 8, 10))
+  })
+}
+
+pub fn expect_conflict(reply: Reply, code: Str) {
+  expect reply.status() == 409 and reply.text_at("code") == code
+}
+
+// The clock runs on a little after `go_to`, so this compares times to the minute.
+pub fn expect_short(reply: Reply, list: Str, kw: Int, at: Moment) {
+  expect reply.int_at("{list}.size") == 1 and reply.int_at("{list}.0.shortfall_kw") == kw
+  expect reply.text_at("{list}.0.at").first_bytes(16) == "{at}".first_bytes(16)
+}
+
+pub fn expect_refusal(reply: Reply, kw: Int, at: Moment) {
+  expect_conflict(reply, "not_enough_cooling")
+  expect_short(reply, "shortfalls", kw, at)
 }

@@ -2,58 +2,14 @@
 // after a scene begins.
 import keys
 import tasks
-import server/scenarios { Reply, move_clock }
+import server/scenarios
 import ./scenes {
-  Site, Team, add_account, add_team, end_body, permit_body, test_keys, time_at, with_server,
+  Team, add_account, clock_at, day, end_body, expect_conflict, expect_refusal, expect_short, go_to,
+  permit_body, test_keys, time_at, with_permit,
 }
 
 with scenarios
 with Keys, keys.KeyChecks = test_keys()
-
-const day = 24
-
-fn clock_at(hour: Int, minute: Int = 0) -> Moment {
-  Moment.from_seconds(1_803_859_200) + 1h * (day + hour) + 1m * minute
-}
-
-fn go_to(hour: Int, minute: Int = 0) { move_clock(clock_at(hour, minute) - Clock.now()) }
-
-fn Team.book(self, unit_id: Int, start: Int, end: Int) -> Int {
-  @add_approved(unit_id, day + start, day + end)
-}
-
-fn Team.page(self, permit_id: Int) -> Reply { @technician.get("/permits/{permit_id}") }
-
-// The hall has 100 kW spare with one chiller offline, and is 400 kW short with two. The scene is
-// given a permit for the first chiller, which is approved from 08:00 to 10:00.
-fn with_permit(scene: fn(Team, Site, Int)) {
-  with_server(() => {
-    team = add_team()
-    hall = team.add_hall("Hall", 900)
-    site = Site {
-      hall,
-      chillers: List.filled_by(4, i => team.add_unit("C{i + 1}", "chiller", [(hall, 500)])),
-      pumps: List.filled_by(4, i => team.add_unit("P{i + 1}", "pump", [(hall, 500)])),
-    }
-
-    scene(team, site, team.book(site.chillers[0], 8, 10))
-  })
-}
-
-fn expect_conflict(reply: Reply, code: Str) {
-  expect reply.status() == 409 and reply.text_at("code") == code
-}
-
-// The clock runs on a little after `go_to`, so this compares times to the minute.
-fn expect_short(reply: Reply, list: Str, kw: Int, at: Moment) {
-  expect reply.int_at("{list}.size") == 1 and reply.int_at("{list}.0.shortfall_kw") == kw
-  expect reply.text_at("{list}.0.at").first_bytes(16) == "{at}".first_bytes(16)
-}
-
-fn expect_refusal(reply: Reply, kw: Int, at: Moment) {
-  expect_conflict(reply, "not_enough_cooling")
-  expect_short(reply, "shortfalls", kw, at)
-}
 
 // Starts the permit at 08:00, and goes on to five minutes after its end.
 fn run_late(team: Team, permit_id: Int) {
@@ -62,9 +18,9 @@ fn run_late(team: Team, permit_id: Int) {
   go_to(10, 5)
 }
 
-test "work is started once, in its window, and can then only be finished" {
+test "work is started once, and can then only be finished" {
   with_permit((team, _, a) => {
-    go_to(7, 59)
+    go_to(7, 29)
     expect_conflict(team.start(a), "not_startable")
 
     go_to(8)
