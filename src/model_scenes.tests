@@ -1,12 +1,20 @@
-// Plays random days against the server, and against a plain model that goes hour by hour and fails
+// Plays random days against the server, and against a plain model that goes slot by slot and fails
 // each unit in turn. The model calls none of the server's code.
 import keys
 import random
+import time
 import server/scenarios { Reply, move_clock }
-import ./scenes { Team, add_team, test_keys, time_at, unit_body, with_server }
+import ./scenes { Team, add_team, permit_body, test_keys, unit_body, with_server }
 
 with scenarios
 with Keys, keys.KeyChecks = test_keys()
+
+// A slot is half an hour, so work can be started one slot early. They count from midnight on the
+// scene's first day.
+const slot_size = 30m
+
+fn beginning_of(slot: Int) -> Moment { Moment.from_seconds(1_803_859_200) + slot_size * slot }
+fn time_at(slot: Int) -> Text { "{beginning_of(slot)}" }
 
 // Halls and units are known by their position, which is one less than their id. `kw` has a unit's
 // capacity for each hall, or 0 if it doesn't serve it.
@@ -15,11 +23,11 @@ data Job { id: Int, unit: Int, start: Int, end: Int }
 
 fn Machine.halls(self) -> List<Int> { [0, 1].filter(hall => @kw[hall] > 0) }
 
-// A short hall, its worst hour, and the kW that it lacks then.
+// A short hall, its worst slot, and the kW that it lacks then.
 type Lack = (Int, Int, Int)
 
-// `approved` is in the order of approval, and keeps the jobs whose ids are in `started`. `seen`
-// names the kinds of event that have come up.
+// `approved` is in the order of approval, and keeps the jobs whose ids are in `started`. Work was
+// started early in `early_slots`. `seen` names the kinds of event that have come up.
 data Model {
   loads: List<Int>,
   machines: List<Machine>,
@@ -27,7 +35,8 @@ data Model {
   started: Set<Int> = Set(),
   waiting: List<Job> = [],
   closed: List<Job> = [],
-  now: Int = 9,
+  now: Int = 18,
+  early_slots: Set<Int> = Set(),
   seen: Set<Text> = Set(),
 }
 
@@ -41,10 +50,10 @@ fn Model.end_of(self, job: Job) -> Int {
 }
 
 // What the chillers can remove, and what the pumps can.
-fn Model.capacities(self, hall: Int, hour: Int, failed: Int) -> (Int, Int) {
+fn Model.capacities(self, hall: Int, slot: Int, failed: Int) -> (Int, Int) {
   var chillers = 0, pumps = 0
   for unit, machine in @machines {
-    is_off = @approved.any(job => job.unit == unit and job.start <= hour < @end_of(job))
+    is_off = @approved.any(job => job.unit == unit and job.start <= slot < @end_of(job))
     if is_off or machine.is_broken or unit == failed { continue }
     if machine.is_pump { pumps += machine.kw[hall] } else { chillers += machine.kw[hall] }
   }
@@ -52,14 +61,14 @@ fn Model.capacities(self, hall: Int, hour: Int, failed: Int) -> (Int, Int) {
   (chillers, pumps)
 }
 
-// The hall's least spare cooling in these hours, and the first hour that has it.
+// The hall's least spare cooling in these slots, and the first slot that has it.
 fn Model.worst(self, hall: Int, start: Int, end: Int) -> (Int, Int) {
   var worst = (Int.max_value(), start)
-  for hour in start..end {
+  for slot in start..end {
     for failed in 0..@machines.size {
-      (chillers, pumps) = @capacities(hall, hour, failed)
+      (chillers, pumps) = @capacities(hall, slot, failed)
       spare = min(chillers, pumps) - @loads[hall]
-      if spare < worst.0 { worst = (spare, hour) }
+      if spare < worst.0 { worst = (spare, slot) }
     }
   }
 
@@ -71,8 +80,8 @@ fn Model.lacks(self, job: Job, start: Int) -> List<Lack> {
   with_job = Model { ..self, approved: @approved + [job] }
   var lacks = List<Lack>()
   for hall in 0..@loads.size {
-    (spare, hour) = with_job.worst(hall, start, @end_of(job))
-    if @machines[job.unit].kw[hall] > 0 and spare <= 0 { lacks.push((hall, hour, -spare)) }
+    (spare, slot) = with_job.worst(hall, start, @end_of(job))
+    if @machines[job.unit].kw[hall] > 0 and spare <= 0 { lacks.push((hall, slot, -spare)) }
   }
 
   lacks
@@ -105,10 +114,10 @@ fn Model.approve_again(edit self) -> List<Int> {
 fn Model.is_under_way(self, job: Job) -> Bool { @started.has(job.id) }
 
 fn Model.is_startable(self, job: Job) -> Bool {
-  @approved.has(job) and not @is_under_way(job) and job.start <= @now < job.end
+  @approved.has(job) and not @is_under_way(job) and job.start - 1 <= @now < job.end
 }
 
-// The jobs that have a working unit of the limiting kind offline in one of the hall's worst hours.
+// The jobs that have a working unit of the limiting kind offline in one of the hall's worst slots.
 fn Model.causes(self, hall: Int, start: Int, end: Int) -> List<Int> {
   least = @worst(hall, start, end).0
   if least == Model { ..self, approved: [] }.worst(hall, start, end).0 { return [] }
@@ -117,9 +126,9 @@ fn Model.causes(self, hall: Int, start: Int, end: Int) -> List<Int> {
   for job in @approved {
     machine = @machines[job.unit]
     if machine.is_broken or machine.kw[hall] == 0 { continue }
-    for hour in max(job.start, start)..min(@end_of(job), end) {
+    for slot in max(job.start, start)..min(@end_of(job), end) {
       for failed in 0..@machines.size {
-        (chillers, pumps) = @capacities(hall, hour, failed)
+        (chillers, pumps) = @capacities(hall, slot, failed)
         of_its_kind = if machine.is_pump { pumps } else { chillers }
         if of_its_kind - @loads[hall] == least { ids.add(job.id) }
       }
@@ -161,7 +170,11 @@ fn approve(team: Team, edit model: Model, job: Job) {
   for i, refusal in refusals {
     expect reply.int_at("shortfalls.size") == refusals.size
     expect reply.int_at("shortfalls.{i}.hall_id") == refusal.0 + 1
-    expect reply.text_at("shortfalls.{i}.at") == time_at(refusal.1)
+
+    // Only an early start takes a unit offline part of the way through a slot.
+    at = reply.text_at("shortfalls.{i}.at")
+    expect at == time_at(refusal.1)
+      or (model.early_slots.has(refusal.1) and is_in_slot(at, refusal.1))
     expect reply.int_at("shortfalls.{i}.shortfall_kw") == refusal.2
   }
 }
@@ -169,7 +182,8 @@ fn approve(team: Team, edit model: Model, job: Job) {
 fn ask_for_permit(team: Team, edit model: Model, edit rng: random.Rng) {
   (unit, start) = (rng.below(12), model.now + rng.below(8))
   end = start + 1 + rng.below(4)
-  approve(team, edit model, Job { id: team.request(unit + 1, start, end), unit, start, end })
+  requested = team.technician.post("/permits", permit_body(unit + 1, time_at(start), time_at(end)))
+  approve(team, edit model, Job { id: requested.int_at("id"), unit, start, end })
 }
 
 fn ask_again(team: Team, edit model: Model, edit rng: random.Rng) {
@@ -182,10 +196,19 @@ fn ask_again(team: Team, edit model: Model, edit rng: random.Rng) {
 fn start_work(team: Team, edit model: Model, edit rng: random.Rng) {
   due = model.approved.filter(job => model.is_startable(job))
   job = rng.choice(due) else return
-  lacks = model.lacks(job, model.now)
+  is_early = model.now < job.start
+  begun = Job { ..job, start: min(job.start, model.now) }
+  lacks = model.lacks(begun, model.now)
   reply = team.start(job.id)
   expect reply.status() == if lacks.is_empty() { 200 } else { 409 }
-  if lacks.is_empty() { model.started.add(job.id) } else { expect_lacks(reply, lacks) }
+  if is_early {
+    model.seen.add(if lacks.is_empty() { "started early" } else { "held up early" })
+  }
+
+  if not lacks.is_empty() { return expect_lacks(reply, lacks) }
+  model.started.add(job.id)
+  model.approved = model.approved.map(other => if other == job { begun } else { other })
+  if is_early { model.early_slots.add(model.now) }
 }
 
 fn extend_work(team: Team, edit model: Model, edit rng: random.Rng) {
@@ -206,11 +229,11 @@ fn extend_work(team: Team, edit model: Model, edit rng: random.Rng) {
   model.seen.add("extended")
 }
 
-// Goes on to the hour in which the next started job becomes overdue.
+// Goes on to the slot in which the next started job becomes overdue.
 fn run_late(edit model: Model) {
   on_time = model.approved.filter(job => model.is_under_way(job) and not model.is_overdue(job))
   end = on_time.map(job => job.end).min() else return
-  move_clock(1h * (end - model.now))
+  move_clock(slot_size * (end - model.now))
   model.now = end
 }
 
@@ -300,8 +323,10 @@ fn rebuild_unit(team: Team, edit model: Model, edit rng: random.Rng) {
   settle(edit model, halls, team.engineer.patch("/units/{unit + 1}", body))
 }
 
-// The server's clock is a little past the model's hour, so this leaves out the minutes.
-fn is_in_hour(time: Str, hour: Int) -> Bool { time.starts_with(time_at(hour).first_bytes(13)) }
+// The server's clock is a little past the beginning of the model's slot.
+fn is_in_slot(text: Str, slot: Int) -> Bool {
+  time.parse(text) is some(at) and beginning_of(slot) <= at < beginning_of(slot + 1)
+}
 
 fn compare_shortfalls(team: Team, model: Model, job: Job) {
   lacks: List<Lack> = if model.approved.has(job) {
@@ -318,7 +343,7 @@ fn compare_shortfalls(team: Team, model: Model, job: Job) {
 fn expect_lacks(shown: Reply, lacks: [Lack]) {
   expect ids_at(shown, "shortfalls", ".hall_id") == lacks.map(lack => lack.0 + 1)
   for i, lack in lacks {
-    expect is_in_hour(shown.text_at("shortfalls.{i}.at"), lack.1)
+    expect is_in_slot(shown.text_at("shortfalls.{i}.at"), lack.1)
     expect shown.int_at("shortfalls.{i}.shortfall_kw") == lack.2
   }
 }
@@ -352,7 +377,7 @@ fn compare(team: Team, model: Model) {
   var named = Set<Int>()
   for i, (_, hall_id) in shown {
     hall = hall_id - 1
-    expect is_in_hour(report.text_at("halls.{i}.at"), model.worst(hall, start, end).1)
+    expect is_in_slot(report.text_at("halls.{i}.at"), model.worst(hall, start, end).1)
     expect report.int_at("halls.{i}.spare_without_permits_kw")
       == without_permits.worst(hall, start, end).0
 
@@ -364,7 +389,14 @@ fn compare(team: Team, model: Model) {
   expect ids_at(report, "permits", ".id") == named.keys().sorted()
 }
 
-const events: List<Text> = ["at risk", "approved at a later try", "overdue", "extended"]
+const events: List<Text> = [
+  "at risk",
+  "approved at a later try",
+  "overdue",
+  "extended",
+  "started early",
+  "held up early",
+]
 
 test "the server decides and reports as the model does" {
   set_time_limit(5m)
@@ -381,7 +413,7 @@ test "the server decides and reports as the model does" {
         1 | 2 => change_load(team, edit model, edit rng)
         3 => break_or_mend(team, edit model, edit rng)
         4 => {
-          move_clock(1h)
+          move_clock(slot_size)
           model.now += 1
           for _ in 0..2 { start_work(team, edit model, edit rng) }
         }
