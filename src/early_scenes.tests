@@ -1,8 +1,9 @@
 // Starting work before its window. Each scene is given a permit for the first chiller, which is
 // approved from 08:00 to 10:00, in a hall that has room for one chiller's work.
 import keys
+import tasks
 import time
-import server/scenarios { Reply, move_clock }
+import server/scenarios { Reply, move_clock, set_peer }
 import ./scenes {
   Team, add_account, clock_at, day, expect_conflict, expect_refusal, expect_short, go_to,
   permit_body, test_keys, with_permit,
@@ -177,5 +178,55 @@ test "a change counts work that was started early, and lists it as at risk from 
     at_risk = team.set_load(site.hall, 1100)
     expect_short(at_risk, "permits.at_risk.0.shortfalls", 100, clock_at(7, 40))
     expect_short(team.page(a), "shortfalls", 100, clock_at(7, 40))
+  })
+}
+
+test "an early start and an approval at once don't both get the last of the cooling" {
+  set_time_limit(5m)
+  with_permit((team, site, a) => {
+    b = team.request(site.chillers[1], day + 7, day + 8)
+    go_to(7, 40)
+    statuses = simulate(only: [], () => {
+      tasks.all(() => team.start(a).status(), () => team.approve(b).status())
+    })
+
+    expect [(200, 409), (409, 200)].has(statuses)
+  })
+}
+
+test "an early start is refused by a load that rises at the same time, or is counted by it" {
+  set_time_limit(5m)
+  with_permit((team, site, a) => {
+    expect team.set_load(site.hall, 400).status() == 200
+    b = team.book(site.chillers[1], 7, 8)
+    go_to(7, 40)
+    (start, change) = simulate(only: [], () => {
+      tasks.all(() => team.start(a).status(), () => team.set_load(site.hall, 900).status())
+    })
+
+    expect change == 200
+    expect [(200, "suspended"), (409, "approved")].has((start, team.status(b)))
+  })
+}
+
+// Each turn has the 30 minutes begin at a later point in the request.
+test "a slow start is never recorded as more than 30 minutes early" {
+  set_time_limit(5m)
+  with_permit((team, site, _) => {
+    var outcomes = Set<Bool>()
+    for turn in 1..=12 {
+      earliest = Clock.now() + 200ms * turn
+      id = team.request_between(site.pumps[0], earliest + 30m, earliest + 1h)
+      expect team.approve(id).status() == 200
+
+      set_peer("sql", :slow(200ms))
+      start = team.start(id)
+      set_peer("sql", :ok)
+      has_begun = start.status() == 200
+      expect if has_begun { team.start_time(id) >= earliest } else { start.contains("too early") }
+      outcomes.add(has_begun)
+    }
+
+    expect outcomes.size == 2
   })
 }

@@ -2,7 +2,7 @@
 import keys
 import sql { Sql }
 import server/db { Schema }
-import server/scenarios
+import server/scenarios { move_clock }
 import server/test_db
 import ./database
 import ./main
@@ -38,5 +38,20 @@ test "the upgrade starts the approved permits whose windows are open, and no oth
     expect team.outcomes(1) == ["approved", "started"] and team.outcomes(2) == ["approved"]
     expect team.supervisor.get("/permits/1/decisions").int_at("items.1.decided_by") == 1
     expect team.supervisor.post("/permits/1/finish", "").text_at("status") == "finished"
+  })
+}
+
+test "an old approval can be started early, and work that's started with no time still counts" {
+  test_db.run(main.main, database.Migrations.steps[..old_step_count], inserts: [old_rows], () => {
+    team = add_team()
+    hall = team.add_hall("Hall", 0)
+    serves = `{"serves":[{"hall_id":1,"capacity_kw":500}]}`
+    expect team.supervisor.post("/permits/3/start", "").contains("too early")
+
+    move_clock(31m)
+    expect team.supervisor.post("/permits/3/start", "").text_at("status") == "started"
+    change = team.engineer.patch("/units/1", serves)
+    expect change.int_at("permits.at_risk.size") == 2
+    expect change.int_at("permits.at_risk.0.shortfalls.0.hall_id") == hall
   })
 }

@@ -78,3 +78,14 @@ with servers(2):
         following = [team.request(unit, 0, 60) for unit in chillers[6:]]
         statuses = at_once(extensions + approvals(team, following))
         assert sorted(statuses) == [200] * 3 + [409] * 9, statuses
+
+        # Three chillers' work is due in 20 minutes, and there's room for three until then too.
+        hall = team.add_hall(f"Early {turn}", 750)
+        team.add_units(2, "pump", 5000, [hall])
+        chillers = team.add_units(12, "chiller", 100, [hall])
+        soon = [team.request(unit, NOW + 20, 0) for unit in chillers[:3]]
+        assert [team.approve(permit) for permit in soon] == [200] * 3
+        before = [team.request(unit, NOW, NOW + 20) for unit in chillers[3:6]]
+        starts = [lambda permit=permit: team.start(permit, permit % 2) for permit in soon]
+        statuses = at_once(starts + approvals(team, before))
+        assert sorted(statuses) == [200] * 3 + [409] * 3, statuses
