@@ -2,10 +2,10 @@
 
 An HTTP service on Postgres that approves chiller and pump maintenance only when every affected hall could still survive one more equipment failure.
 
-A hall's cooling is the lesser of its running chiller and pump capacity. A permit is approved only if, through its whole window and with all other approved and started work, that stays above the hall's load after the largest remaining unit of either kind fails. Technicians report when they start and when they hand the unit back, and work that runs late counts as offline until then. [NOTES.md](NOTES.md) has the finer rules.
+A hall's cooling is the lesser of its running chiller and pump capacity. A permit is approved only if, through its whole window and with all other approved and started work, that stays above the hall's load after the largest remaining unit of either kind fails. Technicians report when they start, which may be up to 30 minutes before the window, and when they hand the unit back. It counts as offline in between, however early or late that is. [NOTES.md](NOTES.md) has the finer rules.
 
 ## Running it
-It needs Postgres 14 or later, and creates its own tables. Several copies can share a database. To upgrade from a version that had no starts, stop all of its copies first, since they would count started work's units as running. They can't start again afterward.
+It needs Postgres 14 or later, and creates its own tables. Several copies can share a database. To upgrade from a version that had no starts, or no early ones, stop all of its copies first, since they would count started work's units as running. They can't start again afterward.
 
     stet build
     export ADMIN_TOKEN=$(openssl rand -hex 16)
@@ -40,7 +40,7 @@ Every route takes a bearer token, apart from `GET /healthz`. Heat is in whole kW
 | `POST /units`, `PATCH /units/:id` | engineer | Records `{name, kind, is_in_service, serves: [{hall_id, capacity_kw}]}` |
 | `POST /permits` | technician | Requests `{unit_id, starts_at, ends_at, work}` |
 | `POST /permits/:id/approve` | supervisor | Approves it, or refuses with 409 and `shortfalls`: each short hall, its worst time, and the kW it lacks |
-| `POST /permits/:id/start` | its technician, or a supervisor | Starts an approved permit whose window is open, or refuses as an approval does. It checks from now to the window's end |
+| `POST /permits/:id/start` | its technician, or a supervisor | Starts an approved permit, from 30 minutes before its window until its end, or refuses as an approval does. It checks from now to the window's end |
 | `POST /permits/:id/extend` | supervisor | Gives started work a later `{ends_at}`, or refuses as an approval does. It checks only the added time |
 | `POST /permits/:id/cancel` | its technician, or a supervisor | Withdraws or turns down a permit that hasn't been started |
 | `POST /permits/:id/finish` | its technician, or a supervisor | Hands back the unit of started work, however late |
@@ -48,28 +48,30 @@ Every route takes a bearer token, apart from `GET /healthz`. Heat is in whole kW
 | `GET /halls`, `/units`, `/permits`, each also with `/:id` | any role | Units filter by `hall_id`, and permits by `status`, `unit_id`, `requested_by` and `overdue=true` or `false`. A single permit has its `shortfalls` as they are now |
 | `GET /permits/:id/decisions` | any role | Lists who decided what, when and why. An extension's has `previous_ends_at` and the `ends_at` that was asked for |
 
+A start that's more than 30 minutes early gets 409 `not_startable`, with the time from which it can be sent. An **early start** leaves `starts_at` and `ends_at` as they were. The approval didn't cover the added minutes, so it gets 409 `not_enough_cooling` if other approved or started work needs the cooling then. The permit stays approved, and the crew can try again.
+
 Every permit that's shown has `is_overdue`. Started work is **overdue** from its window's end until it's finished or extended, and its unit then counts as offline with no end.
 
 A list has up to 100 `items`. Pass its `next` as `?after=` for more. A write that's retried under the same `idempotency-key` header isn't done twice, except that replacing a token gives a new one each time.
 
 ## When a load or a unit changes
-The change is saved whatever it does to the permits, since it's a fact. In the same transaction, what's left of each approved permit that isn't started is checked again, in the order they were approved. One that no longer passes is **suspended** until a supervisor approves it again. That's decided as if overdue work had ended on time. Started work stays started, since its unit is already offline, and is reported as **at risk** if a hall is short in what's left of its window, or at any time from now on if it's overdue. The reply to the `PATCH` lists both kinds.
+The change is saved whatever it does to the permits, since it's a fact. In the same transaction, what's left of each approved permit that isn't started is checked again, in the order they were approved. One that no longer passes is **suspended** until a supervisor approves it again. That's decided as if overdue work had ended on time. Started work stays started, since its unit is already offline, and is reported as **at risk** if a hall is short between now and its window's end, or at any time from now on if it's overdue. The reply to the `PATCH` lists both kinds.
 
 The recheck is given a minute of computing and five minutes in all, and may have other writes wait for up to 15 s. If that isn't enough, or it still keeps conflicting with them, the reply is a 5xx, and the change has to be sent again. For scale, it takes about 2 s to check 2,000 permits and six year-long overhauls in 100 halls that share every unit, and about 8 s to suspend as many in 50 halls.
 
-Any other request gets 10 s of computing. A permit whose window spans 3,000 others, in each of 500 halls, takes about 1.5 s to show or approve.
+Any other request gets 10 s of computing. A permit whose window spans 3,000 others, in each of 500 halls, takes about 1.5 s to show, approve or start.
 
 ## How it's checked
 The numbers are those of the rules in NOTES.md. src/rule.stet states the cooling rule, and the top of src/main.stet has the claims that bind every route, including any that's added later.
 
 ### Proved
 - **Approving (1, 6).** On every route, a permit is saved as approved only if each hall that its unit serves stays above its load after the worst single failure, at every instant of the window. It's saved as refused only if one doesn't. That goes by the halls and the approved and started work that were read for this permit in the same transaction, and since any other decision there. Whichever unit fails, the rest then still carry the load, and earlier approvals that were safe stay so.
-- **Starting and extending (3, 8).** The same goes for a start, from now to the window's end, and for an extension, over just the time that it adds. An extension's decision is given the end that the permit had and the one that was asked for, which is after both that and now.
-- **Overruns (4).** Approvals, starts, extensions, pages, at-risk lists and the report count each started permit that was read as offline from its window's start, and with no end once it's overdue.
+- **Starting and extending (3, 8).** The same goes for a start, from now to the window's end even if it's early, and for an extension, over just the time that it adds. A start is given the time from which it was checked, and no other decision is given one. An extension's decision is given the end that the permit had and the one that was asked for, which is after both that and now.
+- **Early starts and overruns (4).** Approvals, starts, extensions, pages, at-risk lists and the report count each started permit that was read as offline from its window's start, or from its saved start time if that's sooner, and with no end once it's overdue.
 - **Refusing (6).** A saved refusal names every short hall and no other, with a time at which it's at its worst and the true amount then. The approve, start and extend routes answer with the verdict and the shortfalls that they saved.
 - **Changing a load or a unit (3).** `PATCH /halls` and `PATCH /units` only succeed after they've checked again each hall that they touch, for all future times, and saved every suspension that was found. Their replies have what that check found. The compiler refuses any other handler that takes the equipment tables for writing, apart from the two that add a hall or a unit. Adding a unit never lowers a hall's cooling.
 - **Suspending (3, 4).** What's left of each approval that's kept and isn't started passes the rule in those halls, with overdue work ending on time. On every route, one is suspended only if it isn't started or over, and the rest of it is unsafe beside work that's kept and that's started or comes before it in line. A change that leaves them all safe suspends none. Only started work is listed as at risk, and exactly when the rest of it is unsafe in those halls.
-- **A permit's life (4).** On every route, only a permit that's pending, refused or suspended, and isn't over, can be approved. Only an approved one can be started, and only in its window. Only started work can be extended or finished, and it can't be canceled.
+- **A permit's life (4, 10, 11).** On every route, only a permit that's pending, refused or suspended, and isn't over, can be approved. Only an approved one can be started, no more than 30 minutes before its window, and not once that has ended. Only started work can be extended or finished, and it can't be canceled.
 - **A permit's page** says whether it's overdue. It has the true shortfalls of its whole window if it's waiting, of what's left if it's approved or started, from now on if it's overdue, and otherwise none.
 - **The report (7)** has every hall that was read, least spare cooling first, each with its true least in the period. That period is just what's left of the one asked for. Any route that calls `outlook.ranking` has to pass it the approved and started work that was read for those halls and that period.
 
@@ -84,16 +86,17 @@ The numbers are those of the rules in NOTES.md. src/rule.stet states the cooling
 - Transactions are serializable, so simultaneous approvals, starts, extensions and changes can't slip past the rule together (2, 8). package.stet rules out the library's weaker levels.
 - A permit's status matches its decisions and follows its life, so a canceled or finished one never comes back, and started work can only be finished (4).
 - Its unit, start and technician never change. Its end changes only while it's started, and just as an `extended` decision says (9).
-- Work isn't started once its window has ended on the database's clock. A start that's overtaken by that end is run again, and finds the window over.
-- Only a technician's account can request, a supervisor's approve, refuse or extend, and an engineer's suspend. A permit is started or closed by its own technician or a supervisor, and a role never changes (5).
+- Only an approved permit becomes started, and a start time that's saved on it is no more than 30 minutes before its window (10, 11). That time is from the server's clock.
+- Work isn't started once its window has ended on the database's clock (10). A start that's overtaken by that end is run again, and finds the window over.
+- Only a technician's account can request, a supervisor's approve, refuse or extend, and an engineer's suspend. A permit is started or closed by its own technician or a supervisor, and a role never changes (5, 11).
 - A refusal or a suspension has at least one shortfall, and a decision or a shortfall can't be changed or deleted (6).
 
 The database doesn't check the cooling rule itself, so another program that writes to it could break that.
 
 ### Only tested
-Besides the SQL and the JSON: races, tokens and who may call each route, that the line is in the order of latest approval, that a time is the *first* of a hall's worst, that a suspension's amounts count all the work ahead of it, the `overdue` filter, `is_overdue` in lists, the report and the replies to a request, a cancellation or a finish, the upgrade, and the report's causes and `spare_without_permits_kw`.
+Besides the SQL and the JSON: races, tokens and who may call each route, that the route accepts a start as soon as the 30 minutes begin, and what it says before then, that the line is in the order of latest approval, that a time is the *first* of a hall's worst, that a suspension's amounts count all the work ahead of it, the `overdue` filter, `is_overdue` in lists, the report and the replies to a request, a cancellation or a finish, the upgrade, and the report's causes and `spare_without_permits_kw`.
 - In every scene, the test database works the cooling rule out again in SQL at each commit (src/audit.tests).
 - Two searches find the routes by themselves. One sends generated requests under that audit, and the other looks for a role that can do another's job, or a reply that shows a token's hash.
 - Random days are compared with a plain model that fails each unit in turn.
 - Races run in scenes, which try only about a dozen orders each, and between two real copies of the server.
-- A campus of 1,000 halls runs through the built server, and so do a schedule that takes seconds to check again, a window that spans years of other work, and 100 permits that are overdue at once. Scenes slow the database down, to hold up a recheck or to have work start or a window end during a request.
+- A campus of 1,000 halls runs through the built server, and so do a schedule that takes seconds to check again, a window that spans years of other work and is started early, and 100 permits that are overdue at once. Scenes slow the database down, to hold up a recheck or to have work start, a window end or the 30 minutes begin during a request.
