@@ -65,21 +65,25 @@ Any other request gets 10 s of computing. A permit whose window spans 3,000 othe
 The numbers are those of the rules in NOTES.md. src/rule.stet states the cooling rule, and the top of src/main.stet has the claims that bind every route, including any that's added later.
 
 ### Proved
-- **Approving (1, 6).** On every route, a permit is saved as approved only if each hall that its unit serves stays above its load after the worst single failure, at every instant of the window. It's saved as refused only if one doesn't. That goes by the halls and the approved and started work that were read for this permit in the same transaction, and since any other decision there. Whichever unit fails, the rest then still carry the load, and earlier approvals that were safe stay so.
-- **Starting and extending (3, 8).** The same goes for a start, from now to the window's end even if it's early, and for an extension, over just the time that it adds. A start is given the time from which it was checked, and no other decision is given one. An extension's decision is given the end that the permit had and the one that was asked for, which is after both that and now.
-- **Early starts and overruns (4).** Approvals, starts, extensions, pages, at-risk lists and the report count each started permit that was read as offline from its window's start, or from its saved start time if that's sooner, and with no end once it's overdue.
-- **Refusing (6).** A saved refusal names every short hall and no other, with a time at which it's at its worst and the true amount then. The approve, start and extend routes answer with the verdict and the shortfalls that they saved.
-- **Changing a load or a unit (3).** `PATCH /halls` and `PATCH /units` only succeed after they've checked again each hall that they touch, for all future times, and saved every suspension that was found. Their replies have what that check found. The compiler refuses any other handler that takes the equipment tables for writing, apart from the two that add a hall or a unit. Adding a unit never lowers a hall's cooling.
-- **Suspending (3, 4).** What's left of each approval that's kept and isn't started passes the rule in those halls, with overdue work ending on time. On every route, one is suspended only if it isn't started or over, and the rest of it is unsafe beside work that's kept and that's started or comes before it in line. A change that leaves them all safe suspends none. Only started work is listed as at risk, and exactly when the rest of it is unsafe in those halls.
-- **A permit's life (4, 10, 11).** On every route, only a permit that's pending, refused or suspended, and isn't over, can be approved. Only an approved one can be started, no more than 30 minutes before its window, and not once that has ended. Only started work can be extended or finished, and it can't be canceled.
-- **A permit's page** says whether it's overdue. It has the true shortfalls of its whole window if it's waiting, of what's left if it's approved or started, from now on if it's overdue, and otherwise none.
-- **The report (7)** has every hall that was read, least spare cooling first, each with its true least in the period. That period is just what's left of the one asked for. Any route that calls `outlook.ranking` has to pass it the approved and started work that was read for those halls and that period.
+Work is **safe** for a time if each hall that its unit serves stays above its load at every instant of that time, with all other approved and started work going on, whichever one more unit fails. Each rule goes by the records that a request read, and the next section says what that leaves out.
+
+- **Approving (1).** On every route, an approval is saved only if the permit's whole window is safe, and a refusal only if it isn't. The check is made in the same transaction, after any earlier decision there. Earlier approvals that were safe stay so.
+- **Starting and extending (3, 8).** The same goes for a start, from now to the window's end even if it's early. It goes for an extension too, from the permit's end, or from now if that's later, to the end that was asked for.
+- **Early starts and overruns (4).** Started work counts as offline from its window's start, or from its saved start time if that's sooner. It counts until its window's end, or with no end once it's overdue. That holds for approvals, starts, extensions, pages, at-risk lists and the report.
+- **Refusing (6).** A refusal names every short hall and no other, with a time at which it's at its worst and the true amount then. The approve, start and extend routes answer with the verdict and the shortfalls that they saved.
+- **Changing a load or a unit (3).** `PATCH /halls` and `PATCH /units` only succeed after they've checked again each hall that they touch, for all future times, and saved every suspension that was found. Their replies have what that check found. No other route can write to the equipment records, apart from the two that add a hall or a unit. Adding a unit never lowers a hall's cooling.
+- **Suspending (3).** After a change, what's left of each permit that's still approved is safe in those halls, supposing that overdue work had ended on time. On every route, a permit is suspended only if it isn't started or over, and the rest of it is unsafe beside the started work and the earlier approvals that are kept. So a change that leaves them all safe suspends none.
+- **Work at risk (4).** A change lists only started work as at risk, and exactly when the rest of it is unsafe in those halls.
+- **A permit's life (4, 10, and 11 apart from who may start).** On every route, only a permit that's pending, refused or suspended, and isn't over, can be approved. Only an approved one can be started, no more than 30 minutes before its window, and not once that has ended. Only started work can be extended or finished, and it can't be canceled.
+- **A permit's page** says whether it's overdue, and has its true shortfalls. They're for the whole window if it can still be approved, for what's left if it's approved or started, and from now on if it's overdue. Any other permit shows none.
+- **The report (7)** has every hall, least spare cooling first, each with its true least in what's left of the period that was asked for. It counts all approved and started work.
 
 ### Where the proofs stop
-- **At the SQL.** The proofs know which reads and writes were called, and that the halls and outages are just the rows that came back. That each statement asks for the right rows, in the right order, or writes the right ones, is only tested.
+- **At reading the records.** The proofs know which reads were made, and that the halls and the work are just the rows that came back. That the SQL asks for the right rows, in the right order, is only tested.
+- **At saving.** A decision is proved as far as the call that saves it, `history.record`, which is given the right outcome and shortfalls, a start's time, and an extension's old and new ends. That the permit then gets the right status, end and start time isn't proved. Nor is who may decide, who's recorded as deciding, or what's written to the equipment records. The database checks some of that, as listed below, and the rest is only tested.
 - **At the clock.** In the proofs, "now" is the server's clock as it's read during the transaction. So work that becomes overdue while another request is being saved counts for that request as still on time.
 - **At success.** The proofs say what may be saved, and not that a request gets that far within its limits.
-- **At the reply's value.** Writing it as JSON is only tested.
+- **At the reply's value.** Its HTTP status, its JSON and a refusal's wording are only tested.
 - **At the lists in src/main.stet.** A handler that's added to one of the `except` lists needs a claim of its own, and so would a new function in src/access.stet that hands out a table for writing.
 
 ### Checked by the database, at each commit
