@@ -22,3 +22,30 @@ README.md or NOTES.md allows each of these, and each was seen. The hall is the t
 6. **A refusal can be for a time that has passed.** C1 was approved until 08:00 and never started. After 08:00, a permit for C2 from 07:55 to 09:00 is refused as short at 07:55, when nothing was offline. The technician has to request a later start. Should an approval check only what's left of its window?
 7. **One forgotten hand-back blocks all later work.** With C1 overdue by a second, a permit for C2 eleven months later is refused. The refusal doesn't name the overdue permit. Should it?
 8. **An admin can approve in a supervisor's name,** by replacing that supervisor's token and using the new one. The decision names only the supervisor. And an approval that was already running was saved after its token had been revoked. Are both acceptable?
+
+## 2027-01-07, at 6603786 (a second look)
+**One bug found,** on a very large campus.
+
+### Bug: a breakdown that suspends thousands of permits in hundreds of halls can't be recorded
+- **Input.** 500 halls of 900 kW, named `Hall 0` to `Hall 499`, share chillers C1 to C4 and pumps P1 to P4, each of 500 kW in every hall. C2 has 3,000 approved permits, for an hour each day, and the first begins within half an hour. README.md gives that size as one that works for a page, an approval or a start. With nobody else calling, an engineer sends `PATCH /units/1` with `{"is_in_service":false}`, for C1.
+- **The right answer** is 200, with C1 out of service and all 3,000 permits suspended. README.md says that "the change is saved whatever it does to the permits". Its only exceptions are a minute of computing, five minutes in all, and conflicts with other writes. This took 3 s of the server's computing and 54 s in all, and met no other write.
+- **What it did.** It answered 500, "this needs more than a request's memory limit of 268435456 bytes: it may have been done, so check before you try again". Nothing was saved, and sending it again gave the same reply. C1 still showed as in service, and all 3,000 permits stayed approved. **The first one's start was then granted,** and the report showed 100 kW spare. With C1 broken, every hall would really be 400 kW short.
+- **Where it begins.** It failed all three times, on two databases. The same change was saved for 2,200 permits in 500 halls, 1,000 in 1,000 and 8,000 in 100. Those took 44 to 52 s, with replies of roughly 100 MB or more.
+
+### What else was tried
+All of it was on the built server, with a real Postgres, and none of it showed a bug.
+- **Lost connections.** Two copies had their database connections cut at random, 2,290 times, while approvals raced and starts raced breakdowns in 150 halls. Retried under their idempotency keys, all writes were saved once, and each hall had just one approval.
+- **A copy frozen during a recheck.** The same change through another copy waited a minute and was saved. The frozen one's got 503, and nothing was suspended twice.
+- **A long history.** With 200,000 past permits, decisions, filters, the report and a breakdown each took under 0.1 s. Then 32 callers requested and approved 3,000 permits with no error.
+- **Old data.** An upgrade from cf19906, which had no starts, with work that was over, under way, ahead, refused, canceled and finished. Also a dump and a restore, after which the database still refused to change a decision.
+- **Smaller things.** Every list but the halls paged to its end across two copies, bad cursors and filters, partial `PATCH`es of a unit that's out of service, and a revoked token on another copy.
+
+Not tried: copies whose clocks differ, and a recheck that uses up its minute of computing.
+
+### For the owner to decide
+README.md or NOTES.md allows each of these, and each was seen. The numbers go on from the last review's.
+
+9. **Light, unrelated traffic can keep a breakdown from being recorded.** In 200 halls with 2,000 permits to suspend, the change takes about 20 s by itself. While a technician requested one permit every 15 s, for a hall that shares no unit with those, it got 503 after 150 s. It also failed with one every 5 s. The unit stayed in service and the permits approved, as in the bug above. With 50 halls it was saved each time. README.md says to send it again, but nothing holds the other callers off. Should a breakdown be saved at once, however long its recheck takes?
+10. **A change that leaves a hall short gives no warning, unless it hits a permit.** The ticket's hall had no permits, and its load was raised to 2,500 kW, which is more than all four chillers can remove. The reply was 200 with nothing suspended or at risk, just as for a harmless change. Only a supervisor can see the report. Should the reply name the short halls?
+11. **A repeated start says `started` after the unit was handed back.** C1's work was started under an idempotency key and finished, and C2's was then started. C1's start, sent again under that key, got its first reply: 200 and `started`. A crew that acted on it would leave the hall 400 kW short. A repeated approval likewise says `approved` after a suspension, though that permit's start is refused. It takes a client that uses a key again, as one that makes it from the permit's id would. Should a repeat show the permit as it is now?
+12. **A mistyped load suspends a hall's permits, and correcting it restores none.** The load was set to 9,000 kW and straight back to 900. The permit stayed suspended, with no shortfall, and the second reply didn't mention it. A supervisor has to find and approve each one again. Should a change list the suspended permits that would now pass?
