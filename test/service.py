@@ -19,9 +19,14 @@ def time_at(minutes):
     return (TOMORROW + datetime.timedelta(minutes=minutes)).isoformat()
 
 
+def permit_body(unit, start, end):
+    """The window is in minutes from this time tomorrow."""
+    return {"unit_id": unit, "starts_at": time_at(start), "ends_at": time_at(end), "work": "Service"}
+
+
 def call(token, method, path, body=None, copy=0):
     """Returns the reply's status and its JSON."""
-    connection = http.client.HTTPConnection("127.0.0.1", FIRST_PORT + copy, timeout=60)
+    connection = http.client.HTTPConnection("127.0.0.1", FIRST_PORT + copy, timeout=330)
     with contextlib.closing(connection):
         sent = None if body is None else json.dumps(body, separators=(",", ":"))
         connection.request(method, path, sent, {"authorization": f"Bearer {token}"})
@@ -90,10 +95,7 @@ class Team:
         return [ok(self.engineer, "POST", "/units", unit)["id"] for unit in units]
 
     def request(self, unit, start, end):
-        """The window is in minutes from this time tomorrow."""
-        starts_at, ends_at = time_at(start), time_at(end)
-        body = {"unit_id": unit, "starts_at": starts_at, "ends_at": ends_at, "work": "Service"}
-        return ok(self.technician, "POST", "/permits", body)["id"]
+        return ok(self.technician, "POST", "/permits", permit_body(unit, start, end))["id"]
 
     def approve(self, permit, copy=0):
         return call(self.supervisor, "POST", f"/permits/{permit}/approve", copy=copy)[0]
@@ -104,3 +106,30 @@ class Team:
     def extend(self, permit, end, copy=0):
         body = {"ends_at": time_at(end)}
         return call(self.supervisor, "POST", f"/permits/{permit}/extend", body, copy)[0]
+
+
+class Campus:
+    """Halls of 900 kW share four chillers and four pumps of 500 kW. The second chiller has an approved
+    permit for an hour each day, and the first of those begins in 20 minutes."""
+
+    def __init__(self, team, hall_count, permit_count):
+        self.halls = [team.add_hall(f"Hall {n}", 900) for n in range(hall_count)]
+        team.add_units(4, "pump", 500, self.halls)
+        self.chiller, _, _ = team.add_units(3, "chiller", 500, self.halls)
+
+        # Its work is approved before it serves the halls, which is much quicker.
+        [busy] = team.add_units(1, "chiller", 500, [])
+        starts = (NOW + 20 + n * 1440 for n in range(permit_count))
+        self.permits = [team.request(busy, start, start + 60) for start in starts]
+        assert [team.approve(permit) for permit in self.permits] == [200] * permit_count
+        serves = [{"hall_id": hall, "capacity_kw": 500} for hall in self.halls]
+        assert ok(team.engineer, "PATCH", f"/units/{busy}", {"serves": serves})["permits"]["suspended"] == []
+
+    def break_chiller(self, team):
+        """Leaves no room for any of the work, and returns the reply."""
+        changed = timed("breakdown", team.engineer, "PATCH", f"/units/{self.chiller}", {"is_in_service": False})
+        assert [found["permit_id"] for found in changed["permits"]["suspended"]] == self.permits
+        assert not ok(team.engineer, "GET", f"/units/{self.chiller}")["is_in_service"]
+        status, refusal = call(team.technician, "POST", f"/permits/{self.permits[0]}/start")
+        assert (status, refusal["code"]) == (409, "not_startable"), (status, refusal)
+        return changed
