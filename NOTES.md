@@ -15,6 +15,7 @@ None.
 9. A permit's end changes only by a supervisor's recorded extension, and its unit and start never change.
 10. No permit is started more than 30 minutes before its window, or once its window has ended.
 11. Only an approved permit can be started, early or not, and only by its own technician or a supervisor.
+12. A valid change to a load or a unit is saved with all its suspensions, whatever else is being sent.
 
 ## Other rules
 ### A permit's life

@@ -57,7 +57,7 @@ A list has up to 100 `items`. Pass its `next` as `?after=` for more. A write tha
 ## When a load or a unit changes
 The change is saved whatever it does to the permits, since it's a fact. In the same transaction, what's left of each approved permit that isn't started is checked again, in the order they were approved. One that no longer passes is **suspended** until a supervisor approves it again. That's decided as if overdue work had ended on time. Started work stays started, since its unit is already offline, and is reported as **at risk** if a hall is short between now and its window's end, or at any time from now on if it's overdue. The reply to the `PATCH` lists both kinds.
 
-The recheck is given a minute of computing and five minutes in all, and may have other writes wait for up to 15 s. If that isn't enough, or it still keeps conflicting with them, the reply is a 5xx, and the change has to be sent again. For scale, it takes about 2 s to check 2,000 permits and six year-long overhauls in 100 halls that share every unit, and about 8 s to suspend as many in 50 halls.
+Changes take turns, and no other write can make one fail. While one is being saved, every other write to the halls, the units or the permits waits, on every copy. A write that's still waiting after 30 s gets 503, and can be sent again. The recheck is given a minute of computing. If that isn't enough, the reply is a 5xx. For scale, it takes about 2 s to check 2,000 permits and six year-long overhauls in 100 halls that share every unit, and about 8 s to suspend as many in 50 halls.
 
 Any other request gets 10 s of computing. A permit whose window spans 3,000 others, in each of 500 halls, takes about 1.5 s to show, approve or start.
 
@@ -87,7 +87,8 @@ Work is **safe** for a time if each hall that its unit serves stays above its lo
 - **At the lists in src/main.stet.** A handler that's added to one of the `except` lists needs a claim of its own, and so would a new function in src/access.stet that hands out a table for writing.
 
 ### Checked by the database, at each commit
-- Transactions are serializable, so simultaneous approvals, starts, extensions and changes can't slip past the rule together (2, 8). package.stet rules out the library's weaker levels.
+- Transactions are serializable, so simultaneous approvals, starts and extensions can't slip past the rule together (2, 8). package.stet rules out the library's weaker levels, except for a change to a load or a unit.
+- While such a change holds its lock, nothing else can write a hall, a unit, a permit or a decision. A write that began before the change was saved is run again (2, 8, 12).
 - A permit's status matches its decisions and follows its life, so a canceled or finished one never comes back, and started work can only be finished (4).
 - Its unit, start and technician never change. Its end changes only while it's started, and just as an `extended` decision says (9).
 - Only an approved permit becomes started, and a start time that's saved on it is no more than 30 minutes before its window (10, 11). That time is from the server's clock.

@@ -10,5 +10,9 @@ limits src/main.stet
   only src/history may use src/access.permits_to_decide, src/access.new_decisions, src/access.shortfalls
   nobody may use db.unchecked
 
-  // Simultaneous approvals and changes are only safe if every transaction is serializable.
-  nobody may use db.all_read_committed, db.read_committed, db.any_transaction, db.bulk_transaction
+  // Simultaneous approvals and changes are only safe if every transaction is serializable, or holds
+  // all other writes off.
+  only src/fallout may use db.all_read_committed
+  only src/main may use src/fallout.open_database
+  only src/halls, src/units may use src/fallout.database
+  nobody may use db.read_committed, db.any_transaction, db.bulk_transaction

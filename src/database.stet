@@ -329,5 +329,37 @@ pub Migrations is db.Schema {
             starts_at - interval '30 minutes' <= started_at and started_at < ends_at)
         """,
     ).block_rollback(),
+    // A change to a load or a unit locks this table, and counts itself in its one row. Any other
+    // write first shares a lock on that row, so the two never overlap. If a change was saved since
+    // the write's transaction began, that's a conflict, and it's run again on the new records.
+    db.step(
+      "changes_run_alone",
+      """
+        create table plant_version (number bigint not null);
+        insert into plant_version values (0);
+        create function hold_others_off() returns boolean language plpgsql as $$ begin
+          lock table plant_version in exclusive mode;
+          update plant_version set number = number + 1;
+          return true;
+        end $$;
+        create function give_way() returns trigger language plpgsql as $$ begin
+          perform from plant_version for share;
+          if not found then
+            raise serialization_failure using message = 'that write began before this migration';
+          end if;
+          return null;
+        end $$;
+        create trigger give_way before insert or update or delete on hall
+          for each statement execute function give_way();
+        create trigger give_way before insert or update or delete on unit
+          for each statement execute function give_way();
+        create trigger give_way before insert or update or delete on supply
+          for each statement execute function give_way();
+        create trigger give_way before insert or update or delete on permit
+          for each statement execute function give_way();
+        create trigger give_way before insert or update or delete on decision
+          for each statement execute function give_way()
+        """,
+    ).ignorable(),
   ]
 }

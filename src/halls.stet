@@ -11,12 +11,17 @@ import ./access { Engineer }
 import ./database { Name, Paging }
 import ./fallout { Fallout }
 import ./plant { Load }
+import ./routes
 
 pub fn add_routes(edit router: http.Router<Text>) {
   router.change("POST /halls", add_hall)
   router.read("GET /halls", list_halls)
   router.read("GET /halls/:id", show_hall)
-  router.with(fallout.limits, group => group.change("PATCH /halls/:id", change_hall))
+  router.with(fallout.limits, group => {
+    group.writes(routes.plan("PATCH /halls/:id", change_hall), call => {
+      with db.Db = fallout.database() { routes.change(call, change_hall) }
+    })
+  })
 }
 
 data HallFields is Json, Row { name: Name, load_kw: Load }
@@ -61,9 +66,13 @@ fn change_hall(
     after write_hall(_, _, written, _) returned _ { fallout.was_settled(written) }
   }
 
+  // What the patch leaves out is read once no other change can overtake it.
+  claim before Tx.one(_, _) { fallout.hold_others_off returned _ }
+
   // The engineer is told what that found.
   claim if succeeds { fallout.settle returned result.permits }
 
+  fallout.hold_others_off(edit tx)
   current = error.found(tx.one<HallFields>("select * from {access.halls()} where id = {id}"))
   new = patch.applied_to(current)
   write_hall(engineer, edit tx, id, new)

@@ -127,6 +127,10 @@ claim never uses access.supplies_for except [units.add_unit, units.write_unit]
 claim never uses halls.write_hall except [halls.change_hall]
 claim never uses units.write_unit except [units.change_unit]
 
+// A load or a unit is only changed while all other writes are held off.
+claim before halls.write_hall(_, _, _, _) inside db.change { fallout.hold_others_off returned _ }
+claim before units.write_unit(_, _, _, _) inside db.change { fallout.hold_others_off returned _ }
+
 // Whichever route ranks halls counts the approved, started and overdue work that it has just read
 // for them.
 claim before outlook.ranking(halls, approved, period) inside db.snapshot {
@@ -162,29 +166,32 @@ fn main() {
   http_config.validate(host)
 
   // Transactions behave as if they ran one at a time, across all copies of the server. So what a
-  // handler has checked is still true when it commits.
+  // handler has checked is still true when it commits. A change to a load or a unit really does run
+  // alone, as fallout.stet explains.
   var opened = db.open_from_settings(db.all_serializable())
 
   // A transaction is idle while its request computes, so the database has to wait at least as long.
   opened.idle_transaction_timeout = fallout.max_cpu
 
-  // A recheck that keeps conflicting with approvals has them wait for it, but only if it fits in
+  // A long check that keeps conflicting with other writes has them wait for it, if it fits in
   // this time. A write waits for half of its 30 s at most, so there's no use in more.
   opened.max_write_pause = 15s
   opened.migrate<database.Migrations>()
 
   // Up to four cores serve requests. They share what's created above, and the database's
   // connections. Each has its own copy of anything that's created inside this call.
-  cores.each(config.core_count(port), _ => {
-    with Db = opened {
-      http.serve(
-        host,
-        port,
-        http_config,
-        request => access.sign_in(request, admin_token),
-        http.json_errors,
-        add_routes,
-      )
-    }
-  })
+  with settings.Given = settings.give(fallout.open_database()) {
+    cores.each(config.core_count(port), _ => {
+      with Db = opened {
+        http.serve(
+          host,
+          port,
+          http_config,
+          request => access.sign_in(request, admin_token),
+          http.json_errors,
+          add_routes,
+        )
+      }
+    })
+  }
 }

@@ -11,12 +11,17 @@ import ./access { Engineer }
 import ./database { Name, Paging }
 import ./fallout { Fallout }
 import ./plant { Capacity, Kind }
+import ./routes
 
 pub fn add_routes(edit router: http.Router<Text>) {
   router.change("POST /units", add_unit)
   router.query("GET /units", list_units)
   router.query("GET /units/:id", show_unit)
-  router.with(fallout.limits, group => group.change("PATCH /units/:id", change_unit))
+  router.with(fallout.limits, group => {
+    group.writes(routes.plan("PATCH /units/:id", change_unit), call => {
+      with db.Db = fallout.database() { routes.change(call, change_unit) }
+    })
+  })
 }
 
 data Supply is Json, Row { hall_id: Int, capacity_kw: Capacity }
@@ -135,9 +140,13 @@ fn change_unit(
     }
   }
 
+  // What the patch leaves out is read once no other change can overtake it.
+  claim before find_unit(_, _) { fallout.hold_others_off returned _ }
+
   // The engineer is told what that found.
   claim if succeeds { fallout.settle returned result.permits }
 
+  fallout.hold_others_off(edit tx)
   UnitRecord { id: _, name, kind, is_in_service, serves } = find_unit(edit tx, id)
   new = patch.applied_to(UnitFields { name, kind, is_in_service, serves })
   hall_ids = write_unit(engineer, edit tx, id, new)
