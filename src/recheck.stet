@@ -69,6 +69,9 @@ pub fn review(halls: [Hall], approved: [Outage], now: Moment) -> Review {
   claim every outage in result.kept { approved.has(outage) }
   claim every finding in result.suspended { has_to_go(finding, result.kept, halls, approved, now) }
 
+  // What a change has to hold, save and send for a permit doesn't grow with the campus.
+  claim every finding in result.suspended { 1 <= finding.shortfalls.size <= 10 }
+
   // A change that leaves every approval safe costs nobody their permit.
   claim if all_ahead_are_safe(approved, halls, now) { result.suspended.is_empty() }
 

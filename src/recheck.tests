@@ -67,3 +67,17 @@ test "the schedule isn't gone over again for each overdue permit" {
 
   expect found.size == 100 and found.all(finding => finding.shortfalls.size == 20)
 }
+
+type HallCount = Int where 1 <= it <= 300
+type PermitCount = Int where 1 <= it <= 100
+
+test "a review's memory grows with the halls plus the permits, and not with their product" (
+  hall_count: HallCount,
+  permit_count: PermitCount,
+) {
+  halls = List.filled_by(hall_count, id => Hall { ..hall_with(900, [500, 500], [900, 900]), id })
+  approved = List.filled_by(permit_count, n => outage(n, 1, 1 + n, 2 + n))
+  limits = tasks.Limits { memory: 100_000 + 2000 * (hall_count + permit_count) }
+  found = tasks.isolated(limits: limits, () => review(halls, approved, hour(0)))
+  expect found.suspended.size == permit_count
+}
