@@ -44,6 +44,7 @@ None.
 
 ### Changes and the report
 - A change to a load or a unit checks what's left of each approved permit's window, and may suspend it until that ends. It decides that as if overdue work had ended on time, so an overrun never suspends another permit.
+- A suspension's ten worst halls are those that lack the most kW, and are listed in order of id. Work that's at risk names all of its short halls.
 - A permit takes its place in line from its latest approval. A refused start doesn't move it.
 - The reply to a change lists only started work as at risk, over the same time as its page, and only in the halls that the change touches: the hall itself, or those that the unit served or now serves. A permit's own page shows all of its halls.
 - "Next week" is the seven days from now. A supervisor can name any other period.

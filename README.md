@@ -55,7 +55,7 @@ Every permit that's shown has `is_overdue`. Started work is **overdue** from its
 A list has up to 100 `items`. Pass its `next` as `?after=` for more. A write that's retried under the same `idempotency-key` header isn't done twice, except that replacing a token gives a new one each time.
 
 ## When a load or a unit changes
-The change is saved whatever it does to the permits, since it's a fact. In the same transaction, what's left of each approved permit that isn't started is checked again, in the order they were approved. One that no longer passes is **suspended** until a supervisor approves it again. That's decided as if overdue work had ended on time. Started work stays started, since its unit is already offline, and is reported as **at risk** if a hall is short between now and its window's end, or at any time from now on if it's overdue. The reply to the `PATCH` lists both kinds.
+The change is saved whatever it does to the permits, since it's a fact. In the same transaction, what's left of each approved permit that isn't started is checked again, in the order they were approved. One that no longer passes is **suspended** until a supervisor approves it again. That's decided as if overdue work had ended on time. Started work stays started, since its unit is already offline, and is reported as **at risk** if a hall is short between now and its window's end, or at any time from now on if it's overdue. The reply to the `PATCH` lists both kinds. There and in its decision, a suspension names only its ten worst halls, taking the lowest ids on a tie. The permit's page has them all.
 
 Changes take turns, and no other write can make one fail. While one is being saved, every other write to the halls, the units or the permits waits, on every copy. A write that's still waiting after 30 s gets 503, and can be sent again. The recheck is given a minute of computing. If that isn't enough, the reply is a 5xx. For scale, it takes about 2 s to check 2,000 permits and six year-long overhauls in 100 halls that share every unit, and about 8 s to suspend as many in 50 halls.
 

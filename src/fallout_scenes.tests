@@ -98,6 +98,30 @@ test "a unit's permit is checked against a hall that it newly serves" {
   })
 }
 
+test "a suspension names its ten worst halls, and a page, a refusal or a risk names all" {
+  with_server(() => {
+    team = add_team()
+    loads = [900, 950, 900, 900, 900, 900, 900, 900, 900, 900, 900, 999, 900]
+    serves = List.filled_by(loads.size, n => (team.add_hall("Hall {n}", loads[n]), 500))
+    chillers = List.filled_by(4, n => team.add_unit("C{n}", "chiller", serves))
+    for n in 0..4 { _ = team.add_unit("P{n}", "pump", serves) }
+    _ = team.add_started(chillers[1], 9, 10)
+    id = team.add_approved(chillers[1], 10, 12)
+
+    change = team.engineer.patch("/units/{chillers[0]}", `{"is_in_service":false}`)
+    named = "permits.suspended.0.shortfalls"
+    expect List.filled_by(change.int_at("{named}.size"), i => change.int_at("{named}.{i}.hall_id"))
+      == [1, 2, 3, 4, 5, 6, 7, 8, 9, 12]
+
+    history = team.technician.get("/permits/{id}/decisions")
+    expect history.json_at("items.1.shortfalls") == change.json_at(named)
+    expect change.int_at("permits.at_risk.0.shortfalls.size") == 13
+    expect team.page(id).int_at("shortfalls.size") == 13
+    expect team.approve(id).int_at("shortfalls.size") == 13
+    expect team.technician.get("/permits/{id}/decisions").int_at("items.2.shortfalls.size") == 13
+  })
+}
+
 test "an approval can't slip past a load that rises at the same time" {
   set_time_limit(5m)
   with_server(() => {

@@ -23,8 +23,32 @@ spec fn is_settled(outage: Outage, kept: [Outage], suspended: [Finding]) -> Bool
   kept.has(outage) or any finding in suspended { finding.permit_id == outage.permit_id }
 }
 
-// The finding is about what's left of work that isn't started, and its shortfalls are true even if
-// the only other work is `ahead`, all of which is started, is over or was approved before it.
+// It has ten of the shortfalls, or all if there are fewer. Any that's left out is smaller than each
+// of those, or is as large and no lower in its hall's id.
+spec fn are_worst_of(named: [Shortfall], all: [Shortfall]) -> Bool {
+  named.size == min(all.size, 10)
+    and (every short in named { all.has(short) })
+    and every other in all {
+      named.has(other) or every short in named {
+        other.shortfall_kw < short.shortfall_kw
+          or (other.shortfall_kw == short.shortfall_kw and other.hall_id >= short.hall_id)
+      }
+    }
+}
+
+// A change may suspend thousands of permits in hundreds of halls, and can't keep every pair.
+const max_named_halls = 10
+
+// The shortfalls that a suspension names, in order of hall.
+fn worst(shortfalls: [Shortfall]) -> List<Shortfall> {
+  claim are_worst_of(result, shortfalls)
+
+  ranked = shortfalls.sorted_by(short => (-short.shortfall_kw, short.hall_id))
+  ranked.first_items(max_named_halls).sorted_by(short => short.hall_id)
+}
+
+// The finding is about what's left of work that isn't started. It has that work's worst shortfalls
+// if the only other work is `ahead`, all of which is started, is over or was approved before it.
 spec fn gives_way_to(
   ahead: [Outage],
   finding: Finding,
@@ -37,7 +61,10 @@ spec fn gives_way_to(
     outage.permit_id == finding.permit_id
       and is_ahead(outage, now)
       and not is_safe(rest, halls, ahead + [rest])
-      and are_shortfalls_of(finding.shortfalls, rest, halls, ahead + [rest])
+      and (any all: List<Shortfall> {
+        are_shortfalls_of(all, rest, halls, ahead + [rest])
+          and are_worst_of(finding.shortfalls, all)
+      })
       and every other in ahead { not is_ahead(other, now) or approved[..i].has(other) }
   }
 }
@@ -103,7 +130,7 @@ pub fn review(halls: [Hall], approved: [Outage], now: Moment) -> Review {
         }
       }
 
-      suspended.push(Finding { permit_id: outage.permit_id, shortfalls })
+      suspended.push(Finding { permit_id: outage.permit_id, shortfalls: worst(shortfalls) })
     }
   }
 
