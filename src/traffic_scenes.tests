@@ -141,3 +141,23 @@ test "a change is saved though there are more callers than the database has conn
   set_time_limit(5m)
   expect_saved_beside(List.filled_by(40, i => Errand.all[i % Errand.all.size]), 1s, true)
 }
+
+fn time_to_suspend(team: Team, name: Str, count: Int) -> Duration {
+  site = team.add_site(name, 900)
+  for n in 0..count { _ = team.add_approved(site.chillers[0], 10 + n, 11 + n) }
+
+  set_peer("sql", :slow(100ms))
+  began = Clock.now()
+  expect break_chiller(team, site).int_at("permits.suspended.size") == count
+  set_peer("sql", :ok)
+  Clock.now() - began
+}
+
+// Each trip can be held up by whatever else the server is computing, such as a long report.
+test "a change makes no more trips to the database for many suspensions than for one" {
+  with_server(() => {
+    team = add_team()
+    for_one = time_to_suspend(team, "A", 1)
+    expect time_to_suspend(team, "B", 40) < for_one + 100ms
+  })
+}
