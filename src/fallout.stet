@@ -66,18 +66,13 @@ pub fn settle(engineer: Engineer, edit tx: Tx, hall_ids: [Int]) -> Fallout {
   }
 
   claim if succeeds {
-    every finding in result.suspended {
-      history.record(permit_id: finding.permit_id, outcome: :suspended) returned _
-    }
+    any history.suspend(_, saved, _) returned _ { saved == result.suspended }
   }
 
   now = Clock.now()
   future = Window { starts_at: now, ends_at: end_of_time }
   halls = survey.halls(edit tx, hall_ids)
   review = recheck.review(halls, survey.approved_outages(edit tx, halls, future), now)
-  for finding in review.suspended {
-    _ = history.record(edit tx, finding.permit_id, :suspended, engineer.id, finding.shortfalls)
-  }
-
+  history.suspend(edit tx, review.suspended, engineer.id)
   Fallout { suspended: review.suspended, at_risk: recheck.at_risk(halls, review.kept, now) }
 }

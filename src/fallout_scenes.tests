@@ -172,19 +172,19 @@ test "two changes at once suspend a permit that would have survived either" {
   })
 }
 
-// A slow database stands in for a large schedule. Each suspension takes three statements, so the
-// recheck takes about 8 s for 10 permits, and 45 s for 70.
+// A slow database stands in for a large schedule. A change makes some 30 trips to it, so it takes
+// about 6 s or 45 s.
 test "a change is saved even if its recheck is slow, or approvals keep arriving meanwhile" {
   set_time_limit(5m)
   (path, change) = each(("/halls/1", `{"load_kw":1100}`), ("/units/2", `{"is_in_service":false}`))
-  (permit_count, rival_count) = each((10, 60), (70, 0))
+  (permit_count, rival_count, delay) = each((10, 60, 200ms), (70, 0, 1500ms))
   with_server(() => {
     team = add_team()
     site = team.add_site("A", 900)
     for n in 0..permit_count { _ = team.add_approved(site.chillers[0], 10 + n, 11 + n) }
     rivals = List.filled_by(rival_count, n => team.request(site.pumps[0], 100 + n, 101 + n))
 
-    set_peer("sql", :slow(200ms))
+    set_peer("sql", :slow(delay))
     (reply, _) = tasks.all(
       () => team.engineer.with_timeout(10m).patch(path, change),
       () => {

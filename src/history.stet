@@ -6,6 +6,7 @@ import server/row
 import ./access
 import ./cooling { Shortfall }
 import ./permit { Extension, Outcome, Permit }
+import ./recheck { Finding }
 
 data ShortfallRow is Row { decision_id: Int, shortfall: Shortfall }
 
@@ -39,6 +40,32 @@ pub fn record(
       started_at = coalesce({started_at}, started_at)
     where id = {permit_id} returning *
     """))
+}
+
+data Added is Row { id: Int, permit_id: Int }
+
+// Does what `record` would for each of these suspensions, in three statements however many they
+// are.
+pub fn suspend(edit tx: Tx, findings: [Finding], by: Int) {
+  if findings.is_empty() { return }
+
+  permit_ids = findings.map(finding => finding.permit_id)
+  added = tx.execute_all<Added>("""
+    insert into {access.new_decisions()} (permit_id, outcome, decided_by)
+    select permit_id, 'suspended', {by} from unnest({permit_ids}::bigint[]) as permit_id
+    returning id, permit_id
+    """)
+
+  decision_ids = Map.of(added, each => (each.permit_id, each.id))
+  rows = findings.flat_map(finding => {
+    decision_id = decision_ids.get(finding.permit_id) else panic("each permit got a decision")
+    finding.shortfalls.map(shortfall => ShortfallRow { decision_id, shortfall })
+  })
+
+  _ = tx.insert_all(access.shortfalls(), rows)
+  tx.must_change(
+    "update {access.permits_to_decide()} set status = 'suspended' where id = any({permit_ids})"
+  )
 }
 
 data DecisionRow is Row {

@@ -72,7 +72,7 @@ spec fn was_checked(
 claim before history.record(
   _, permit_id, outcome, _, shortfalls, extension, started_at,
 ) inside db.change {
-  if outcome is not :suspended | :canceled | :finished {
+  if outcome is not :canceled | :finished {
     (outcome is :approved | :started | :extended) == shortfalls.is_empty()
       and was_checked(permit_id, outcome, extension, started_at, shortfalls)
       and after history.record returned _ {
@@ -82,30 +82,26 @@ claim before history.record(
 }
 
 // A permit is only suspended for what a review found, of the plant as it was read.
-claim before history.record(_, permit_id, outcome, _, shortfalls) inside db.change {
-  if outcome is :suspended {
-    any recheck.review(halls, approved, now) returned review {
-      (any survey.halls(_, _) returned found { found == halls })
-        and fallout.is_future_of(approved, halls, now)
-        and any finding in review.suspended {
-          finding.permit_id == permit_id and finding.shortfalls == shortfalls
-        }
-    }
+claim before history.record(_, _, outcome, _, _) { outcome is not :suspended }
+
+claim before history.suspend(_, findings, _) inside db.change {
+  any recheck.review(halls, approved, now) returned review {
+    (any survey.halls(_, _) returned found { found == halls })
+      and fallout.is_future_of(approved, halls, now)
+      and findings == review.suspended
   }
 }
 
 // Every other decision is one that the permit's life allows, going by its row and the clock as they
 // were read in the same transaction.
 claim before history.record(_, permit_id, outcome, _, _) inside db.change {
-  if outcome is not :suspended {
-    any db.Tx.find<Permit>(_, _, _) returned some(permit) {
-      permit.id == permit_id
-        and if outcome is :canceled | :finished {
-          every now: Moment { may_become(permit, outcome, now) }
-        } else {
-          any Clock.now returned now { may_become(permit, outcome, now) }
-        }
-    }
+  any db.Tx.find<Permit>(_, _, _) returned some(permit) {
+    permit.id == permit_id
+      and if outcome is :canceled | :finished {
+        every now: Moment { may_become(permit, outcome, now) }
+      } else {
+        any Clock.now returned now { may_become(permit, outcome, now) }
+      }
   }
 }
 
@@ -115,8 +111,8 @@ claim before history.record(_, _, outcome, _, _, _, started_at) {
 }
 
 // There's no other way to decide a permit.
-claim never uses access.permits_to_decide except [history.record]
-claim never uses access.new_decisions except [history.record]
+claim never uses access.permits_to_decide except [history.record, history.suspend]
+claim never uses access.new_decisions except [history.record, history.suspend]
 
 // The equipment records are only added to, or changed by a handler that's proved to settle the
 // approvals afterward. A new handler has to go through write_hall or write_unit, and needs the same

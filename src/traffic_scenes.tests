@@ -1,5 +1,5 @@
 // A change to a load or a unit is saved whatever else is being sent. A slow database stands in for
-// a large schedule, so that the recheck takes about half a minute.
+// a large schedule, so that a change takes half a minute or more.
 import json
 import keys
 import tasks
@@ -53,7 +53,8 @@ fn ask_for(team: Team, unit_id: Int) -> Reply {
 test "a breakdown is recorded though another hall's permits are requested every 15 s" {
   set_time_limit(5m)
   with_schedule((team, site, annex) => {
-    set_peer("sql", :slow(500ms))
+    set_peer("sql", :slow(1s))
+    began = Clock.now()
     (reply, _) = tasks.all(
       () => break_chiller(team, site),
       () => keep_on(15s, _ => {
@@ -61,7 +62,9 @@ test "a breakdown is recorded though another hall's permits are requested every 
       }),
     )
 
+    // There isn't time for a second try.
     set_peer("sql", :ok)
+    expect Clock.now() - began < 70s
     expect reply.status() == 200 and reply.int_at("permits.suspended.size") == permit_count
     expect team.engineer.get("/units/{site.chillers[1]}").json_at("is_in_service") == "false"
     expect team.start(1).text_at("code") == "not_startable"
@@ -110,7 +113,7 @@ type Seconds = Int where 0 <= it <= 20
 
 fn expect_saved_beside(errands: [Errand], pause: Duration, is_breakdown: Bool) {
   with_schedule((team, site, annex) => {
-    set_peer("sql", :slow(500ms))
+    set_peer("sql", :slow(1s))
     (reply, _) = tasks.all(
       () => {
         wait(3s)
