@@ -1,7 +1,7 @@
 // What a request gets when it's sent again under the same idempotency key.
 import json
 import keys
-import server/scenarios { Reply }
+import server/scenarios { Reply, move_clock }
 import ./scenes {
   Site, Team, clock_at, day, end_body, expect_conflict, go_to, permit_body, test_keys, with_permit,
 }
@@ -78,4 +78,92 @@ test "a repeated start or extension shows the permit's present end, until it's f
       expect_superseded(team.send(key, a, action, body), "finished")
     }
   })
+}
+
+// `onward` is whichever of an approval, a start and an extension the permit is ready for.
+type Step = onward | approve | start | extend | finish | cancel | higher_load | lower_load | hours
+
+data Sent { key: Text, path: Text, body: Text, first: Reply }
+
+// Every reply that says approved or started has to be just what a fresh look would show.
+fn expect_true_repeat(team: Team, id: Int, sent: Sent) {
+  again = team.repeatable(sent.key, sent.path, sent.body)
+  now = team.supervisor.get("/permits").json_at("items.{id - 1}")
+  was_granted =
+    sent.first.status() == 200 and sent.first.text_at("status") is "approved" | "started"
+  if not was_granted {
+    expect again.status() == sent.first.status() and again.body == sent.first.body
+  } else if sent.first.text_at("status") == team.status(id) {
+    expect again.status() == 200 and again.body == now
+  } else {
+    expect_superseded(again, team.status(id))
+  }
+}
+
+fn Team.repeatable(self, key: Str, path: Str, body: Str) -> Reply {
+  caller = if path == "/permits" { @technician } else { @supervisor }
+  caller.with_header("idempotency-key", key).post(path, body)
+}
+
+// Takes a permit through these steps, and repeats every saved request after each.
+fn expect_true_repeats(steps: [Step]) {
+  with_permit((team, site, _) => {
+    go_to(8)
+    asked = permit_body(site.pumps[0], "{clock_at(8)}", "{clock_at(10)}")
+    first = team.repeatable("request", "/permits", asked)
+    id = first.int_at("id")
+    var saved: List<Sent> = [Sent { key: "request", path: "/permits", body: asked, first }]
+    for i, step in steps {
+      match step {
+        :higher_load => expect team.set_load(site.hall, 1100).status() == 200
+        :lower_load => expect team.set_load(site.hall, 900).status() == 200
+        :hours => move_clock(90m)
+        else => {
+          action: Str = if step is not :onward {
+            step.name
+          } else {
+            match team.status(id) {
+              "approved" => "start"
+              "started" => "extend"
+              else => "approve"
+            }
+          }
+
+          (key, path) = ("step-{i}", "/permits/{id}/{action}")
+          body = if action == "extend" { end_body("{clock_at(11 + i)}") } else { "" }
+          reply = team.repeatable(key, path, body)
+          if reply.status() == 200 or reply.contains("not_enough_cooling") {
+            saved.push(Sent { key, path, body, first: reply })
+          }
+        }
+      }
+
+      outcomes = team.outcomes(id)
+      for sent in saved { expect_true_repeat(team, id, sent) }
+      expect team.outcomes(id) == outcomes
+    }
+  })
+}
+
+test "whatever becomes of a permit, no repeat misleads or adds a decision" (steps: [Step; 8]) {
+  set_time_limit(5m)
+  expect_true_repeats([Step.onward] + steps)
+}
+
+test "nor does one in a life that has refusals, a suspension and an overrun" {
+  expect_true_repeats([
+    :approve,
+    :higher_load,
+    :approve,
+    :lower_load,
+    :approve,
+    :start,
+    :hours,
+    :hours,
+    :higher_load,
+    :extend,
+    :lower_load,
+    :extend,
+    :finish,
+  ])
 }
