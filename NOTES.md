@@ -16,6 +16,7 @@ None.
 10. No permit is started more than 30 minutes before its window, or once its window has ended.
 11. Only an approved permit can be started, early or not, and only by its own technician or a supervisor.
 12. A valid change to a load or a unit is saved with all its suspensions, whatever else is being sent.
+13. No reply, repeated or not, says that a permit is approved or started when it no longer is.
 
 ## Other rules
 ### A permit's life
@@ -31,6 +32,8 @@ None.
 - Started work is overdue from its window's end until it's finished or extended. Its unit then counts as offline with no end.
 - Only a supervisor extends a permit, and only one that's started. The new end has to be after both the present end and now, and only the time from the later of those is checked. An extension never displaces another permit.
 - A refused start or extension is kept as a decision, with its shortfalls. Both outcomes of an extension have `previous_ends_at`, and the `ends_at` that was asked for.
+- A refusal uses up its idempotency key as a grant does, so a different request under that key gets 409 `key_reused`.
+- A repeated request for a permit still gets its first reply, which says `pending`. So does a repeated change to a load or a unit, whose lists are as they were then.
 - Nobody is notified of a suspension or an overrun. A technician finds out on starting, and should take a unit offline only once that's granted.
 - The upgrade that brought in starts made each approved permit whose window was open started, with a `started` decision in the first admin's name. Those that were over stay approved, and aren't overdue.
 

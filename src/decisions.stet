@@ -11,31 +11,15 @@ import ./history { Decision }
 import ./permit { Extension, Outcome, Permit, ShownPermit, shows }
 import ./plant { Outage, Window }
 import ./survey
+import ./verdicts { Verdict }
 
 pub fn add_routes(edit router: http.Router<Text>) {
-  router.change("POST /permits/:id/approve", approve)
-  router.change("POST /permits/:id/start", start)
-  router.change("POST /permits/:id/extend", extend)
+  verdicts.add_route(edit router, "POST /permits/:id/approve", approve)
+  verdicts.add_route(edit router, "POST /permits/:id/start", start)
+  verdicts.add_route(edit router, "POST /permits/:id/extend", extend)
   router.change("POST /permits/:id/cancel", cancel)
   router.change("POST /permits/:id/finish", finish)
   router.query("GET /permits/:id/decisions", list_decisions)
-}
-
-type Verdict = granted(ShownPermit) | refused(List<Shortfall>)
-
-data Refusal is Json { error: Text, code: Text, shortfalls: List<Shortfall> }
-
-Verdict is http.Reply {
-  fn respond(take self) -> http.Response {
-    match take self {
-      :granted(permit) => http.json(200, json.encode(permit))
-      :refused(shortfalls) => {
-        error = shortfalls.map(short => short.sentence()).join(" ")
-        body = json.encode(Refusal { error, code: "not_enough_cooling", shortfalls })
-        http.json(409, body).as_saved_refusal()
-      }
-    }
-  }
 }
 
 // The caller is told what was saved, which is the first of these outcomes or else the second.

@@ -80,6 +80,22 @@ test "a repeated start or extension shows the permit's present end, until it's f
   })
 }
 
+test "a repeated refusal gets its first reply all day, and only a new key is a new attempt" {
+  with_permit((team, site, a) => {
+    b = team.request(site.chillers[1], day + 8, day + 10)
+    go_to(0)
+    first = team.send("k", b, "approve")
+    expect team.cancel(a).status() == 200
+
+    go_to(9)
+    again = team.send("k", b, "approve")
+    expect_conflict(again, "not_enough_cooling")
+    expect again.body == first.body
+    expect_shown(team.send("new", b, "approve"), "approved")
+    expect team.outcomes(b) == ["refused", "approved"]
+  })
+}
+
 // `onward` is whichever of an approval, a start and an extension the permit is ready for.
 type Step = onward | approve | start | extend | finish | cancel | higher_load | lower_load | hours
 
