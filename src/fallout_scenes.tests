@@ -1,7 +1,7 @@
 import keys
 import tasks
-import server/scenarios { move_clock, set_peer }
-import ./scenes { add_team, test_keys, time_at, with_server }
+import server/scenarios { Reply, move_clock, set_peer }
+import ./scenes { add_team, test_keys, time_at, unit_body, with_permit, with_server }
 
 with scenarios
 with Keys, keys.KeyChecks = test_keys()
@@ -195,5 +195,47 @@ test "a change is saved even if its recheck is slow, or approvals keep arriving 
     set_peer("sql", :ok)
     expect reply.status() == 200 and reply.int_at("permits.suspended.size") == permit_count
     expect team.supervisor.get("/permits?status=suspended").int_at("items.size") == permit_count
+  })
+}
+
+// Each short hall's id, and the kW that it lacks.
+fn short_halls(reply: Reply) -> List<(Int, Int)> {
+  List.filled_by(reply.int_at("short_halls.size"), i => {
+    (reply.int_at("short_halls.{i}.hall_id"), reply.int_at("short_halls.{i}.shortfall_kw"))
+  })
+}
+
+test "a change says which halls are short even with no permit counted" {
+  with_permit((team, site, first) => {
+    expect team.cancel(first).status() == 200
+    expect team.set_load(site.hall, 2500).json_at("short_halls")
+      == `[{"hall_id":1,"hall_name":"Hall","shortfall_kw":1000}]`
+    expect team.engineer.get("/halls/{site.hall}").int_at("load_kw") == 2500
+    expect short_halls(team.set_load(site.hall, 1500)) == [(site.hall, 0)]
+    for load in [1499, 900] { expect short_halls(team.set_load(site.hall, load)) == [] }
+
+    (c1, c2) = ("/units/{site.chillers[0]}", "/units/{site.chillers[1]}")
+    broken = `{"is_in_service":false}`
+    expect short_halls(team.engineer.patch(c1, broken)) == []
+    expect short_halls(team.engineer.patch(c2, broken)) == [(site.hall, 400)]
+    for path in [c1, c2] {
+      expect short_halls(team.engineer.patch(path, `{"is_in_service":true}`)) == []
+    }
+
+    a = team.book(site.chillers[0], 8, 10)
+    reply = team.set_load(site.hall, 1200)
+    expect reply.int_at("permits.suspended.0.permit_id") == a and short_halls(reply) == []
+  })
+}
+
+test "a change lists once each short hall that its unit served or serves, and no other" {
+  with_server(() => {
+    team = add_team()
+    halls = List.filled_by(4, n => team.add_hall("Hall {n}", 100 + n))
+    unit = team.add_unit("C", "chiller", [(halls[3], 500), (halls[2], 500)])
+    moved = unit_body("C", "chiller", [(halls[2], 500), (halls[0], 500)])
+    expect short_halls(team.engineer.patch("/units/{unit}", moved))
+      == [(1, 100), (3, 102), (4, 103)]
+    expect short_halls(team.engineer.patch("/halls/2", `{"name":"Annex"}`)) == [(2, 101)]
   })
 }
