@@ -278,6 +278,14 @@ fn settle(edit model: Model, halls: [Int], reply: Reply) {
 
   expect ids_at(reply, "permits.at_risk", ".permit_id") == at_risk.map(job => job.id)
   if not at_risk.is_empty() { model.seen.add("at risk") }
+
+  idle = Model { ..model, approved: [] }
+  short = [0, 1].filter(hall => halls.has(hall) and idle.worst(hall, 0, 1).0 <= 0)
+  expect ids_at(reply, "short_halls", ".hall_id") == short.map(hall => hall + 1)
+  for i, hall in short {
+    expect reply.int_at("short_halls.{i}.shortfall_kw") == -idle.worst(hall, 0, 1).0
+    model.seen.add("short with no permits")
+  }
 }
 
 fn set_load(team: Team, edit model: Model, hall: Int, load: Int) {
@@ -396,6 +404,7 @@ const events: List<Text> = [
   "extended",
   "started early",
   "held up early",
+  "short with no permits",
 ]
 
 test "the server decides and reports as the model does" {
