@@ -59,6 +59,8 @@ A **repeat** of a granted approval, start or extension gets the permit as it is 
 ## When a load or a unit changes
 The change is saved whatever it does to the permits, since it's a fact. In the same transaction, what's left of each approved permit that isn't started is checked again, in the order they were approved. One that no longer passes is **suspended** until a supervisor approves it again. That's decided as if overdue work had ended on time. Started work stays started, since its unit is already offline, and is reported as **at risk** if a hall is short between now and its window's end, or at any time from now on if it's overdue. The reply to the `PATCH` lists both kinds. There and in its decision, a suspension names only its ten worst halls, taking the lowest ids on a tie. The permit's page has them all.
 
+Beside those `permits`, the reply has `short_halls`: each hall that the change touches and that's now short even with no permit counted, whether or not it was before. Each has `hall_id`, `hall_name` and `shortfall_kw`, in order of id.
+
 Changes take turns, and no other write can make one fail. While one is being saved, every other write to the halls, the units or the permits waits, on every copy. A write that's still waiting after 30 s gets 503, and can be sent again. The recheck is given a minute of computing. If that isn't enough, the reply is a 5xx. For scale, it takes about 2 s to check 2,000 permits and six year-long overhauls in 100 halls that share every unit, and about 8 s to suspend as many in 50 halls.
 
 Any other request gets 10 s of computing. A permit whose window spans 3,000 others, in each of 500 halls, takes about 1.5 s to show, approve or start.

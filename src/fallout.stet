@@ -8,7 +8,7 @@ import ./access { Engineer }
 import ./database { Time }
 import ./history
 import ./plant { Hall, Outage, Window, end_of_time }
-import ./recheck { Finding }
+import ./recheck { Finding, ShortHall }
 import ./rule { is_during }
 import ./survey
 
@@ -37,7 +37,8 @@ pub fn database() -> Frozen<db.Database> { settings.Given<db.Database>.get() }
 // and has all others wait until this one ends. The migration `changes_run_alone` has both sides.
 pub fn hold_others_off(edit tx: Tx) { _ = tx.execute_one<Bool>("select hold_others_off()") }
 
-pub data Fallout is Json { suspended: List<Finding>, at_risk: List<Finding> }
+pub data Findings is Json { suspended: List<Finding>, at_risk: List<Finding> }
+pub data Fallout is Json { permits: Findings, short_halls: List<ShortHall> }
 
 // `now` is from the clock, and `approved` was read for these halls and for all times from then on.
 pub spec fn is_future_of(approved: [Outage], halls: [Hall], now: Moment) -> Bool {
@@ -60,13 +61,14 @@ pub fn settle(engineer: Engineer, edit tx: Tx, hall_ids: [Int]) -> Fallout {
     any recheck.review(halls, approved, now) returned review {
       survey.were_read_for(hall_ids, halls)
         and is_future_of(approved, halls, now)
-        and result.suspended == review.suspended
-        and recheck.at_risk(halls, review.kept, now) returned result.at_risk
+        and result.permits.suspended == review.suspended
+        and recheck.at_risk(halls, review.kept, now) returned result.permits.at_risk
+        and recheck.short_halls(halls, now) returned result.short_halls
     }
   }
 
   claim if succeeds {
-    any history.suspend(_, saved, _) returned _ { saved == result.suspended }
+    any history.suspend(_, saved, _) returned _ { saved == result.permits.suspended }
   }
 
   now = Clock.now()
@@ -74,5 +76,6 @@ pub fn settle(engineer: Engineer, edit tx: Tx, hall_ids: [Int]) -> Fallout {
   halls = survey.halls(edit tx, hall_ids)
   review = recheck.review(halls, survey.approved_outages(edit tx, halls, future), now)
   history.suspend(edit tx, review.suspended, engineer.id)
-  Fallout { suspended: review.suspended, at_risk: recheck.at_risk(halls, review.kept, now) }
+  at_risk = recheck.at_risk(halls, review.kept, now)
+  Fallout { permits: Findings { suspended: review.suspended, at_risk }, short_halls: recheck.short_halls(halls, now) }
 }

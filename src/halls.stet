@@ -1,5 +1,6 @@
 // The routes for halls and their heat loads.
 import error
+import format { Flat }
 import json { Json }
 import sql { Row }
 import server/db { Page, Tx }
@@ -53,7 +54,7 @@ fn write_hall(engineer: Engineer, edit tx: Tx, id: Int, new: HallFields) {
     """)
 }
 
-data ChangedHall is Json { hall: HallRecord, permits: Fallout }
+data ChangedHall is Json { hall: HallRecord, fallout: Flat<Fallout> }
 
 fn change_hall(
   engineer: Engineer,
@@ -70,7 +71,7 @@ fn change_hall(
   claim before Tx.one(_, _) { fallout.hold_others_off returned _ }
 
   // The engineer is told what that found.
-  claim if succeeds { fallout.settle returned result.permits }
+  claim if succeeds { fallout.settle returned result.fallout.value }
 
   fallout.hold_others_off(edit tx)
   current = error.found(tx.one<HallFields>("select * from {access.halls()} where id = {id}"))
@@ -78,6 +79,6 @@ fn change_hall(
   write_hall(engineer, edit tx, id, new)
   ChangedHall {
     hall: HallRecord { id, name: new.name, load_kw: new.load_kw },
-    permits: fallout.settle(engineer, edit tx, [id]),
+    fallout: Flat(fallout.settle(engineer, edit tx, [id])),
   }
 }

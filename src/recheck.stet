@@ -1,5 +1,6 @@
 // What becomes of approved permits when a load or a unit changes.
 import json { Json }
+import server/row_ids
 import ./cooling { Shortfall, are_shortfalls_of }
 import ./plant { Hall, Outage, Window, end_of_time }
 import ./rule { is_safe, rest_of }
@@ -191,6 +192,40 @@ pub fn at_risk(halls: [Hall], approved: [Outage], now: Moment) -> List<Finding> 
 
     if not shortfalls.is_empty() {
       found.push(Finding { permit_id: outage.permit_id, shortfalls })
+    }
+  }
+
+  found
+}
+
+pub data ShortHall is Json { hall_id: Int, hall_name: Text, shortfall_kw: Int }
+
+// A hall is never deleted, so a repeated request may always be shown its name.
+pub ShortHall is row_ids.Searchable { skip hall_name }
+
+spec fn is_lack_of(short: ShortHall, hall: Hall, now: Moment) -> Bool {
+  short.hall_id == hall.id
+    and short.hall_name == hall.name
+    and short.shortfall_kw == hall.load_kw - rule.after_failure(hall, [], now)
+    and short.shortfall_kw >= 0
+}
+
+// The halls that are short even with no permit counted.
+pub fn short_halls(halls: [Hall], now: Moment) -> List<ShortHall> {
+  claim every short in result {
+    any hall in halls { is_lack_of(short, hall, now) }
+  }
+
+  claim every hall in halls {
+    rule.after_failure(hall, [], now) > hall.load_kw
+      or any short in result { is_lack_of(short, hall, now) }
+  }
+
+  var found = List<ShortHall>()
+  for hall in halls {
+    shortfall_kw = hall.load_kw - cooling.cooling_kw(hall, [], now)
+    if shortfall_kw >= 0 {
+      found.push(ShortHall { hall_id: hall.id, hall_name: hall.name, shortfall_kw })
     }
   }
 

@@ -1,5 +1,6 @@
 // The routes for chillers and pumps, and the halls that each serves.
 import error
+import format { Flat }
 import json { Json }
 import sql { Row }
 import server/db { Page, Tx }
@@ -125,7 +126,7 @@ fn write_unit(engineer: Engineer, edit tx: Tx, id: Int, new: UnitFields) -> List
   served + new.serves.map(supply => supply.hall_id)
 }
 
-data ChangedUnit is Json { unit: UnitRecord, permits: Fallout }
+data ChangedUnit is Json { unit: UnitRecord, fallout: Flat<Fallout> }
 
 fn change_unit(
   engineer: Engineer,
@@ -144,11 +145,11 @@ fn change_unit(
   claim before find_unit(_, _) { fallout.hold_others_off returned _ }
 
   // The engineer is told what that found.
-  claim if succeeds { fallout.settle returned result.permits }
+  claim if succeeds { fallout.settle returned result.fallout.value }
 
   fallout.hold_others_off(edit tx)
   UnitRecord { id: _, name, kind, is_in_service, serves } = find_unit(edit tx, id)
   new = patch.applied_to(UnitFields { name, kind, is_in_service, serves })
   hall_ids = write_unit(engineer, edit tx, id, new)
-  ChangedUnit { unit: find_unit(edit tx, id), permits: fallout.settle(engineer, edit tx, hall_ids) }
+  ChangedUnit { unit: find_unit(edit tx, id), fallout: Flat(fallout.settle(engineer, edit tx, hall_ids)) }
 }

@@ -28,7 +28,7 @@ with servers(2), ThreadPoolExecutor(3) as pool:
 
     rivals = [pool.submit(keep_requesting, team, unit, *how) for how in [(15, False, 0), (1, True, 0), (1, True, 1)]]
     try:
-        campus.break_chiller(team)
+        assert campus.break_chiller(team)["short_halls"] == []
     finally:
         done.set()
     for rival in rivals:

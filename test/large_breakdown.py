@@ -5,7 +5,7 @@ from service import Campus, Team, ok, servers
 with servers(1):
     team = Team()
     campus = Campus(team, 500, 3000)
-    campus.break_chiller(team)
+    assert campus.break_chiller(team)["short_halls"] == []
 
     for permit in campus.permits:
         decisions = ok(team.supervisor, "GET", f"/permits/{permit}/decisions")["items"]
