@@ -3,7 +3,10 @@ import tasks
 import server/db
 import server/scenarios { move_clock }
 import server/test_db
-import ./scenes { add_account, add_team, test_keys, time_at, with_server }
+import ./scenes {
+  add_account, add_team, day, clock_at, expect_refusal, go_to, test_keys, time_at, with_permit,
+  with_server,
+}
 
 with scenarios
 with Keys, keys.KeyChecks = test_keys()
@@ -225,5 +228,61 @@ test "a permit is closed by its own technician or by a supervisor" {
 
     expect team.supervisor.post("/permits/{begun}/finish", "").status() == 200
     expect team.supervisor.post("/permits/{pending}/cancel", "").status() == 200
+  })
+}
+
+test "a refusal names overdue work, and none if no work is in the way" {
+  with_permit((team, site, a) => {
+    go_to(8)
+    expect team.start(a).status() == 200
+    go_to(10, 1)
+    hour = 24 * 335
+    later = team.request(site.chillers[1], day + hour, day + hour + 2)
+    refusal = team.approve(later)
+    expect_refusal(refusal, 400, clock_at(hour))
+    expect refusal.json_at("other_permit_ids") == "[{a}]"
+
+    expect team.finish(a).status() == 200
+    expect team.engineer.patch("/units/{site.chillers[2]}", `{"is_in_service":false}`).status()
+      == 200
+    again = team.approve(later)
+    expect_refusal(again, 400, clock_at(hour))
+    expect again.json_at("other_permit_ids") == "[]"
+  })
+}
+
+test "a refused start names the other work of either kind at the time that it's short" {
+  with_permit((team, site, a) => {
+    (b, d) = (team.book(site.chillers[1], 7, 8), team.book(site.pumps[0], 7, 9))
+    _ = team.book(site.pumps[1], 9, 10)
+    go_to(7, 40)
+    refusal = team.start(a)
+    expect_refusal(refusal, 400, clock_at(7, 40))
+    expect refusal.json_at("other_permit_ids") == "[{b},{d}]"
+  })
+}
+
+test "a refusal names each permit once, in order, for each short hall at its own time" {
+  with_server(() => {
+    team = add_team()
+    (a, b, roomy) = (team.add_site("A", 900), team.add_site("B", 900), team.add_site("C", 0))
+    everywhere = [(a.hall, 1), (b.hall, 1), (roomy.hall, 1)]
+    (wanted, pump) =
+      (team.add_unit("X", "chiller", everywhere), team.add_unit("Y", "pump", everywhere))
+    approved_last = team.request(b.chillers[0], 14, 15)
+    in_both = team.add_approved(pump, 10, 20)
+    in_first = team.add_approved(a.chillers[0], 12, 13)
+    same_unit = team.add_approved(wanted, 10, 11)
+    _ = team.add_approved(b.pumps[0], 12, 13)
+    _ = team.add_approved(roomy.chillers[0], 10, 20)
+    expect team.approve(approved_last).status() == 200
+    for site in [a, b] {
+      expect team.set_load(site.hall, 1000).int_at("permits.suspended.size") == 0
+    }
+
+    refusal = team.approve(team.request(wanted, 10, 20))
+    expect refusal.int_at("shortfalls.size") == 2
+    expect refusal.json_at("other_permit_ids") == "[{approved_last},{in_both},{in_first}]"
+    expect team.status(same_unit) == "approved"
   })
 }
