@@ -162,11 +162,23 @@ fn ids_at(reply: Reply, list: Str, field: Str) -> List<Int> {
   List.filled_by(reply.int_at("{list}.size"), i => reply.int_at("{list}.{i}{field}"))
 }
 
+// A refusal names the other jobs that have a short hall's unit offline in that hall's worst slot.
+fn expect_others(refusal: Reply, model: Model, job: Job, lacks: [Lack]) {
+  others = model.approved.filter(other => {
+    other.id != job.id and lacks.any(((hall, slot, _)) => {
+      model.machines[other.unit].kw[hall] > 0 and other.start <= slot < model.end_of(other)
+    })
+  })
+
+  expect ids_at(refusal, "other_permit_ids", "") == others.map(other => other.id).sorted()
+}
+
 fn approve(team: Team, edit model: Model, job: Job) {
   reply = team.approve(job.id)
   refusals = model.approve(job, job.start)
 
   expect reply.status() == if refusals.is_empty() { 200 } else { 409 }
+  if not refusals.is_empty() { expect_others(reply, model, job, refusals) }
   for i, refusal in refusals {
     expect reply.int_at("shortfalls.size") == refusals.size
     expect reply.int_at("shortfalls.{i}.hall_id") == refusal.0 + 1
@@ -205,7 +217,11 @@ fn start_work(team: Team, edit model: Model, edit rng: random.Rng) {
     model.seen.add(if lacks.is_empty() { "started early" } else { "held up early" })
   }
 
-  if not lacks.is_empty() { return expect_lacks(reply, lacks) }
+  if not lacks.is_empty() {
+    expect_others(reply, model, job, lacks)
+    return expect_lacks(reply, lacks)
+  }
+
   model.started.add(job.id)
   model.approved = model.approved.map(other => if other == job { begun } else { other })
   if is_early { model.early_slots.add(model.now) }
@@ -224,7 +240,11 @@ fn extend_work(team: Team, edit model: Model, edit rng: random.Rng) {
 
   lacks = model.lacks(longer, start)
   expect reply.status() == if lacks.is_empty() { 200 } else { 409 }
-  if not lacks.is_empty() { return expect_lacks(reply, lacks) }
+  if not lacks.is_empty() {
+    expect_others(reply, model, job, lacks)
+    return expect_lacks(reply, lacks)
+  }
+
   model.approved = model.approved.map(other => if other == job { longer } else { other })
   model.seen.add("extended")
 }
