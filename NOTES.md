@@ -39,6 +39,7 @@ None.
 
 ### Cooling
 - Only approved and started permits count as taking a unit offline, and two on the same unit take it offline once.
+- A refusal's `other_permit_ids` includes a permit on the same unit, or on one that's out of service, though ending it wouldn't help.
 - A unit that isn't in service gives no cooling at any time, until an engineer puts it back. It needs no permit to go offline, so a repair gets no exception to the rule.
 - An engineer states a unit's capacity for each hall that it serves, and should split a shared unit's between them. Nothing compares those numbers with a nameplate.
 - A hall has one load, which applies to all future times. So an engineer should record the peak that's expected.

@@ -48,6 +48,8 @@ Every route takes a bearer token, apart from `GET /healthz`. Heat is in whole kW
 | `GET /halls`, `/units`, `/permits`, each also with `/:id` | any role | Units filter by `hall_id`, and permits by `status`, `unit_id`, `requested_by` and `overdue=true` or `false`. A single permit has its `shortfalls` as they are now |
 | `GET /permits/:id/decisions` | any role | Lists who decided what, when and why. An extension's has `previous_ends_at` and the `ends_at` that was asked for |
 
+Beside `shortfalls`, a 409 `not_enough_cooling` has `other_permit_ids`: every other permit that has a short hall's chiller or pump offline at the time named for that hall, in ascending order. It may be empty, and the saved decision doesn't keep it.
+
 A start that's more than 30 minutes early gets 409 `not_startable`, with the time from which it can be sent. An **early start** leaves `starts_at` and `ends_at` as they were. The approval didn't cover the added minutes, so it gets 409 `not_enough_cooling` if other approved or started work needs the cooling then. The permit stays approved, and the crew can try again.
 
 Every permit that's shown has `is_overdue`. Started work is **overdue** from its window's end until it's finished or extended, and its unit then counts as offline with no end.

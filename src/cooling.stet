@@ -287,6 +287,56 @@ pub fn shortfalls(halls: [Hall], approved: [Outage], wanted: Outage) -> List<Sho
   found
 }
 
+// The outage has a unit of one of these short halls offline, at the time that's named for it.
+spec fn is_in_the_way(outage: Outage, found: [Shortfall], halls: [Hall]) -> Bool {
+  any short in found {
+    is_during(short.at, outage.window)
+      and any hall in halls { hall.id == short.hall_id and serves(outage.unit_id, hall) }
+  }
+}
+
+// It has each other permit that's in the way once, in ascending order, and no more.
+pub spec fn are_other_permits(
+  ids: [Int],
+  found: [Shortfall],
+  wanted: Outage,
+  halls: [Hall],
+  outages: [Outage],
+) -> Bool {
+  (every i in 1..ids.size { ids[i - 1] < ids[i] }) and every id: Int {
+    ids.has(id)
+      == (id != wanted.permit_id and any outage in outages {
+        outage.permit_id == id and is_in_the_way(outage, found, halls)
+      })
+  }
+}
+
+// The permits that a refusal of `wanted` points to, for the shortfalls that were found.
+pub fn other_permit_ids(
+  halls: [Hall],
+  approved: [Outage],
+  wanted: Outage,
+  found: [Shortfall],
+) -> List<Int> {
+  claim are_other_permits(result, found, wanted, halls, approved)
+
+  var ids = Set<Int>()
+  for short in found {
+    for hall in halls {
+      if hall.id != short.hall_id { continue }
+      for outage in approved {
+        if outage.permit_id != wanted.permit_id
+            and outage.window.has(short.at)
+            and hall.is_served_by(outage.unit_id) {
+          ids.add(outage.permit_id)
+        }
+      }
+    }
+  }
+
+  ids.keys().sorted()
+}
+
 // It has each hall's shortfall in the window, or none if that hall stays cool.
 pub spec fn are_by_hall(
   found: [Shortfall?],

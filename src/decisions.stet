@@ -28,7 +28,8 @@ spec fn was_saved(verdict: Verdict, if_granted: Outcome, if_refused: Outcome) ->
     match verdict {
       :granted(shown) => outcome == if_granted
         and any Clock.now returned now { shows(shown, saved, now) }
-      :refused(reasons) => outcome == if_refused and reasons == shortfalls
+      :refused(found) =>
+        outcome == if_refused and found.shortfalls == shortfalls and survey.obstacles returned found
     }
   }
 }
@@ -44,13 +45,13 @@ fn approve(supervisor: Supervisor, edit tx: Tx, id: Int) -> Verdict {
     fail error.conflict("it's already approved, closed or over", code: "not_awaiting_approval")
   }
 
-  shortfalls = survey.shortfalls(edit tx, permit.outage(), now)
-  if shortfalls.is_empty() {
+  found = survey.obstacles(edit tx, permit.outage(), now)
+  if found.shortfalls.is_empty() {
     return :granted(history.record(edit tx, permit.id, :approved, supervisor.id, []).shown(now))
   }
 
-  _ = history.record(edit tx, permit.id, :refused, supervisor.id, shortfalls)
-  :refused(shortfalls)
+  _ = history.record(edit tx, permit.id, :refused, supervisor.id, found.shortfalls)
+  :refused(found)
 }
 
 fn find_for(operator: Operator, edit tx: Tx, id: Int) -> Permit {
@@ -79,14 +80,14 @@ fn start(operator: Operator, edit tx: Tx, id: Int) -> Verdict {
   }
 
   wanted = Outage { ..permit.outage(), window: Window { starts_at: now, ends_at: permit.ends_at } }
-  shortfalls = survey.shortfalls(edit tx, wanted, now)
-  if shortfalls.is_empty() {
+  found = survey.obstacles(edit tx, wanted, now)
+  if found.shortfalls.is_empty() {
     started = history.record(edit tx, permit.id, :started, operator.id, [], started_at: now)
     return :granted(started.shown(now))
   }
 
-  _ = history.record(edit tx, permit.id, :start_refused, operator.id, shortfalls)
-  :refused(shortfalls)
+  _ = history.record(edit tx, permit.id, :start_refused, operator.id, found.shortfalls)
+  :refused(found)
 }
 
 data NewEnd is Json { ends_at: Time }
@@ -115,15 +116,22 @@ fn extend(supervisor: Supervisor, edit tx: Tx, id: Int, new: NewEnd) -> Verdict 
   }
 
   added = Outage { ..permit.outage(), window: Window { starts_at, ends_at: new.ends_at } }
-  shortfalls = survey.shortfalls(edit tx, added, now)
+  found = survey.obstacles(edit tx, added, now)
   extension = Extension { previous_ends_at: permit.ends_at, ends_at: new.ends_at }
-  if shortfalls.is_empty() {
+  if found.shortfalls.is_empty() {
     extended = history.record(edit tx, permit.id, :extended, supervisor.id, [], extension)
     return :granted(extended.shown(now))
   }
 
-  _ = history.record(edit tx, permit.id, :extension_refused, supervisor.id, shortfalls, extension)
-  :refused(shortfalls)
+  _ = history.record(
+    edit tx,
+    permit.id,
+    :extension_refused,
+    supervisor.id,
+    found.shortfalls,
+    extension,
+  )
+  :refused(found)
 }
 
 fn not_under_way() -> error.Error {

@@ -77,5 +77,8 @@ pub fn settle(engineer: Engineer, edit tx: Tx, hall_ids: [Int]) -> Fallout {
   review = recheck.review(halls, survey.approved_outages(edit tx, halls, future), now)
   history.suspend(edit tx, review.suspended, engineer.id)
   at_risk = recheck.at_risk(halls, review.kept, now)
-  Fallout { permits: Findings { suspended: review.suspended, at_risk }, short_halls: recheck.short_halls(halls, now) }
+  Fallout {
+    permits: Findings { suspended: review.suspended, at_risk },
+    short_halls: recheck.short_halls(halls, now),
+  }
 }

@@ -55,7 +55,7 @@ spec fn was_checked(
   shortfalls: [Shortfall],
 ) -> Bool {
   any db.Tx.find<Permit>(_, _, _) returned some(permit) {
-    permit.id == permit_id and any survey.shortfalls(_, wanted, now) returned _ {
+    permit.id == permit_id and any survey.obstacles(_, wanted, now) returned _ {
       wanted.permit_id == permit.id
         and wanted.unit_id == permit.unit_id
         and (any Clock.now returned time { time == now })

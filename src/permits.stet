@@ -84,7 +84,7 @@ spec fn are_shown_for(shortfalls: [Shortfall], permit: Permit, now: Moment) -> B
   is_over = permit.ends_at <= now
   ends_at = if permit.status is :started and is_over { end_of_time } else { permit.ends_at }
   if is_waiting or (permit.status is :approved | :started and now < ends_at) {
-    any survey.shortfalls(_, checked, _) returned _ {
+    any survey.obstacles(_, checked, _) returned _ {
       checked.unit_id == permit.unit_id
         and checked.window.starts_at
           == (if is_waiting { permit.starts_at } else { max(offline_from(permit), now) })
@@ -109,9 +109,9 @@ fn show_permit(_: SignedIn<Text>, edit tx: Tx, id: Int) -> PermitNow {
   now = Clock.now()
   outage = permit.outage().as_of(now)
   shortfalls: List<Shortfall> = if permit.awaits_approval(now) {
-    survey.shortfalls(edit tx, outage, now)
+    survey.obstacles(edit tx, outage, now).shortfalls
   } else if permit.status is :approved | :started and now < outage.window.ends_at {
-    survey.shortfalls(edit tx, outage.remainder(now), now)
+    survey.obstacles(edit tx, outage.remainder(now), now).shortfalls
   } else {
     []
   }

@@ -99,12 +99,25 @@ pub spec fn was_checked(wanted: Outage, now: Moment, found: [Shortfall]) -> Bool
   }
 }
 
+// The halls that would be short, and the other work that has their units offline then.
+pub data Obstacles { shortfalls: List<Shortfall>, other_permit_ids: List<Int> }
+
 // What would stand in the way of this outage, with the records as they now are.
-pub fn shortfalls(edit tx: Tx, wanted: Outage, now: Moment) -> List<Shortfall> {
-  claim if succeeds { was_checked(wanted, now, result) }
+pub fn obstacles(edit tx: Tx, wanted: Outage, now: Moment) -> Obstacles {
+  claim if succeeds { was_checked(wanted, now, result.shortfalls) }
+  claim if succeeds {
+    any counted_outages(_, affected, _, _) returned counted {
+      cooling.are_other_permits(
+        result.other_permit_ids, result.shortfalls, wanted, affected, counted,
+      )
+    }
+  }
 
   affected = halls_served_by(edit tx, wanted.unit_id)
-  cooling.shortfalls(affected, counted_outages(edit tx, affected, wanted.window, now), wanted)
+  counted = counted_outages(edit tx, affected, wanted.window, now)
+  shortfalls = cooling.shortfalls(affected, counted, wanted)
+  other_permit_ids = cooling.other_permit_ids(affected, counted, wanted, shortfalls)
+  Obstacles { shortfalls, other_permit_ids }
 }
 
 // These are the outages that were read for these halls and this window, and those that are overdue

@@ -151,5 +151,8 @@ fn change_unit(
   UnitRecord { id: _, name, kind, is_in_service, serves } = find_unit(edit tx, id)
   new = patch.applied_to(UnitFields { name, kind, is_in_service, serves })
   hall_ids = write_unit(engineer, edit tx, id, new)
-  ChangedUnit { unit: find_unit(edit tx, id), fallout: Flat(fallout.settle(engineer, edit tx, hall_ids)) }
+  ChangedUnit {
+    unit: find_unit(edit tx, id),
+    fallout: Flat(fallout.settle(engineer, edit tx, hall_ids)),
+  }
 }

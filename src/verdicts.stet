@@ -9,9 +9,10 @@ import ./access
 import ./cooling { Shortfall }
 import ./permit { Permit, ShownPermit, Status, shows }
 import ./routes { Route }
+import ./survey { Obstacles }
 
 // It isn't a reply by itself, so only `add_route` takes a handler that returns one.
-pub type Verdict = granted(ShownPermit) | refused(List<Shortfall>)
+pub type Verdict = granted(ShownPermit) | refused(Obstacles)
 
 // Like `router.change`, which would tell a repeat that a permit is approved or started long after
 // that has stopped being true.
@@ -33,15 +34,21 @@ pub inline fn add_route<W: Caller<Text>, A: record of Input>(
 // this is a 200 either way, and `answer` gives a refusal its status.
 data Kept { verdict: Verdict }
 
-data Refusal is Json { error: Text, code: Text, shortfalls: List<Shortfall> }
+data Refusal is Json {
+  error: Text,
+  code: Text,
+  shortfalls: List<Shortfall>,
+  other_permit_ids: List<Int>,
+}
 
 Kept is http.Reply {
   fn respond(take self) -> http.Response {
     match take @verdict {
       :granted(permit) => http.json(200, json.encode(permit))
-      :refused(shortfalls) => {
+      :refused(Obstacles { shortfalls, other_permit_ids }) => {
         error = shortfalls.map(short => short.sentence()).join(" ")
-        http.json(200, json.encode(Refusal { error, code: "not_enough_cooling", shortfalls }))
+        refusal = Refusal { error, code: "not_enough_cooling", shortfalls, other_permit_ids }
+        http.json(200, json.encode(refusal))
       }
     }
   }
