@@ -321,20 +321,35 @@ pub fn other_permit_ids(
   claim are_other_permits(result, found, wanted, halls, approved)
 
   var ids = Set<Int>()
-  for short in found {
-    for hall in halls {
-      if hall.id != short.hall_id { continue }
-      for outage in approved {
-        if outage.permit_id != wanted.permit_id
-            and outage.window.has(short.at)
-            and hall.is_served_by(outage.unit_id) {
-          ids.add(outage.permit_id)
-        }
+  for i, short in found {
+    invariant every id: Int {
+      ids.has(id) == any outage in approved {
+        outage.permit_id == id and is_in_the_way(outage, found[..i], halls)
       }
+    }
+
+    named = halls.filter(hall => hall.id == short.hall_id)
+    ids.extend(permits_in(named, approved, short.at))
+  }
+
+  ids.keys().filter(id => id != wanted.permit_id).sorted()
+}
+
+// The permits that have a unit of these halls offline at this moment.
+fn permits_in(halls: [Hall], outages: [Outage], at: Moment) -> List<Int> {
+  claim every id: Int {
+    result.has(id) == any outage in outages {
+      outage.permit_id == id
+        and is_during(at, outage.window)
+        and any hall in halls { serves(outage.unit_id, hall) }
     }
   }
 
-  ids.keys().sorted()
+  outages
+    .filter(
+      outage => outage.window.has(at) and halls.any(hall => hall.is_served_by(outage.unit_id))
+    )
+    .map(outage => outage.permit_id)
 }
 
 // It has each hall's shortfall in the window, or none if that hall stays cool.
