@@ -56,7 +56,7 @@ Every permit that's shown has `is_overdue`. Started work is **overdue** from its
 
 A list has up to 100 `items`. Pass its `next` as `?after=` for more. A write that's retried under the same `idempotency-key` header isn't done twice, except that replacing a token gives a new one each time.
 
-A **repeat** of a granted approval, start or extension gets the permit as it is now, if that still has the status that the first reply showed. Otherwise it gets 409 `superseded`, with the present status in the message. A key lasts a day. A repeated refusal gets its first reply, even if there's room by then, so **a new attempt needs a new key.**
+A **repeat** of a granted approval, start or extension gets the permit as it is now, if that still has the status that the first reply showed. Otherwise it gets 409 `superseded`, with the present status in the message. A key lasts a day. A repeated refusal gets its first reply, even if there's room by then, so **a new attempt needs a new key.** A reply of over a megabyte isn't kept: a repeat of such a change gets 409 `already_done`, and a repeat of such a refusal gets 409 `already_refused` for ten minutes, and is then a new attempt.
 
 ## When a load or a unit changes
 The change is saved whatever it does to the permits, since it's a fact. In the same transaction, what's left of each approved permit that isn't started is checked again, in the order they were approved. One that no longer passes is **suspended** until a supervisor approves it again. That's decided as if overdue work had ended on time. Started work stays started, since its unit is already offline, and is reported as **at risk** if a hall is short between now and its window's end, or at any time from now on if it's overdue. The reply to the `PATCH` lists both kinds. There and in its decision, a suspension names only its ten worst halls, taking the lowest ids on a tie. The permit's page has them all.

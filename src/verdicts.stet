@@ -41,6 +41,10 @@ data Refusal is Json {
   other_permit_ids: List<Int>,
 }
 
+// The library can't keep a reply of over 1 MiB. It tells a repeat of one `already_refused` if it
+// was a 409, and otherwise `already_done`, which a crew could take for a grant.
+const max_kept_size = 1_000_000
+
 Kept is http.Reply {
   fn respond(take self) -> http.Response {
     match take @verdict {
@@ -48,7 +52,9 @@ Kept is http.Reply {
       :refused(Obstacles { shortfalls, other_permit_ids }) => {
         error = shortfalls.map(short => short.sentence()).join(" ")
         refusal = Refusal { error, code: "not_enough_cooling", shortfalls, other_permit_ids }
-        http.json(200, json.encode(refusal))
+        body = json.encode(refusal)
+        if body.size > max_kept_size { return http.json(409, body).as_saved_refusal() }
+        http.json(200, body)
       }
     }
   }

@@ -1,6 +1,6 @@
 #!/usr/bin/env python3
 """Runs a large campus, and a hall with a crowd of overlapping permits, through the built server."""
-from service import Team, ok, servers, timed
+from service import Team, call, ok, servers, timed
 
 with servers(1):
     team = Team()
@@ -33,3 +33,11 @@ with servers(1):
     assert changed["permits"]["suspended"] == []
     changed = timed("load is too high", team.engineer, "PATCH", path, {"load_kw": 1_000_000_000})
     assert len(changed["permits"]["suspended"]) == 500
+
+    # A refusal that's too large to keep is never repeated as if it had been granted.
+    wordy = [team.add_hall(f"{n:04}" + "\N{ICE CUBE}" * 96, 0) for n in range(1100)]
+    [lone] = team.add_units(1, "chiller", 1, wordy)
+    path = f"/permits/{team.request(lone, 0, 60)}/approve"
+    (first, refusal), (second, repeat) = (call(team.supervisor, "POST", path, key="k") for _ in range(2))
+    assert (first, len(refusal["shortfalls"])) == (409, 1100)
+    assert (second, repeat["code"]) == (409, "already_refused")

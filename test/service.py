@@ -24,12 +24,13 @@ def permit_body(unit, start, end):
     return {"unit_id": unit, "starts_at": time_at(start), "ends_at": time_at(end), "work": "Service"}
 
 
-def call(token, method, path, body=None, copy=0):
+def call(token, method, path, body=None, copy=0, key=None):
     """Returns the reply's status and its JSON."""
     connection = http.client.HTTPConnection("127.0.0.1", FIRST_PORT + copy, timeout=330)
     with contextlib.closing(connection):
         sent = None if body is None else json.dumps(body, separators=(",", ":"))
-        connection.request(method, path, sent, {"authorization": f"Bearer {token}"})
+        headers = {"authorization": f"Bearer {token}"} | ({"idempotency-key": key} if key else {})
+        connection.request(method, path, sent, headers)
         reply = connection.getresponse()
         return reply.status, json.loads(reply.read())
 
