@@ -1,7 +1,7 @@
 # Notes
 
 ## Open questions
-None.
+- Is rule 12 meant to hold at any size? A change still fails past the sizes in README.md, since its recheck has to fit in one request.
 
 ## What must always hold
 1. A permit is approved only if every hall that its unit serves stays cool through the whole window, with all other approved and started work going on, even if any one more unit fails.

@@ -63,7 +63,18 @@ The change is saved whatever it does to the permits, since it's a fact. In the s
 
 Beside those `permits`, the reply has `short_halls`: each hall that the change touches and that's now short even with no permit counted, whether or not it was before. Each has `hall_id`, `hall_name` and `shortfall_kw`, in order of id.
 
-Changes take turns, and no other write can make one fail. While one is being saved, every other write to the halls, the units or the permits waits, on every copy. A write that's still waiting after 30 s gets 503, and can be sent again. The recheck is given a minute of computing. If that isn't enough, the reply is a 5xx. For scale, it takes about 2 s to check 2,000 permits and six year-long overhauls in 100 halls that share every unit, and about 8 s to suspend as many in 50 halls.
+Changes take turns, and no other write can make one fail. While one is being saved, every other write to the halls, the units or the permits waits, on every copy. One that's still waiting after 30 s gets 503, and can be sent again. If enough are waiting to use up a copy's database connections, its reads wait too.
+
+### Sizes at which a change fails
+A change is given a minute of computing and 256 MB, and 30 minutes in all once it has a database connection. Only the halls that it touches count, and their permits that are started or still to come. These were measured on a four-core machine, with halls that share all of their units:
+
+| The permits | Saved | Fails |
+|-|-|-|
+| Approved, and few overlap | 3,000 in 500 halls (2 s), 70,000 in 1,000 (54 s), 100,000 in 10 (52 s) | Suspending 150,000 in 10 halls, for memory. Expect it from about 70,000 in 1,000 halls too, for computing |
+| Approved, and each overlaps all the others | 1,000 in one hall (1 s), 300 in 100 (3 s), 150 in 500 (2 s) | 1,000 in 100 halls, for computing |
+| Started, and all at risk | 1,000 in 1,000 halls (22 s), 1,500 in 500 (23 s) | 2,000 in 1,000 halls, or 3,000 in 500, for computing |
+
+Such a change gets 500, nothing is saved, and sending it again won't help. **The old load or unit still counts, so a start may be granted that isn't safe.** The engineer should at once tell the supervisors and crews to start no work in those halls. A supervisor then cancels approved permits, the latest first, and finishes work that has been handed back, until the schedule is under those sizes. The engineer sends the change again, and the canceled permits can then be requested anew.
 
 Any other request gets 10 s of computing. A permit whose window spans 3,000 others, in each of 500 halls, takes about 1.5 s to show, approve or start.
 
@@ -76,9 +87,9 @@ Work is **safe** for a time if each hall that its unit serves stays above its lo
 - **Approving (1).** On every route, an approval is saved only if the permit's whole window is safe, and a refusal only if it isn't. The check is made in the same transaction, after any earlier decision there. Earlier approvals that were safe stay so.
 - **Starting and extending (3, 8).** The same goes for a start, from now to the window's end even if it's early. It goes for an extension too, from the permit's end, or from now if that's later, to the end that was asked for.
 - **Early starts and overruns (4).** Started work counts as offline from its window's start, or from its saved start time if that's sooner. It counts until its window's end, or with no end once it's overdue. That holds for approvals, starts, extensions, pages, at-risk lists and the report.
-- **Refusing (6).** A refusal names every short hall and no other, with a time at which it's at its worst and the true amount then. The approve, start and extend routes answer with the verdict and the shortfalls that they saved.
-- **Changing a load or a unit (3).** `PATCH /halls` and `PATCH /units` only succeed after they've checked again each hall that they touch, for all future times, and saved every suspension that was found. Their replies have what that check found. No other route can write to the equipment records, apart from the two that add a hall or a unit. Adding a unit never lowers a hall's cooling.
-- **Suspending (3).** After a change, what's left of each permit that's still approved is safe in those halls, supposing that overdue work had ended on time. On every route, a permit is suspended only if it isn't started or over, and the rest of it is unsafe beside the started work and the earlier approvals that are kept. So a change that leaves them all safe suspends none.
+- **Refusing (6).** A refusal names every short hall and no other, with a time at which it's at its worst and the true amount then. It lists just the other permits that have one of those halls' units offline at that hall's time, once each and in order. The approve, start and extend handlers return the verdict and the shortfalls that they saved.
+- **Changing a load or a unit (3).** `PATCH /halls` and `PATCH /units` only succeed after they've checked again each hall that they touch, for all future times, and saved every suspension that was found. They ask for the lock that holds other writes off before they read or write the record (12). Their replies have what that check found, and just those of the halls that are short with no permit counted, with the true amounts. No other route can write to the equipment records, apart from the two that add a hall or a unit. Adding a unit never lowers a hall's cooling.
+- **Suspending (3).** After a change, what's left of each permit that's still approved is safe in those halls, supposing that overdue work had ended on time. On every route, a permit is suspended only if it isn't started or over, and the rest of it is unsafe beside the started work and the earlier approvals that are kept. So a change that leaves them all safe suspends none. A suspension names its ten worst halls, or all if there are fewer.
 - **Work at risk (4).** A change lists only started work as at risk, and exactly when the rest of it is unsafe in those halls.
 - **A permit's life (4, 10, and 11 apart from who may start).** On every route, only a permit that's pending, refused or suspended, and isn't over, can be approved. Only an approved one can be started, no more than 30 minutes before its window, and not once that has ended. Only started work can be extended or finished, and it can't be canceled.
 - **A permit's page** says whether it's overdue, and has its true shortfalls. They're for the whole window if it can still be approved, for what's left if it's approved or started, and from now on if it's overdue. Any other permit shows none.
@@ -86,10 +97,10 @@ Work is **safe** for a time if each hall that its unit serves stays above its lo
 
 ### Where the proofs stop
 - **At reading the records.** The proofs know which reads were made, and that the halls and the work are just the rows that came back. That the SQL asks for the right rows, in the right order, is only tested.
-- **At saving.** A decision is proved as far as the call that saves it, `history.record`, which is given the right outcome and shortfalls, a start's time, and an extension's old and new ends. That the permit then gets the right status, end and start time isn't proved. Nor is who may decide, who's recorded as deciding, or what's written to the equipment records. The database checks some of that, as listed below, and the rest is only tested.
+- **At saving.** A decision is proved as far as the call that saves it, `history.record` or `history.suspend`, which is given the right outcome and shortfalls, a start's time, and an extension's old and new ends. That the permit then gets the right status, end and start time isn't proved. Nor is who may decide, who's recorded as deciding, or what's written to the equipment records. The database checks some of that, as listed below, and the rest is only tested.
 - **At the clock.** In the proofs, "now" is the server's clock as it's read during the transaction. So work that becomes overdue while another request is being saved counts for that request as still on time.
-- **At success.** The proofs say what may be saved, and not that a request gets that far within its limits.
-- **At the reply's value.** Its HTTP status, its JSON and a refusal's wording are only tested.
+- **At success.** The proofs say what may be saved, and not that a request gets that far within its limits. So that a change is saved whatever else is being sent (12) is only tested.
+- **At the reply's value.** Its HTTP status, its JSON and a refusal's wording are only tested. So is a repeat (13), apart from its last step: the permit that's shown was read again, and has the status that the first reply showed.
 - **At the lists in src/main.stet.** A handler that's added to one of the `except` lists needs a claim of its own, and so would a new function in src/access.stet that hands out a table for writing.
 
 ### Checked by the database, at each commit
@@ -105,9 +116,10 @@ Work is **safe** for a time if each hall that its unit serves stays above its lo
 The database doesn't check the cooling rule itself, so another program that writes to it could break that.
 
 ### Only tested
-Besides the SQL and the JSON: races, tokens and who may call each route, that the route accepts a start as soon as the 30 minutes begin, and what it says before then, that the line is in the order of latest approval, that a time is the *first* of a hall's worst, that a suspension's amounts count all the work ahead of it, the `overdue` filter, `is_overdue` in lists, the report and the replies to a request, a cancellation or a finish, the upgrade, and the report's causes and `spare_without_permits_kw`.
+Besides the SQL and the JSON: races, tokens and who may call each route, that the route accepts a start as soon as the 30 minutes begin, and what it says before then, that the line is in the order of latest approval, that a time is the *first* of a hall's worst, that a suspension's amounts count all the work ahead of it, the order of its halls and of `short_halls`, the `overdue` filter, `is_overdue` in lists, the report and the replies to a request, a cancellation or a finish, the upgrade, and the report's causes and `spare_without_permits_kw`.
 - In every scene, the test database works the cooling rule out again in SQL at each commit (src/audit.tests).
 - Two searches find the routes by themselves. One sends generated requests under that audit, and the other looks for a role that can do another's job, or a reply that shows a token's hash.
 - Random days are compared with a plain model that fails each unit in turn.
+- Random lives of a permit have each of their requests repeated after every step. Random traffic, with every kind of write, is sent beside a slow change.
 - Races run in scenes, which try only about a dozen orders each, and between two real copies of the server.
-- A campus of 1,000 halls runs through the built server, and so do a schedule that takes seconds to check again, a window that spans years of other work and is started early, and 100 permits that are overdue at once. Scenes slow the database down, to hold up a recheck or to have work start, a window end or the 30 minutes begin during a request.
+- A campus of 1,000 halls runs through the built server, and so do a schedule that takes seconds to check again, a window that spans years of other work and is started early, 100 permits that are overdue at once, a breakdown that suspends 3,000 permits in 500 halls, and one of 2,000 while two copies take other writes. Scenes slow the database down, to hold up a recheck or to have work start, a window end or the 30 minutes begin during a request.
