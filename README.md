@@ -2,7 +2,7 @@
 
 An HTTP service on Postgres that approves chiller and pump maintenance only when every affected hall could still survive one more equipment failure.
 
-A hall's cooling is the lesser of its running chiller and pump capacity. A permit is approved only if, through its whole window and with all other approved and started work, that stays above the hall's load after the largest remaining unit of either kind fails. Technicians report when they start, which may be up to 30 minutes before the window, and when they hand the unit back. It counts as offline in between, however early or late that is. [NOTES.md](NOTES.md) has the finer rules.
+A hall's cooling is the lesser of its running chiller and pump capacity. A permit is approved only if, through its whole window and with all other approved and started work, that stays above the hall's load after the largest remaining unit of either kind fails. What's left above the load is the hall's **spare cooling**, and a hall with 0 or less is **short**. Technicians report when they start, which may be up to 30 minutes before the window, and when they hand the unit back. It counts as offline in between, however early or late that is. [NOTES.md](NOTES.md) has the finer rules.
 
 ## Running it
 It needs Postgres 14 or later, and creates its own tables. Several copies can share a database. To upgrade from a version that had no starts, or no early ones, stop all of its copies first, since they would count started work's units as running. They can't start again afterward.
@@ -42,11 +42,11 @@ Every route takes a bearer token, apart from `GET /healthz`. Heat is in whole kW
 | `POST /permits/:id/approve` | supervisor | Approves it, or refuses with 409 and `shortfalls`: each short hall, its worst time, and the kW it lacks |
 | `POST /permits/:id/start` | its technician, or a supervisor | Starts an approved permit, from 30 minutes before its window until its end, or refuses as an approval does. It checks from now to the window's end |
 | `POST /permits/:id/extend` | supervisor | Gives started work a later `{ends_at}`, or refuses as an approval does. It checks only the added time |
-| `POST /permits/:id/cancel` | its technician, or a supervisor | Withdraws or turns down a permit that hasn't been started |
+| `POST /permits/:id/cancel` | its technician, or a supervisor | Withdraws or turns down a permit that hasn't been started. To move one, cancel it and request another |
 | `POST /permits/:id/finish` | its technician, or a supervisor | Hands back the unit of started work, however late |
 | `GET /spare-cooling` | supervisor | Lists the halls, least spare cooling first, with the permits that cause it. It covers the next seven days, or those from `?starts_at=`, or up to `ends_at` |
 | `GET /halls`, `/units`, `/permits`, each also with `/:id` | any role | Units filter by `hall_id`, and permits by `status`, `unit_id`, `requested_by` and `overdue=true` or `false`. A single permit has its `shortfalls` as they are now |
-| `GET /permits/:id/decisions` | any role | Lists who decided what, when and why. An extension's has `previous_ends_at` and the `ends_at` that was asked for |
+| `GET /permits/:id/decisions` | any role | Lists who decided what, when and why. An extension's, granted or refused, has `previous_ends_at` and the `ends_at` that was asked for |
 
 Beside `shortfalls`, a 409 `not_enough_cooling` has `other_permit_ids`: every other permit that has a short hall's chiller or pump offline at the time named for that hall, in ascending order. It may be empty, and the saved decision doesn't keep it.
 
@@ -54,7 +54,7 @@ A start that's more than 30 minutes early gets 409 `not_startable`, with the tim
 
 Every permit that's shown has `is_overdue`. Started work is **overdue** from its window's end until it's finished or extended, and its unit then counts as offline with no end.
 
-A list has up to 100 `items`. Pass its `next` as `?after=` for more. A write that's retried under the same `idempotency-key` header isn't done twice, except that replacing a token gives a new one each time.
+A list has up to 100 `items`. Pass its `next` as `?after=` for more. A write that's retried under the same `idempotency-key` header isn't done twice, and gets its first reply. So a repeated request for a permit says `pending`, and a repeated change has its lists as they were then. Replacing a token is an exception, and gives a new one each time.
 
 A **repeat** of a granted approval, start or extension gets the permit as it is now, if that still has the status that the first reply showed. Otherwise it gets 409 `superseded`, with the present status in the message. A key lasts a day. A repeated refusal gets its first reply, even if there's room by then, so **a new attempt needs a new key.** A reply of over a megabyte isn't kept: a repeat of such a change gets 409 `already_done`, and a repeat of such a refusal gets 409 `already_refused` for ten minutes, and is then a new attempt.
 
@@ -85,33 +85,33 @@ The numbers are those of the rules in NOTES.md. src/rule.stet states the cooling
 Work is **safe** for a time if each hall that its unit serves stays above its load at every instant of that time, with all other approved and started work going on, whichever one more unit fails. Each rule goes by the records that a request read, and the next section says what that leaves out.
 
 - **Approving (1).** On every route, an approval is saved only if the permit's whole window is safe, and a refusal only if it isn't. The check is made in the same transaction, after any earlier decision there. Earlier approvals that were safe stay so.
-- **Starting and extending (3, 8).** The same goes for a start, from now to the window's end even if it's early. It goes for an extension too, from the permit's end, or from now if that's later, to the end that was asked for.
-- **Early starts and overruns (4).** Started work counts as offline from its window's start, or from its saved start time if that's sooner. It counts until its window's end, or with no end once it's overdue. That holds for approvals, starts, extensions, pages, at-risk lists and the report.
-- **Refusing (6).** A refusal names every short hall and no other, with a time at which it's at its worst and the true amount then. It lists just the other permits that have one of those halls' units offline at that hall's time, once each and in order. The approve, start and extend handlers return the verdict and the shortfalls that they saved.
-- **Changing a load or a unit (3).** `PATCH /halls` and `PATCH /units` only succeed after they've checked again each hall that they touch, for all future times, and saved every suspension that was found. They ask for the lock that holds other writes off before they read or write the record (12). Their replies have what that check found, and just those of the halls that are short with no permit counted, with the true amounts. No other route can write to the equipment records, apart from the two that add a hall or a unit. Adding a unit never lowers a hall's cooling.
-- **Suspending (3).** After a change, what's left of each permit that's still approved is safe in those halls, supposing that overdue work had ended on time. On every route, a permit is suspended only if it isn't started or over, and the rest of it is unsafe beside the started work and the earlier approvals that are kept. So a change that leaves them all safe suspends none. A suspension names its ten worst halls, or all if there are fewer.
-- **Work at risk (4).** A change lists only started work as at risk, and exactly when the rest of it is unsafe in those halls.
-- **A permit's life (4, 10, and 11 apart from who may start).** On every route, only a permit that's pending, refused or suspended, and isn't over, can be approved. Only an approved one can be started, no more than 30 minutes before its window, and not once that has ended. Only started work can be extended or finished, and it can't be canceled.
+- **Starting and extending (1, 2).** The same goes for a start, from now to the window's end even if it's early. It goes for an extension too, from the permit's end, or from now if that's later, to the end that was asked for.
+- **Early starts and overruns (3).** Started work counts as offline from its window's start, or from its saved start time if that's sooner. It counts until its window's end, or with no end once it's overdue. That holds for approvals, starts, extensions, pages, at-risk lists and the report.
+- **Refusing (5).** A refusal names every short hall and no other, with a time at which it's at its worst and the true amount then. It lists just the other permits that have one of those halls' units offline at that hall's time, once each and in order. The approve, start and extend handlers return the verdict and the shortfalls that they saved.
+- **Changing a load or a unit (2).** `PATCH /halls` and `PATCH /units` only succeed after they've checked again each hall that they touch, for all future times, and saved every suspension that was found. They ask for the lock that holds other writes off before they read or write the record (9). Their replies have what that check found, and just those of the halls that are short with no permit counted, with the true amounts. No other route can write to the equipment records, apart from the two that add a hall or a unit. Adding a unit never lowers a hall's cooling.
+- **Suspending (2).** After a change, what's left of each permit that's still approved is safe in those halls, supposing that overdue work had ended on time. On every route, a permit is suspended only if it isn't started or over, and the rest of it is unsafe beside the started work and the earlier approvals that are kept. So a change that leaves them all safe suspends none. A suspension names its ten worst halls, or all if there are fewer.
+- **Work at risk (3).** A change lists only started work as at risk, and exactly when the rest of it is unsafe in those halls.
+- **A permit's life (3, 8).** On every route, only a permit that's pending, refused or suspended, and isn't over, can be approved. Only an approved one can be started, no more than 30 minutes before its window, and not once that has ended. Only started work can be extended or finished, and it can't be canceled.
 - **A permit's page** says whether it's overdue, and has its true shortfalls. They're for the whole window if it can still be approved, for what's left if it's approved or started, and from now on if it's overdue. Any other permit shows none.
-- **The report (7)** has every hall, least spare cooling first, each with its true least in what's left of the period that was asked for. It counts all approved and started work.
+- **The report (6)** has every hall, least spare cooling first, each with its true least in what's left of the period that was asked for. It counts all approved and started work.
 
 ### Where the proofs stop
 - **At reading the records.** The proofs know which reads were made, and that the halls and the work are just the rows that came back. That the SQL asks for the right rows, in the right order, is only tested.
 - **At saving.** A decision is proved as far as the call that saves it, `history.record` or `history.suspend`, which is given the right outcome and shortfalls, a start's time, and an extension's old and new ends. That the permit then gets the right status, end and start time isn't proved. Nor is who may decide, who's recorded as deciding, or what's written to the equipment records. The database checks some of that, as listed below, and the rest is only tested.
 - **At the clock.** In the proofs, "now" is the server's clock as it's read during the transaction. So work that becomes overdue while another request is being saved counts for that request as still on time.
-- **At success.** The proofs say what may be saved, and not that a request gets that far within its limits. So that a change is saved whatever else is being sent (12) is only tested.
-- **At the reply's value.** Its HTTP status, its JSON and a refusal's wording are only tested. So is a repeat (13), apart from its last step: the permit that's shown was read again, and has the status that the first reply showed.
+- **At success.** The proofs say what may be saved, and not that a request gets that far within its limits. So that a change is saved whatever else is being sent (9) is only tested.
+- **At the reply's value.** Its HTTP status, its JSON and a refusal's wording are only tested. So is a repeat (10), apart from its last step: the permit that's shown was read again, and has the status that the first reply showed.
 - **At the lists in src/main.stet.** A handler that's added to one of the `except` lists needs a claim of its own, and so would a new function in src/access.stet that hands out a table for writing.
 
 ### Checked by the database, at each commit
-- Transactions are serializable, so simultaneous approvals, starts and extensions can't slip past the rule together (2, 8). package.stet rules out the library's weaker levels, except for a change to a load or a unit.
-- While such a change holds its lock, nothing else can write a hall, a unit, a permit or a decision. A write that began before the change was saved is run again (2, 8, 12).
-- A permit's status matches its decisions and follows its life, so a canceled or finished one never comes back, and started work can only be finished (4).
-- Its unit, start and technician never change. Its end changes only while it's started, and just as an `extended` decision says (9).
-- Only an approved permit becomes started, and a start time that's saved on it is no more than 30 minutes before its window (10, 11). That time is from the server's clock.
-- Work isn't started once its window has ended on the database's clock (10). A start that's overtaken by that end is run again, and finds the window over.
-- Only a technician's account can request, a supervisor's approve, refuse or extend, and an engineer's suspend. A permit is started or closed by its own technician or a supervisor, and a role never changes (5, 11).
-- A refusal or a suspension has at least one shortfall, and a decision or a shortfall can't be changed or deleted (6).
+- Transactions are serializable, so simultaneous approvals, starts and extensions can't slip past the rule together (1). package.stet rules out the library's weaker levels, except for a change to a load or a unit.
+- While such a change holds its lock, nothing else can write a hall, a unit, a permit or a decision. A write that began before the change was saved is run again (1, 9).
+- A permit's status matches its decisions and follows its life, so a canceled or finished one never comes back, and started work can only be finished (3, 8).
+- Its unit, start and technician never change. Its end changes only while it's started, and just as an `extended` decision says (7).
+- Only an approved permit becomes started, and a start time that's saved on it is no more than 30 minutes before its window (8). That time is from the server's clock.
+- Work isn't started once its window has ended on the database's clock (8). A start that's overtaken by that end is run again, and finds the window over.
+- Only a technician's account can request, a supervisor's approve, refuse or extend, and an engineer's suspend. A permit is started or closed by its own technician or a supervisor, and a role never changes (4).
+- A refusal or a suspension has at least one shortfall, and a decision or a shortfall can't be changed or deleted (5).
 
 The database doesn't check the cooling rule itself, so another program that writes to it could break that.
 
