@@ -1,7 +1,7 @@
 import keys
-import server/scenarios { Reply, TestClient, anonymous }
+import server/scenarios { TestClient, anonymous }
 import ./scenes {
-  add_team, admin, end_body, permit_body, test_keys, time_at, unit_body, with_server,
+  add_team, admin, end_body, go_to, permit_body, test_keys, time_at, unit_body, with_server,
 }
 
 with scenarios
@@ -47,6 +47,7 @@ fn Call.status_for(self, client: TestClient) -> Int { client.call(@method, @path
 
 test "each route lets in the roles whose job it is, and no others" {
   with_server(() => {
+    go_to(9)
     team = add_team()
     _ = team.add_site("A", 900)
     people = [

@@ -3,13 +3,14 @@ import keys
 import tasks
 import server/scenarios { Reply, set_peer, wait }
 import server/test_db
-import ./scenes { Site, Team, add_team, permit_body, test_keys, with_server }
+import ./scenes { Site, Team, add_team, go_to, permit_body, test_keys, with_server }
 
 with scenarios
 with Keys, keys.KeyChecks = test_keys()
 
 test "a chiller that goes offline during a slow change of load isn't counted as running" {
   with_server(() => {
+    go_to(9)
     team = add_team()
     site = team.add_site("A", 900)
     id = team.add_approved(site.chillers[0], 9, 10)
@@ -47,6 +48,7 @@ test "work that's started is never withdrawn, and both callers are told which ca
   set_time_limit(5m)
   withdrawal = each(Withdrawal.all)
   with_server(() => {
+    go_to(9)
     team = add_team()
     var outcomes = Set<Bool>()
     for turn in 1..=22 {

@@ -1,9 +1,9 @@
 // Sends the database what a faulty route might, to see that its own rules refuse it.
 import keys
 import server/db
-import server/scenarios { move_clock }
+import server/scenarios
 import server/test_db
-import ./scenes { add_account, add_team, test_keys, with_server }
+import ./scenes { add_account, add_team, go_to, test_keys, with_server }
 
 with scenarios
 with Keys, keys.KeyChecks = test_keys()
@@ -71,6 +71,7 @@ test "the database keeps a permit to its life" {
 
 test "the database lets started work be finished, and not suspended or canceled" {
   with_server(() => {
+    go_to(9)
     team = add_team()
     id = team.add_started(team.add_site("A", 900).chillers[0], 9, 12)
     expect not try_outcome(id, "suspended") and not try_outcome(id, "canceled")
@@ -157,6 +158,7 @@ fn try_extension(id: Int, outcome: Str, by: Int, previous: Int, asked: Int, move
 
 test "the database moves a permit's end only for a supervisor's recorded extension" {
   with_server(() => {
+    go_to(9)
     team = add_team()
     id = team.add_approved(team.add_site("A", 900).chillers[0], 9, 12)
     expect not try_extension(id, "extended", supervisor, 0, 1, 1)
@@ -227,6 +229,7 @@ test "the scenes' audit refuses an unsafe approval, and a change that leaves one
 
 test "the scenes' audit refuses an unsafe extension, and a start beside overdue work" {
   with_server(() => {
+    go_to(9)
     team = add_team()
     site = team.add_site("A", 900)
     late = team.add_started(site.chillers[0], 9, 10)
@@ -234,7 +237,7 @@ test "the scenes' audit refuses an unsafe extension, and a start beside overdue 
     expect not try_extension(late, "extended", supervisor, 0, 2, 2)
     expect try_extension(late, "extended", supervisor, 0, 1, 1)
 
-    move_clock(2h)
+    go_to(11)
     expect not try_outcome(next, "started")
     expect team.finish(late).status() == 200 and try_outcome(next, "started")
   })

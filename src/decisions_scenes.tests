@@ -1,10 +1,10 @@
 import keys
 import tasks
 import server/db
-import server/scenarios { move_clock }
+import server/scenarios
 import server/test_db
 import ./scenes {
-  add_account, add_team, day, clock_at, expect_refusal, go_to, test_keys, time_at, with_permit,
+  add_account, add_team, clock_at, expect_refusal, go_to, test_keys, time_at, with_permit,
   with_server,
 }
 
@@ -73,7 +73,7 @@ test "a permit can be approved once, until its window is over" {
     team = add_team()
     site = team.add_site("A", 900)
     (over, begun) = (team.request(site.pumps[0], 10, 11), team.request(site.pumps[0], 10, 12))
-    move_clock(2h)
+    go_to(11)
     expect team.approve(over).text_at("code") == "not_awaiting_approval"
     expect team.approve(begun).status() == 200
     expect team.approve(begun).text_at("code") == "not_awaiting_approval"
@@ -191,7 +191,7 @@ test "work that's under way holds its unit until it's finished" {
     site = team.add_site("A", 900)
     first = team.add_approved(site.chillers[0], 10, 16)
     second = team.request(site.chillers[1], 12, 14)
-    move_clock(2h)
+    go_to(11)
     expect team.start(first).status() == 200
 
     expect team.supervisor.post("/permits/{first}/cancel", "").text_at("code") == "not_cancelable"
@@ -203,6 +203,7 @@ test "work that's under way holds its unit until it's finished" {
 
 test "a finished permit can't come back, though its window is still open" {
   with_server(() => {
+    go_to(9)
     team = add_team()
     id = team.add_started(team.add_site("A", 900).chillers[0], 9, 16)
     expect team.technician.post("/permits/{id}/finish", "").status() == 200
@@ -217,6 +218,7 @@ test "a finished permit can't come back, though its window is still open" {
 
 test "a permit is closed by its own technician or by a supervisor" {
   with_server(() => {
+    go_to(9)
     team = add_team()
     site = team.add_site("A", 900)
     (begun, pending) = (team.add_started(site.pumps[0], 9, 12), team.request(site.pumps[0], 14, 16))
@@ -237,7 +239,7 @@ test "a refusal names overdue work, and none if no work is in the way" {
     expect team.start(a).status() == 200
     go_to(10, 1)
     hour = 24 * 335
-    later = team.request(site.chillers[1], day + hour, day + hour + 2)
+    later = team.request(site.chillers[1], hour, hour + 2)
     refusal = team.approve(later)
     expect_refusal(refusal, 400, clock_at(hour))
     expect refusal.json_at("other_permit_ids") == "[{a}]"
@@ -253,8 +255,8 @@ test "a refusal names overdue work, and none if no work is in the way" {
 
 test "a refused start names the other work of either kind at the time that it's short" {
   with_permit((team, site, a) => {
-    (b, d) = (team.book(site.chillers[1], 7, 8), team.book(site.pumps[0], 7, 9))
-    _ = team.book(site.pumps[1], 9, 10)
+    (b, d) = (team.add_approved(site.chillers[1], 7, 8), team.add_approved(site.pumps[0], 7, 9))
+    _ = team.add_approved(site.pumps[1], 9, 10)
     go_to(7, 40)
     refusal = team.start(a)
     expect_refusal(refusal, 400, clock_at(7, 40))

@@ -5,16 +5,16 @@ import tasks
 import time
 import server/scenarios { Reply, move_clock, set_peer }
 import ./scenes {
-  Team, add_account, clock_at, day, expect_conflict, expect_refusal, expect_short, go_to,
-  permit_body, test_keys, with_permit,
+  Team, add_account, clock_at, expect_conflict, expect_refusal, expect_short, go_to, permit_body,
+  test_keys, time_at, with_permit,
 }
 
 with scenarios
 with Keys, keys.KeyChecks = test_keys()
 
 fn expect_window(reply: Reply, start: Int, end: Int) {
-  expect reply.text_at("starts_at") == "{clock_at(start)}"
-  expect reply.text_at("ends_at") == "{clock_at(end)}"
+  expect reply.text_at("starts_at") == time_at(start)
+  expect reply.text_at("ends_at") == time_at(end)
 }
 
 fn Team.start_time(self, permit_id: Int) -> Moment {
@@ -34,7 +34,8 @@ fn start_at(team: Team, permit_id: Int, hour: Int, minute: Int) {
 
 test "work can be started 30 minutes before its window, and no sooner" {
   with_permit((team, _, a) => {
-    move_clock(clock_at(7, 30) - 1s - Clock.now())
+    go_to(7, 30)
+    move_clock(-1s)
     too_early = team.start(a)
     expect_conflict(too_early, "not_startable")
     expect too_early.text_at("error") == "it's too early: it can be started from {clock_at(7, 30)}"
@@ -64,7 +65,7 @@ test "the same people can start work early, once, and it then can't be canceled"
 
 test "a permit has to be approved to be started early, or to be told when it can be" {
   with_permit((team, site, _) => {
-    b = team.request(site.pumps[0], day + 8, day + 10)
+    b = team.request(site.pumps[0], 8, 10)
     for minute in [15, 45] {
       go_to(7, minute)
       reply = team.start(b)
@@ -92,7 +93,7 @@ test "work can be finished before its window, which is then free" {
     go_to(7, 50)
     finished = team.finish(a)
     expect finished.status() == 200 and finished.text_at("status") == "finished"
-    _ = team.book(site.chillers[1], 8, 10)
+    _ = team.add_approved(site.chillers[1], 8, 10)
   })
 }
 
@@ -100,13 +101,13 @@ test "work can be extended before its window, and still holds the time from its 
   with_permit((team, site, a) => {
     start_at(team, a, 7, 40)
     go_to(7, 50)
-    extended = team.extend(a, "{clock_at(11)}")
+    extended = team.extend(a, time_at(11))
     expect extended.status() == 200
     expect_window(extended, 8, 11)
     history = team.technician.get("/permits/{a}/decisions")
-    expect history.text_at("items.2.previous_ends_at") == "{clock_at(10)}"
+    expect history.text_at("items.2.previous_ends_at") == time_at(10)
 
-    before = team.request(site.chillers[1], day + 7, day + 8)
+    before = team.request(site.chillers[1], 7, 8)
     expect_refusal(team.approve(before), 400, clock_at(7, 40))
   })
 }
@@ -160,14 +161,14 @@ test "other work can't be extended into the time that an early start has taken" 
     start_at(team, a, 7, 30)
 
     expect team.set_load(site.hall, 900).int_at("permits.at_risk.size") == 2
-    expect_refusal(team.extend(b, "{clock_at(8)}"), 400, clock_at(7, 45))
+    expect_refusal(team.extend(b, time_at(8)), 400, clock_at(7, 45))
   })
 }
 
 test "a change counts work that was started early, and lists it as at risk from now" {
   with_permit((team, site, a) => {
     expect team.set_load(site.hall, 400).status() == 200
-    b = team.book(site.chillers[1], 7, 8)
+    b = team.add_approved(site.chillers[1], 7, 8)
     start_at(team, a, 7, 30)
 
     go_to(7, 40)
@@ -184,7 +185,7 @@ test "a change counts work that was started early, and lists it as at risk from 
 test "an early start and an approval at once don't both get the last of the cooling" {
   set_time_limit(5m)
   with_permit((team, site, a) => {
-    b = team.request(site.chillers[1], day + 7, day + 8)
+    b = team.request(site.chillers[1], 7, 8)
     go_to(7, 40)
     statuses = simulate(only: [], () => {
       tasks.all(() => team.start(a).status(), () => team.approve(b).status())
@@ -198,7 +199,7 @@ test "an early start is refused by a load that rises at the same time, or is cou
   set_time_limit(5m)
   with_permit((team, site, a) => {
     expect team.set_load(site.hall, 400).status() == 200
-    b = team.book(site.chillers[1], 7, 8)
+    b = team.add_approved(site.chillers[1], 7, 8)
     go_to(7, 40)
     (start, change) = simulate(only: [], () => {
       tasks.all(() => team.start(a).status(), () => team.set_load(site.hall, 900).status())

@@ -1,7 +1,7 @@
 import keys
 import tasks
-import server/scenarios { Reply, move_clock, set_peer }
-import ./scenes { add_team, test_keys, time_at, unit_body, with_permit, with_server }
+import server/scenarios { Reply, set_peer }
+import ./scenes { add_team, go_to, test_keys, time_at, unit_body, with_permit, with_server }
 
 with scenarios
 with Keys, keys.KeyChecks = test_keys()
@@ -56,7 +56,7 @@ test "started work stays started, and is reported as at risk" {
     team = add_team()
     site = team.add_site("A", 900)
     id = team.add_approved(site.chillers[0], 10, 14)
-    move_clock(2h)
+    go_to(11)
     expect team.start(id).status() == 200
 
     reply = team.set_load(site.hall, 1100)
@@ -100,6 +100,7 @@ test "a unit's permit is checked against a hall that it newly serves" {
 
 test "a suspension names its ten worst halls, and a page, a refusal or a risk names all" {
   with_server(() => {
+    go_to(9)
     team = add_team()
     loads = [900, 950, 900, 900, 900, 900, 900, 900, 900, 900, 900, 999, 900]
     serves = List.filled_by(loads.size, n => (team.add_hall("Hall {n}", loads[n]), 500))
@@ -222,7 +223,7 @@ test "a change says which halls are short even with no permit counted" {
       expect short_halls(team.engineer.patch(path, `{"is_in_service":true}`)) == []
     }
 
-    a = team.book(site.chillers[0], 8, 10)
+    a = team.add_approved(site.chillers[0], 8, 10)
     reply = team.set_load(site.hall, 1200)
     expect reply.int_at("permits.suspended.0.permit_id") == a and short_halls(reply) == []
   })

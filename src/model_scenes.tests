@@ -4,17 +4,16 @@ import keys
 import random
 import time
 import server/scenarios { Reply, move_clock }
-import ./scenes { Team, add_team, permit_body, test_keys, unit_body, with_server }
+import ./scenes { Team, add_team, clock_at, go_to, permit_body, test_keys, unit_body, with_server }
 
 with scenarios
 with Keys, keys.KeyChecks = test_keys()
 
-// A slot is half an hour, so work can be started one slot early. They count from midnight on the
-// scene's first day.
+// A slot is half an hour, so work can be started one slot early. They count from midnight.
 const slot_size = 30m
 
-fn beginning_of(slot: Int) -> Moment { Moment.from_seconds(1_803_859_200) + slot_size * slot }
-fn time_at(slot: Int) -> Text { "{beginning_of(slot)}" }
+fn beginning_of(slot: Int) -> Moment { clock_at(0) + slot_size * slot }
+fn time_of(slot: Int) -> Text { "{beginning_of(slot)}" }
 
 // Halls and units are known by their position, which is one less than their id. `kw` has a unit's
 // capacity for each hall, or 0 if it doesn't serve it.
@@ -185,7 +184,7 @@ fn approve(team: Team, edit model: Model, job: Job) {
 
     // Only an early start takes a unit offline part of the way through a slot.
     at = reply.text_at("shortfalls.{i}.at")
-    expect at == time_at(refusal.1)
+    expect at == time_of(refusal.1)
       or (model.early_slots.has(refusal.1) and is_in_slot(at, refusal.1))
     expect reply.int_at("shortfalls.{i}.shortfall_kw") == refusal.2
   }
@@ -194,7 +193,7 @@ fn approve(team: Team, edit model: Model, job: Job) {
 fn ask_for_permit(team: Team, edit model: Model, edit rng: random.Rng) {
   (unit, start) = (rng.below(12), model.now + rng.below(8))
   end = start + 1 + rng.below(4)
-  requested = team.technician.post("/permits", permit_body(unit + 1, time_at(start), time_at(end)))
+  requested = team.technician.post("/permits", permit_body(unit + 1, time_of(start), time_of(end)))
   approve(team, edit model, Job { id: requested.int_at("id"), unit, start, end })
 }
 
@@ -232,7 +231,7 @@ fn extend_work(team: Team, edit model: Model, edit rng: random.Rng) {
   job = rng.choice(under_way) else return
   longer = Job { ..job, end: model.now + rng.below(10) }
   start = max(job.end, model.now)
-  reply = team.extend(job.id, time_at(longer.end))
+  reply = team.extend(job.id, time_of(longer.end))
   if longer.end <= start {
     expect reply.status() == 400
     return
@@ -274,7 +273,7 @@ fn misuse_permit(team: Team, model: Model, edit rng: random.Rng) {
   if not model.is_startable(job) { expect team.start(job.id).text_at("code") == "not_startable" }
   if not model.is_under_way(job) {
     expect team.technician.post("{path}/finish", "").text_at("code") == "not_under_way"
-    expect team.extend(job.id, time_at(job.end + 1)).text_at("code") == "not_under_way"
+    expect team.extend(job.id, time_of(job.end + 1)).text_at("code") == "not_under_way"
   }
 }
 
@@ -431,6 +430,7 @@ test "the server decides and reports as the model does" {
   set_time_limit(5m)
   var rng = random.new(each(1, 2, 3))
   with_server(() => {
+    go_to(9)
     team = add_team()
     var model = set_up(team, edit rng)
 

@@ -1,6 +1,6 @@
 import keys
-import server/scenarios { move_clock }
-import ./scenes { add_team, permit_body, test_keys, time_at, with_server }
+import server/scenarios
+import ./scenes { add_team, go_to, permit_body, test_keys, time_at, with_server }
 
 with scenarios
 with Keys, keys.KeyChecks = test_keys()
@@ -23,6 +23,7 @@ test "a request is pending, and can be found by its status, unit or technician" 
 
 test "a request needs a unit that exists, and a window that isn't empty or over" {
   with_server(() => {
+    go_to(9)
     team = add_team()
     unit = team.add_unit("P-1", "pump", [])
     for (body, field) in [
@@ -66,13 +67,13 @@ test "a permit shows what would refuse it, and later whether its work is at risk
     expect team.status(id) == "pending"
 
     expect team.set_load(site.hall, 900).status() == 200 and team.approve(id).status() == 200
-    move_clock(2h)
+    go_to(11)
     expect team.start(id).status() == 200
     expect team.technician.get(path).json_at("shortfalls") == "[]"
     expect team.set_load(site.hall, 1200).status() == 200
     expect team.technician.get(path).int_at("shortfalls.0.shortfall_kw") == 200
 
-    move_clock(2h)
+    go_to(13)
     expect team.technician.get(path).int_at("shortfalls.0.shortfall_kw") == 200
     expect team.finish(id).status() == 200
     expect team.technician.get(path).json_at("shortfalls") == "[]"
@@ -81,6 +82,7 @@ test "a permit shows what would refuse it, and later whether its work is at risk
 
 test "work under way doesn't show a shortfall that has passed" {
   with_server(() => {
+    go_to(9)
     team = add_team()
     site = team.add_site("A", 400)
     path = "/permits/{team.add_started(site.chillers[0], 9, 16)}"
@@ -88,7 +90,7 @@ test "work under way doesn't show a shortfall that has passed" {
     expect team.set_load(site.hall, 700).status() == 200
     expect team.technician.get(path).int_at("shortfalls.0.shortfall_kw") == 200
 
-    move_clock(2h)
+    go_to(11)
     expect team.technician.get(path).int_at("shortfalls.0.shortfall_kw") == 200
     expect team.finish(other).status() == 200
     expect team.technician.get(path).json_at("shortfalls") == "[]"

@@ -3,7 +3,7 @@ import json
 import keys
 import server/scenarios { Reply, move_clock }
 import ./scenes {
-  Site, Team, clock_at, day, end_body, expect_conflict, go_to, permit_body, test_keys, with_permit,
+  Team, end_body, expect_conflict, go_to, permit_body, test_keys, time_at, with_permit,
 }
 
 with scenarios
@@ -33,7 +33,7 @@ test "a repeated start doesn't say started once the unit has been handed back" {
 
     go_to(8, 30)
     expect team.finish(a).status() == 200
-    body = permit_body(site.chillers[1], "{clock_at(8, 30)}", "{clock_at(10)}")
+    body = permit_body(site.chillers[1], time_at(8, 30), time_at(10))
     b = team.technician.post("/permits", body).int_at("id")
     expect team.approve(b).status() == 200 and team.start(b).status() == 200
 
@@ -45,7 +45,7 @@ test "a repeated start doesn't say started once the unit has been handed back" {
 test "a repeated approval says approved only while the permit is" {
   with_permit((team, site, first) => {
     expect team.cancel(first).status() == 200
-    a = team.request(site.chillers[0], day + 8, day + 10)
+    a = team.request(site.chillers[0], 8, 10)
     expect_shown(team.send("k", a, "approve"), "approved")
 
     for is_in_service in [false, true] {
@@ -61,16 +61,13 @@ test "a repeated approval says approved only while the permit is" {
 test "a repeated start or extension shows the permit's present end, until it's finished" {
   with_permit((team, _, a) => {
     go_to(8)
-    sent: List<(Text, Text, Text)> = [
-      ("k", "start", ""),
-      ("e", "extend", end_body("{clock_at(11)}")),
-    ]
+    sent: List<(Text, Text, Text)> = [("k", "start", ""), ("e", "extend", end_body(time_at(11)))]
     for (key, action, body) in sent { expect_shown(team.send(key, a, action, body), "started") }
 
-    expect team.extend(a, "{clock_at(12)}").status() == 200
+    expect team.extend(a, time_at(12)).status() == 200
     for (key, action, body) in sent {
       again = team.send(key, a, action, body)
-      expect again.status() == 200 and again.text_at("ends_at") == "{clock_at(12)}"
+      expect again.status() == 200 and again.text_at("ends_at") == time_at(12)
     }
 
     expect team.finish(a).status() == 200
@@ -80,10 +77,9 @@ test "a repeated start or extension shows the permit's present end, until it's f
   })
 }
 
-test "a repeated refusal gets its first reply all day, and only a new key is a new attempt" {
+test "a repeated refusal gets its first reply all  and only a new key is a new attempt" {
   with_permit((team, site, a) => {
-    b = team.request(site.chillers[1], day + 8, day + 10)
-    go_to(0)
+    b = team.request(site.chillers[1], 8, 10)
     first = team.send("k", b, "approve")
     expect team.cancel(a).status() == 200
 
@@ -125,7 +121,7 @@ fn Team.repeatable(self, key: Str, path: Str, body: Str) -> Reply {
 fn expect_true_repeats(steps: [Step]) {
   with_permit((team, site, _) => {
     go_to(8)
-    asked = permit_body(site.pumps[0], "{clock_at(8)}", "{clock_at(10)}")
+    asked = permit_body(site.pumps[0], time_at(8), time_at(10))
     first = team.repeatable("request", "/permits", asked)
     id = first.int_at("id")
     var saved: List<Sent> = [Sent { key: "request", path: "/permits", body: asked, first }]
@@ -146,7 +142,7 @@ fn expect_true_repeats(steps: [Step]) {
           }
 
           (key, path) = ("step-{i}", "/permits/{id}/{action}")
-          body = if action == "extend" { end_body("{clock_at(11 + i)}") } else { "" }
+          body = if action == "extend" { end_body(time_at(11 + i)) } else { "" }
           reply = team.repeatable(key, path, body)
           if reply.status() == 200 or reply.contains("not_enough_cooling") {
             saved.push(Sent { key, path, body, first: reply })

@@ -1,12 +1,13 @@
 import keys
 import server/scenarios
-import ./scenes { add_team, test_keys, time_at, with_server }
+import ./scenes { add_team, go_to, test_keys, time_at, with_server }
 
 with scenarios
 with Keys, keys.KeyChecks = test_keys()
 
 test "the report ranks the halls by their worst moment in the next seven days" {
   with_server(() => {
+    go_to(9)
     team = add_team()
     (a, b) = (team.add_site("A", 900), team.add_site("B", 700))
     _ = team.add_hall("No units", 50)
@@ -32,6 +33,7 @@ test "the report ranks the halls by their worst moment in the next seven days" {
 
 test "the report leaves out the past, and refuses an empty period" {
   with_server(() => {
+    go_to(9)
     supervisor = add_team().supervisor
     today = supervisor.get("/spare-cooling?starts_at={time_at(0)}&ends_at={time_at(24)}")
     expect today.text_at("starts_at").starts_with("2027-03-01T09:00")
@@ -47,6 +49,7 @@ test "the report leaves out the past, and refuses an empty period" {
 
 test "a week that has begun still ends seven days after its start" {
   with_server(() => {
+    go_to(9)
     team = add_team()
     _ = team.add_approved(team.add_site("A", 900).chillers[0], 24 * 5, 24 * 6)
 

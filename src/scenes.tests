@@ -16,8 +16,22 @@ pub fn test_keys() -> FakeKeys {
   FakeKeys.with_keys([("DATABASE_URL", "".bytes), ("ADMIN_TOKEN", admin_token.bytes)])
 }
 
+// Every time in a scene is counted from the midnight that begins 2027-03-01.
+pub fn clock_at(hour: Int, minute: Int = 0) -> Moment {
+  Moment.from_seconds(1_803_859_200) + 1h * hour + 1m * minute
+}
+
+// The same, as a request or a reply has it.
+pub fn time_at(hour: Int, minute: Int = 0) -> Text { "{clock_at(hour, minute)}" }
+
+pub fn go_to(hour: Int, minute: Int = 0) { move_clock(clock_at(hour, minute) - Clock.now()) }
+
+// The scene begins at that midnight.
 pub fn with_server(scene: fn()) {
-  test_db.run(main.main, database.Migrations.steps, inserts: audit.statements(), scene)
+  test_db.run(main.main, database.Migrations.steps, inserts: audit.statements(), () => {
+    go_to(0)
+    scene()
+  })
 }
 
 pub fn with_token(name: Str, token: Str) -> TestClient {
@@ -76,9 +90,6 @@ pub fn Team.add_site(self, name: Str, load_kw: Int) -> Site {
   }
 }
 
-// A scene begins just after 09:00 on 2027-03-01. This counts hours from that day's midnight.
-pub fn time_at(hour: Int) -> Text { "{Moment.from_seconds(1_803_859_200 + hour * 3600)}" }
-
 pub fn permit_body(unit_id: Int, starts_at: Str, ends_at: Str) -> Text {
   json.object()
     .put("unit_id", unit_id)
@@ -136,19 +147,6 @@ pub fn Team.add_started(self, unit_id: Int, start: Int, end: Int) -> Int {
   id
 }
 
-// The helpers from here on are for the day after a scene begins.
-pub const day = 24
-
-pub fn clock_at(hour: Int, minute: Int = 0) -> Moment {
-  Moment.from_seconds(1_803_859_200) + 1h * (day + hour) + 1m * minute
-}
-
-pub fn go_to(hour: Int, minute: Int = 0) { move_clock(clock_at(hour, minute) - Clock.now()) }
-
-pub fn Team.book(self, unit_id: Int, start: Int, end: Int) -> Int {
-  @add_approved(unit_id, day + start, day + end)
-}
-
 pub fn Team.page(self, permit_id: Int) -> Reply { @technician.get("/permits/{permit_id}") }
 
 // The hall has 100 kW spare with one chiller offline, and is 400 kW short with two. The scene is
@@ -163,7 +161,7 @@ pub fn with_permit(scene: fn(Team, Site, Int)) {
       pumps: List.filled_by(4, i => team.add_unit("P{i + 1}", "pump", [(hall, 500)])),
     }
 
-    scene(team, site, team.book(site.chillers[0], 8, 10))
+    scene(team, site, team.add_approved(site.chillers[0], 8, 10))
   })
 }
 

@@ -5,7 +5,7 @@ import server/access_test { Customer }
 import server/request_search
 import server/scenarios
 import server/test_db
-import ./scenes { Team, add_account, admin, test_keys, time_at, unit_body, with_server }
+import ./scenes { Team, add_account, admin, go_to, test_keys, time_at, unit_body, with_server }
 
 with scenarios
 with Keys, keys.KeyChecks = test_keys()
@@ -14,6 +14,13 @@ const token_hashes: Sql = """
   select encode(token_hash, format) from account, unnest(array['hex', 'base64']) format
   where token_hash is not null
   """
+
+fn from_nine(scene: fn()) {
+  with_server(() => {
+    go_to(9)
+    scene()
+  })
+}
 
 // Leaves a hall with no room for more work, and permits that are started, due, ahead and refused.
 fn set_up(name: Str) -> Customer {
@@ -57,12 +64,12 @@ fn set_up(name: Str) -> Customer {
 
 test "no route lets one role do another's job" {
   set_time_limit(10m)
-  access_test.run(with_server, set_up, [:shared("/*")], read_rows: test_db.rows)
+  access_test.run(from_nine, set_up, [:shared("/*")], read_rows: test_db.rows)
 }
 
 test "no sequence of requests breaks a rule of the database or of the audit" (
   seed: request_search.Seed,
 ) {
   set_time_limit(10m)
-  request_search.run(with_server, seed, set_up, requests: 200)
+  request_search.run(from_nine, seed, set_up, requests: 200)
 }

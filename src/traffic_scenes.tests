@@ -6,7 +6,7 @@ import tasks
 import server/scenarios { Reply, set_peer, wait }
 import server/test_db
 import ./scenes {
-  Site, Team, add_team, admin, end_body, expect_conflict, permit_body, test_keys, time_at,
+  Site, Team, add_team, admin, end_body, expect_conflict, go_to, permit_body, test_keys, time_at,
   unit_body, with_server,
 }
 
@@ -18,6 +18,7 @@ const permit_count = 15
 // The first site has just enough cooling for its permits, and shares nothing with the second.
 fn with_schedule(scene: fn(Team, Site, Site)) {
   with_server(() => {
+    go_to(9)
     team = add_team()
     (site, annex) = (team.add_site("A", 900), team.add_site("Annex", 900))
     for n in 0..permit_count { _ = team.add_approved(site.chillers[0], 9 + n, 10 + n) }

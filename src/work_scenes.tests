@@ -1,10 +1,9 @@
-// Starting work, running late, extending and handing the unit back. These scenes run on the day
-// after a scene begins.
+// Starting work, running late, extending and handing the unit back.
 import keys
 import tasks
 import server/scenarios
 import ./scenes {
-  Team, add_account, clock_at, day, end_body, expect_conflict, expect_refusal, expect_short, go_to,
+  Team, add_account, clock_at, end_body, expect_conflict, expect_refusal, expect_short, go_to,
   permit_body, test_keys, time_at, with_permit,
 }
 
@@ -41,7 +40,7 @@ test "work is started once, and can then only be finished" {
 
 test "a supervisor can start anyone's permit, but not one that's pending or missing" {
   with_permit((team, site, a) => {
-    pending = team.request(site.pumps[0], day + 8, day + 10)
+    pending = team.request(site.pumps[0], 8, 10)
     go_to(8)
     expect team.supervisor.post("/permits/{a}/start", "").text_at("status") == "started"
     expect_conflict(team.start(pending), "not_startable")
@@ -51,7 +50,7 @@ test "a supervisor can start anyone's permit, but not one that's pending or miss
 
 test "a change suspends work that's due, and lists started work as at risk" {
   with_permit((team, site, a) => {
-    b = team.book(site.pumps[0], 8, 12)
+    b = team.add_approved(site.pumps[0], 8, 12)
     go_to(8)
     expect team.start(a).status() == 200
 
@@ -71,7 +70,7 @@ test "a permit that's never started stays approved, and holds nothing after its 
     go_to(10)
     expect team.status(a) == "approved" and team.page(a).json_at("is_overdue") == "false"
     expect_conflict(team.start(a), "not_startable")
-    expect team.start(team.book(site.chillers[1], 10, 12)).status() == 200
+    expect team.start(team.add_approved(site.chillers[1], 10, 12)).status() == 200
 
     expect team.set_load(site.hall, 1000).json_at("permits.suspended") == "[]"
     expect team.page(a).json_at("shortfalls") == "[]"
@@ -81,7 +80,7 @@ test "a permit that's never started stays approved, and holds nothing after its 
 
 test "overdue work holds up the next start until its unit is handed back" {
   with_permit((team, site, a) => {
-    b = team.book(site.chillers[1], 10, 12)
+    b = team.add_approved(site.chillers[1], 10, 12)
     run_late(team, a)
     expect team.page(a).json_at("is_overdue") == "true"
     for (is_overdue, id) in [("true", a), ("false", b)] {
@@ -108,24 +107,24 @@ test "overdue work has no end, in approvals and in the report" {
   with_permit((team, site, a) => {
     run_late(team, a)
     month = 24 * 31
-    next_month = team.request(site.chillers[1], day + month, day + month + 2)
+    next_month = team.request(site.chillers[1], month, month + 2)
     expect_refusal(team.approve(next_month), 400, clock_at(month))
 
     last = permit_body(site.chillers[1], "9999-12-31T23:59:59.998Z", "9999-12-31T23:59:59.999Z")
     expect team.approve(team.technician.post("/permits", last).int_at("id")).status() == 409
 
-    report = team.supervisor.get("/spare-cooling?starts_at={time_at(day + month)}")
+    report = team.supervisor.get("/spare-cooling?starts_at={time_at(month)}")
     expect report.int_at("halls.0.spare_kw") == 100
     expect report.int_at("halls.0.spare_without_permits_kw") == 600
     expect report.json_at("halls.0.permit_ids") == "[{a}]"
     expect report.json_at("permits.0.is_overdue") == "true"
-    _ = team.book(site.pumps[0], month, month + 2)
+    _ = team.add_approved(site.pumps[0], month, month + 2)
   })
 }
 
 test "an overrun suspends nothing, though it's at risk and shows on the other's page" {
   with_permit((team, site, a) => {
-    b = team.book(site.chillers[1], 24 + 8, 24 + 10)
+    b = team.add_approved(site.chillers[1], 24 + 8, 24 + 10)
     run_late(team, a)
 
     change = team.set_load(site.hall, 950)
@@ -142,8 +141,9 @@ test "an overrun suspends nothing, though it's at risk and shows on the other's 
 test "a refused start doesn't cost a permit its place in line" {
   with_permit((team, site, a) => {
     expect team.set_load(site.hall, 400).status() == 200
-    late = team.book(site.chillers[3], 8, 10)
-    (first, second) = (team.book(site.chillers[1], 10, 12), team.book(site.chillers[2], 10, 12))
+    late = team.add_approved(site.chillers[3], 8, 10)
+    (first, second) =
+      (team.add_approved(site.chillers[1], 10, 12), team.add_approved(site.chillers[2], 10, 12))
     go_to(8)
     expect team.start(late).status() == 200
     run_late(team, a)
@@ -157,7 +157,7 @@ test "a refused start doesn't cost a permit its place in line" {
 test "each reply that shows a permit says whether it's overdue" {
   with_permit((team, site, a) => {
     go_to(8)
-    body = permit_body(site.pumps[0], time_at(day + 8), time_at(day + 9))
+    body = permit_body(site.pumps[0], time_at(8), time_at(9))
     requested = team.technician.post("/permits", body)
     b = requested.int_at("id")
     for reply in [requested, team.approve(b), team.cancel(b), team.start(a), team.finish(a)] {
@@ -168,21 +168,21 @@ test "each reply that shows a permit says whether it's overdue" {
 
 test "a supervisor extends started work, up to the next permit that needs the cooling" {
   with_permit((team, site, a) => {
-    b = team.book(site.chillers[1], 11, 13)
+    b = team.add_approved(site.chillers[1], 11, 13)
     go_to(8)
     expect team.start(a).status() == 200
 
     go_to(9)
-    (ten, eleven, half_past) = ("{clock_at(10)}", "{clock_at(11)}", "{clock_at(11, 30)}")
+    (ten, eleven, half_past) = (time_at(10), time_at(11), time_at(11, 30))
     expect team.technician.post("/permits/{a}/extend", end_body(eleven)).status() == 403
     expect team.extend(a, eleven).text_at("ends_at") == eleven
     expect_refusal(team.extend(a, half_past), 400, clock_at(11))
-    for too_early in ["{clock_at(10, 30)}", eleven] {
+    for too_early in [time_at(10, 30), eleven] {
       reply = team.extend(a, too_early)
       expect reply.status() == 400 and reply.text_at("field") == "ends_at"
     }
 
-    expect_conflict(team.extend(b, "{clock_at(14)}"), "not_under_way")
+    expect_conflict(team.extend(b, time_at(14)), "not_under_way")
     expect team.page(a).text_at("ends_at") == eleven and team.status(b) == "approved"
 
     expect team.outcomes(a) == ["approved", "started", "extended", "extension_refused"]
@@ -200,34 +200,34 @@ test "a supervisor extends started work, up to the next permit that needs the co
 test "an extension gives overdue work an end again" {
   with_permit((team, site, a) => {
     run_late(team, a)
-    expect team.extend(a, "{clock_at(10, 3)}").status() == 400
+    expect team.extend(a, time_at(10, 3)).status() == 400
 
-    extended = team.extend(a, "{clock_at(12)}")
+    extended = team.extend(a, time_at(12))
     expect extended.status() == 200 and extended.text_at("status") == "started"
     expect extended.json_at("is_overdue") == "false"
 
-    overlapping = team.request(site.chillers[1], day + 11, day + 13)
+    overlapping = team.request(site.chillers[1], 11, 13)
     expect_refusal(team.approve(overlapping), 400, clock_at(11))
-    _ = team.book(site.chillers[1], 12, 13)
+    _ = team.add_approved(site.chillers[1], 12, 13)
   })
 }
 
 test "only an extension's added time is checked, and other overdue work counts in it" {
   with_permit((team, site, a) => {
     expect team.set_load(site.hall, 400).status() == 200
-    b = team.book(site.chillers[1], 8, 11)
+    b = team.add_approved(site.chillers[1], 8, 11)
     go_to(8)
     expect team.start(a).status() == 200 and team.start(b).status() == 200
     expect team.set_load(site.hall, 900).int_at("permits.at_risk.size") == 2
-    expect team.extend(b, "{clock_at(12)}").status() == 200
+    expect team.extend(b, time_at(12)).status() == 200
 
     go_to(10, 5)
-    expect_refusal(team.extend(b, "{clock_at(13)}"), 400, clock_at(12))
-    expect_refusal(team.extend(a, "{clock_at(13)}"), 400, clock_at(10, 5))
+    expect_refusal(team.extend(b, time_at(13)), 400, clock_at(12))
+    expect_refusal(team.extend(a, time_at(13)), 400, clock_at(10, 5))
     expect team.page(a).json_at("is_overdue") == "true"
 
     expect team.finish(a).status() == 200
-    expect_conflict(team.extend(a, "{clock_at(13)}"), "not_under_way")
+    expect_conflict(team.extend(a, time_at(13)), "not_under_way")
     expect team.extend(b, "9999-12-31T23:59:59-23:00").status() == 400
     expect team.extend(b, "9999-12-31T23:59:59.999Z").status() == 200
   })
@@ -236,11 +236,11 @@ test "only an extension's added time is checked, and other overdue work counts i
 test "an extension and an approval at once don't both get the last of the cooling" {
   set_time_limit(5m)
   with_permit((team, site, a) => {
-    b = team.request(site.chillers[1], day + 10, day + 12)
+    b = team.request(site.chillers[1], 10, 12)
     go_to(8)
     expect team.start(a).status() == 200
     statuses = simulate(only: [], () => {
-      tasks.all(() => team.extend(a, "{clock_at(11)}").status(), () => team.approve(b).status())
+      tasks.all(() => team.extend(a, time_at(11)).status(), () => team.approve(b).status())
     })
 
     expect [(200, 409), (409, 200)].has(statuses)
@@ -251,13 +251,13 @@ test "nor do two extensions at once" {
   set_time_limit(5m)
   with_permit((team, site, a) => {
     expect team.set_load(site.hall, 400).status() == 200
-    ids = [a, team.book(site.chillers[1], 8, 10)]
+    ids = [a, team.add_approved(site.chillers[1], 8, 10)]
     go_to(8)
     for id in ids { expect team.start(id).status() == 200 }
     expect team.set_load(site.hall, 900).status() == 200
 
     statuses = simulate(only: [], () => {
-      tasks.map_index(2, i => team.extend(ids[i], "{clock_at(11)}").status())
+      tasks.map_index(2, i => team.extend(ids[i], time_at(11)).status())
     })
 
     expect statuses.sorted() == [200, 409]
@@ -282,11 +282,11 @@ test "work that's extended as it's finished ends up finished, with the end that'
   with_permit((team, _, a) => {
     run_late(team, a)
     (extension, finish) = simulate(only: [], () => {
-      tasks.all(() => team.extend(a, "{clock_at(11)}").status(), () => team.finish(a).status())
+      tasks.all(() => team.extend(a, time_at(11)).status(), () => team.finish(a).status())
     })
 
     expect finish == 200 and team.status(a) == "finished"
-    expect [(200, "{clock_at(11)}"), (409, "{clock_at(10)}")].has(
+    expect [(200, time_at(11)), (409, time_at(10))].has(
       (extension, team.page(a).text_at("ends_at"))
     )
   })
