@@ -3,16 +3,14 @@ import keys
 import tasks
 import server/scenarios { Reply, set_peer, wait }
 import server/test_db
-import ./scenes { Site, Team, add_team, go_to, permit_body, test_keys, with_server }
+import ./scenes { Site, Team, add_team, go_to, permit_body, test_keys, with_server, with_site }
 
 with scenarios
 with Keys, keys.KeyChecks = test_keys()
 
 test "a chiller that goes offline during a slow change of load isn't counted as running" {
-  with_server(() => {
+  with_site((team, site) => {
     go_to(9)
-    team = add_team()
-    site = team.add_site("A", 900)
     id = team.add_approved(site.chillers[0], 9, 10)
 
     set_peer("sql", :slow(500ms))

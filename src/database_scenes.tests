@@ -3,7 +3,7 @@ import keys
 import server/db
 import server/scenarios
 import server/test_db
-import ./scenes { add_account, add_team, go_to, test_keys, with_server }
+import ./scenes { add_account, add_team, go_to, test_keys, with_server, with_site }
 
 with scenarios
 with Keys, keys.KeyChecks = test_keys()
@@ -42,9 +42,8 @@ fn try_outcome(permit_id: Int, outcome: Str) -> Bool {
 }
 
 test "the database keeps a permit to its life" {
-  with_server(() => {
-    team = add_team()
-    unit = team.add_site("A", 900).chillers[0]
+  with_site((team, site) => {
+    unit = site.chillers[0]
 
     // Each row has the decisions so far, and the other statuses that may follow.
     lives: List<(Str, Str)> = [
@@ -70,19 +69,17 @@ test "the database keeps a permit to its life" {
 }
 
 test "the database lets started work be finished, and not suspended or canceled" {
-  with_server(() => {
+  with_site((team, site) => {
     go_to(9)
-    team = add_team()
-    id = team.add_started(team.add_site("A", 900).chillers[0], 9, 12)
+    id = team.add_started(site.chillers[0], 9, 12)
     expect not try_outcome(id, "suspended") and not try_outcome(id, "canceled")
     expect try_outcome(id, "finished")
   })
 }
 
 test "the database takes a decision only from someone whose job it is" {
-  with_server(() => {
-    team = add_team()
-    unit = team.add_site("A", 900).chillers[0]
+  with_site((team, site) => {
+    unit = site.chillers[0]
     _ = add_account("Tess", "technician")
     deciders: List<(Str, List<Int>)> = [
       ("approved", [supervisor]),
@@ -106,9 +103,8 @@ test "the database takes a decision only from someone whose job it is" {
 }
 
 test "the database wants shortfalls with a refusal or a suspension, and none with an approval" {
-  with_server(() => {
-    team = add_team()
-    id = team.request(team.add_site("A", 900).chillers[0], 10, 12)
+  with_site((team, site) => {
+    id = team.request(site.chillers[0], 10, 12)
     expect not try_decision(id, "refused", supervisor, false)
     expect not try_decision(id, "approved", supervisor, true)
     expect try_decision(id, "approved", supervisor, false)
@@ -119,9 +115,8 @@ test "the database wants shortfalls with a refusal or a suspension, and none wit
 }
 
 test "the database keeps a permit's terms, an account's role and every decision" {
-  with_server(() => {
-    team = add_team()
-    id = team.request(team.add_site("A", 900).chillers[0], 10, 12)
+  with_site((team, site) => {
+    id = team.request(site.chillers[0], 10, 12)
     expect try_outcome(id, "approved") and try_outcome(id, "canceled")
 
     with db.Pool = db.new_pool(), db.Db = test_db.of_scene() {
@@ -157,10 +152,9 @@ fn try_extension(id: Int, outcome: Str, by: Int, previous: Int, asked: Int, move
 }
 
 test "the database moves a permit's end only for a supervisor's recorded extension" {
-  with_server(() => {
+  with_site((team, site) => {
     go_to(9)
-    team = add_team()
-    id = team.add_approved(team.add_site("A", 900).chillers[0], 9, 12)
+    id = team.add_approved(site.chillers[0], 9, 12)
     expect not try_extension(id, "extended", supervisor, 0, 1, 1)
 
     expect team.start(id).status() == 200
@@ -180,9 +174,8 @@ test "the database moves a permit's end only for a supervisor's recorded extensi
 }
 
 test "the database takes a start's time only from 30 minutes before the window to its end" {
-  with_server(() => {
-    team = add_team()
-    _ = team.add_approved(team.add_site("A", 900).chillers[0], 10, 12)
+  with_site((team, site) => {
+    _ = team.add_approved(site.chillers[0], 10, 12)
     with db.Pool = db.new_pool(), db.Db = test_db.of_scene() {
       expect db.execute("update permit set started_at = starts_at - {30m + 1us}") fails _
       expect db.execute("update permit set started_at = starts_at - {30m}") == 1
@@ -211,9 +204,7 @@ test "the database takes a request only from a technician" {
 }
 
 test "the scenes' audit refuses an unsafe approval, and a change that leaves one" {
-  with_server(() => {
-    team = add_team()
-    site = team.add_site("A", 900)
+  with_site((team, site) => {
     _ = team.add_approved(site.chillers[0], 12, 16)
     expect not try_outcome(team.request(site.chillers[1], 10, 13), "approved")
     expect try_outcome(team.request(site.chillers[1], 10, 12), "approved")
@@ -228,10 +219,8 @@ test "the scenes' audit refuses an unsafe approval, and a change that leaves one
 }
 
 test "the scenes' audit refuses an unsafe extension, and a start beside overdue work" {
-  with_server(() => {
+  with_site((team, site) => {
     go_to(9)
-    team = add_team()
-    site = team.add_site("A", 900)
     late = team.add_started(site.chillers[0], 9, 10)
     next = team.add_approved(site.chillers[1], 11, 14)
     expect not try_extension(late, "extended", supervisor, 0, 2, 2)

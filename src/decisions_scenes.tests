@@ -5,7 +5,7 @@ import server/scenarios
 import server/test_db
 import ./scenes {
   add_account, add_team, clock_at, expect_refusal, go_to, test_keys, time_at, with_permit,
-  with_server,
+  with_server, with_site,
 }
 
 with scenarios
@@ -29,9 +29,7 @@ test "a refusal names the hall, the time and the shortfall" {
 }
 
 test "only approved permits that overlap are counted" {
-  with_server(() => {
-    team = add_team()
-    site = team.add_site("A", 900)
+  with_site((team, site) => {
     _ = team.add_approved(site.chillers[0], 10, 12)
     _ = team.add_approved(site.chillers[0], 14, 16)
     _ = team.request(site.chillers[1], 12, 14)
@@ -55,23 +53,19 @@ test "a shared unit's permit is refused for whichever of its halls would be shor
 }
 
 test "a refused permit can be approved once there's room" {
-  with_server(() => {
-    team = add_team()
-    site = team.add_site("A", 900)
+  with_site((team, site) => {
     broken = "/units/{site.pumps[1]}"
     id = team.request(site.pumps[0], 10, 12)
 
     expect team.engineer.patch(broken, `{"is_in_service":false}`).status() == 200
-    expect team.approve(id).int_at("shortfalls.0.shortfall_kw") == 900
+    expect team.approve(id).int_at("shortfalls.0.shortfall_kw") == 400
     expect team.engineer.patch(broken, `{"is_in_service":true}`).status() == 200
     expect team.approve(id).text_at("status") == "approved"
   })
 }
 
 test "a permit can be approved once, until its window is over" {
-  with_server(() => {
-    team = add_team()
-    site = team.add_site("A", 900)
+  with_site((team, site) => {
     (over, begun) = (team.request(site.pumps[0], 10, 11), team.request(site.pumps[0], 10, 12))
     go_to(11)
     expect team.approve(over).text_at("code") == "not_awaiting_approval"
@@ -83,9 +77,7 @@ test "a permit can be approved once, until its window is over" {
 
 test "when there's room for one of three approvals at once, exactly one is given" {
   set_time_limit(5m)
-  with_server(() => {
-    team = add_team()
-    site = team.add_site("A", 900)
+  with_site((team, site) => {
     ids = site.chillers[..3].map(unit => team.request(unit, 10, 12))
     statuses = simulate(only: [], () => tasks.map_index(3, i => team.approve(ids[i]).status()))
     expect statuses.sorted() == [200, 409, 409]
@@ -95,9 +87,8 @@ test "when there's room for one of three approvals at once, exactly one is given
 
 test "a permit that's canceled as it's approved ends up canceled" {
   set_time_limit(5m)
-  with_server(() => {
-    team = add_team()
-    id = team.request(team.add_site("A", 900).chillers[0], 10, 12)
+  with_site((team, site) => {
+    id = team.request(site.chillers[0], 10, 12)
     (approval, cancellation) = simulate(only: [], () => {
       tasks.all(
         () => team.approve(id).status(),
@@ -149,9 +140,8 @@ test "the database refuses to rewrite a decision, or to change a status without 
 // This runs many times, and loses a different reply inside `simulate` each time.
 test "a retry under the same key makes one decision, even if a reply is lost" {
   set_time_limit(5m)
-  with_server(() => {
-    team = add_team()
-    id = team.request(team.add_site("A", 900).chillers[0], 10, 12)
+  with_site((team, site) => {
+    id = team.request(site.chillers[0], 10, 12)
     supervisor = team.supervisor.with_header("idempotency-key", "k")
     _ = simulate(only: [:lost_reply], () => supervisor.post("/permits/{id}/approve", ""))
     expect supervisor.post("/permits/{id}/approve", "").status() == 200
@@ -172,9 +162,7 @@ test "a repeated refusal still names the shortfall" {
 }
 
 test "a canceled permit makes room for another, and can't come back" {
-  with_server(() => {
-    team = add_team()
-    site = team.add_site("A", 900)
+  with_site((team, site) => {
     first = team.add_approved(site.chillers[0], 10, 12)
 
     expect team.technician.post("/permits/{first}/finish", "").text_at("code") == "not_under_way"
@@ -186,9 +174,7 @@ test "a canceled permit makes room for another, and can't come back" {
 }
 
 test "work that's under way holds its unit until it's finished" {
-  with_server(() => {
-    team = add_team()
-    site = team.add_site("A", 900)
+  with_site((team, site) => {
     first = team.add_approved(site.chillers[0], 10, 16)
     second = team.request(site.chillers[1], 12, 14)
     go_to(11)
@@ -202,10 +188,9 @@ test "work that's under way holds its unit until it's finished" {
 }
 
 test "a finished permit can't come back, though its window is still open" {
-  with_server(() => {
+  with_site((team, site) => {
     go_to(9)
-    team = add_team()
-    id = team.add_started(team.add_site("A", 900).chillers[0], 9, 16)
+    id = team.add_started(site.chillers[0], 9, 16)
     expect team.technician.post("/permits/{id}/finish", "").status() == 200
 
     expect team.approve(id).text_at("code") == "not_awaiting_approval"
@@ -217,10 +202,8 @@ test "a finished permit can't come back, though its window is still open" {
 }
 
 test "a permit is closed by its own technician or by a supervisor" {
-  with_server(() => {
+  with_site((team, site) => {
     go_to(9)
-    team = add_team()
-    site = team.add_site("A", 900)
     (begun, pending) = (team.add_started(site.pumps[0], 9, 12), team.request(site.pumps[0], 14, 16))
 
     for outsider in [add_account("Tess", "technician"), team.engineer] {
@@ -267,7 +250,8 @@ test "a refused start names the other work of either kind at the time that it's 
 test "a refusal names each permit once, in order, for each short hall at its own time" {
   with_server(() => {
     team = add_team()
-    (a, b, roomy) = (team.add_site("A", 900), team.add_site("B", 900), team.add_site("C", 0))
+    (a, b) = (team.add_site("A", 900), team.add_site("B", 900, pump_kw: 2000))
+    roomy = team.add_site("C", 0)
     everywhere = [(a.hall, 1), (b.hall, 1), (roomy.hall, 1)]
     (wanted, pump) =
       (team.add_unit("X", "chiller", everywhere), team.add_unit("Y", "pump", everywhere))

@@ -1,7 +1,7 @@
 import keys
 import tasks
 import server/scenarios { Reply, set_peer }
-import ./scenes { add_team, go_to, test_keys, time_at, unit_body, with_permit, with_server }
+import ./scenes { add_team, go_to, test_keys, time_at, unit_body, with_server, with_site }
 
 with scenarios
 with Keys, keys.KeyChecks = test_keys()
@@ -52,9 +52,7 @@ test "a permit that was refused or suspended takes its place in line from its la
 }
 
 test "started work stays started, and is reported as at risk" {
-  with_server(() => {
-    team = add_team()
-    site = team.add_site("A", 900)
+  with_site((team, site) => {
     id = team.add_approved(site.chillers[0], 10, 14)
     go_to(11)
     expect team.start(id).status() == 200
@@ -67,9 +65,7 @@ test "started work stays started, and is reported as at risk" {
 }
 
 test "a unit that breaks, shrinks, changes kind or leaves the hall suspends what relied on it" {
-  with_server(() => {
-    team = add_team()
-    site = team.add_site("A", 900)
+  with_site((team, site) => {
     id = team.add_approved(site.chillers[0], 24 * 9000, 24 * 9001)
     change = each(
       `{"is_in_service":false}`,
@@ -88,7 +84,7 @@ test "a unit that breaks, shrinks, changes kind or leaves the hall suspends what
 test "a unit's permit is checked against a hall that it newly serves" {
   with_server(() => {
     team = add_team()
-    (site, _) = (team.add_site("A", 900), team.add_site("B", 1500))
+    (site, _) = (team.add_site("A", 900), team.add_site("B", 1500, pump_kw: 2000))
     id = team.add_approved(site.chillers[0], 10, 12)
 
     both = `{"serves":[{"hall_id":1,"capacity_kw":500},{"hall_id":2,"capacity_kw":500}]}`
@@ -125,9 +121,7 @@ test "a suspension names its ten worst halls, and a page, a refusal or a risk na
 
 test "an approval can't slip past a load that rises at the same time" {
   set_time_limit(5m)
-  with_server(() => {
-    team = add_team()
-    site = team.add_site("A", 900)
+  with_site((team, site) => {
     id = team.request(site.chillers[0], 10, 12)
     (approval, change) = simulate(only: [], () => {
       tasks.all(() => team.approve(id).status(), () => team.set_load(site.hall, 1100).status())
@@ -141,9 +135,7 @@ test "an approval can't slip past a load that rises at the same time" {
 test "an approval can't slip past a unit that breaks or leaves the hall at the same time" {
   set_time_limit(5m)
   change = each(`{"is_in_service":false}`, `{"serves":[]}`)
-  with_server(() => {
-    team = add_team()
-    site = team.add_site("A", 900)
+  with_site((team, site) => {
     id = team.request(site.chillers[0], 10, 12)
     path = "/units/{site.chillers[1]}"
     (approval, changed) = simulate(only: [], () => {
@@ -181,7 +173,7 @@ test "a change is saved even if its recheck is slow, or approvals keep arriving 
   (permit_count, rival_count, delay) = each((10, 60, 200ms), (70, 0, 1500ms))
   with_server(() => {
     team = add_team()
-    site = team.add_site("A", 900)
+    site = team.add_site("A", 900, pump_kw: 2000)
     for n in 0..permit_count { _ = team.add_approved(site.chillers[0], 10 + n, 11 + n) }
     rivals = List.filled_by(rival_count, n => team.request(site.pumps[0], 100 + n, 101 + n))
 
@@ -207,10 +199,9 @@ fn short_halls(reply: Reply) -> List<(Int, Int)> {
 }
 
 test "a change says which halls are short even with no permit counted" {
-  with_permit((team, site, first) => {
-    expect team.cancel(first).status() == 200
+  with_site((team, site) => {
     expect team.set_load(site.hall, 2500).json_at("short_halls")
-      == `[{"hall_id":1,"hall_name":"Hall","shortfall_kw":1000}]`
+      == `[{"hall_id":1,"hall_name":"A","shortfall_kw":1000}]`
     expect team.engineer.get("/halls/{site.hall}").int_at("load_kw") == 2500
     expect short_halls(team.set_load(site.hall, 1500)) == [(site.hall, 0)]
     for load in [1499, 900] { expect short_halls(team.set_load(site.hall, load)) == [] }

@@ -1,14 +1,12 @@
 import keys
 import server/scenarios
-import ./scenes { add_team, go_to, permit_body, test_keys, time_at, with_server }
+import ./scenes { add_team, go_to, permit_body, test_keys, time_at, with_server, with_site }
 
 with scenarios
 with Keys, keys.KeyChecks = test_keys()
 
 test "a request is pending, and can be found by its status, unit or technician" {
-  with_server(() => {
-    team = add_team()
-    site = team.add_site("A", 900)
+  with_site((team, site) => {
     id = team.request(site.chillers[0], 10, 12)
     _ = team.request(site.pumps[0], 10, 12)
 

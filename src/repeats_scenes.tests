@@ -3,7 +3,7 @@ import json
 import keys
 import server/scenarios { Reply, move_clock }
 import ./scenes {
-  Team, end_body, expect_conflict, go_to, permit_body, test_keys, time_at, with_permit,
+  Team, end_body, expect_conflict, go_to, permit_body, test_keys, time_at, with_permit, with_site,
 }
 
 with scenarios
@@ -43,8 +43,7 @@ test "a repeated start doesn't say started once the unit has been handed back" {
 }
 
 test "a repeated approval says approved only while the permit is" {
-  with_permit((team, site, first) => {
-    expect team.cancel(first).status() == 200
+  with_site((team, site) => {
     a = team.request(site.chillers[0], 8, 10)
     expect_shown(team.send("k", a, "approve"), "approved")
 

@@ -1,6 +1,6 @@
 import keys
 import server/scenarios
-import ./scenes { add_team, go_to, test_keys, time_at, with_server }
+import ./scenes { add_team, go_to, test_keys, time_at, with_server, with_site }
 
 with scenarios
 with Keys, keys.KeyChecks = test_keys()
@@ -48,10 +48,9 @@ test "the report leaves out the past, and refuses an empty period" {
 }
 
 test "a week that has begun still ends seven days after its start" {
-  with_server(() => {
+  with_site((team, site) => {
     go_to(9)
-    team = add_team()
-    _ = team.add_approved(team.add_site("A", 900).chillers[0], 24 * 5, 24 * 6)
+    _ = team.add_approved(site.chillers[0], 24 * 5, 24 * 6)
 
     this_week = team.supervisor.get("/spare-cooling?starts_at={time_at(-24 * 3)}")
     expect this_week.int_at("halls.0.spare_kw") == 600 and this_week.json_at("permits") == "[]"

@@ -79,14 +79,14 @@ pub fn Team.add_unit(self, name: Str, kind: Str, serves: [(Int, Int)]) -> Int {
 
 pub data Site { hall: Int, chillers: List<Int>, pumps: List<Int> }
 
-// A hall with four chillers of 500 kW and three pumps of 2,000 kW. After one more failure it has
-// 1,500 kW of cooling, and 500 kW less for each chiller that's offline.
-pub fn Team.add_site(self, name: Str, load_kw: Int) -> Site {
+// A hall with four chillers and four pumps of 500 kW. After one more failure it has 1,500 kW of
+// cooling, and 500 kW less for each chiller, or each pump, that's offline.
+pub fn Team.add_site(self, name: Str, load_kw: Int, pump_kw: Int = 500) -> Site {
   hall = @add_hall(name, load_kw)
   Site {
     hall,
-    chillers: List.filled_by(4, i => @add_unit("{name} chiller {i}", "chiller", [(hall, 500)])),
-    pumps: List.filled_by(3, i => @add_unit("{name} pump {i}", "pump", [(hall, 2000)])),
+    chillers: List.filled_by(4, i => @add_unit("{name} C{i + 1}", "chiller", [(hall, 500)])),
+    pumps: List.filled_by(4, i => @add_unit("{name} P{i + 1}", "pump", [(hall, pump_kw)])),
   }
 }
 
@@ -149,20 +149,17 @@ pub fn Team.add_started(self, unit_id: Int, start: Int, end: Int) -> Int {
 
 pub fn Team.page(self, permit_id: Int) -> Reply { @technician.get("/permits/{permit_id}") }
 
-// The hall has 100 kW spare with one chiller offline, and is 400 kW short with two. The scene is
-// given a permit for the first chiller, which is approved from 08:00 to 10:00.
-pub fn with_permit(scene: fn(Team, Site, Int)) {
+// The hall has 100 kW spare with one chiller offline, and is 400 kW short with two.
+pub fn with_site(scene: fn(Team, Site)) {
   with_server(() => {
     team = add_team()
-    hall = team.add_hall("Hall", 900)
-    site = Site {
-      hall,
-      chillers: List.filled_by(4, i => team.add_unit("C{i + 1}", "chiller", [(hall, 500)])),
-      pumps: List.filled_by(4, i => team.add_unit("P{i + 1}", "pump", [(hall, 500)])),
-    }
-
-    scene(team, site, team.add_approved(site.chillers[0], 8, 10))
+    scene(team, team.add_site("A", 900))
   })
+}
+
+// The same, with a permit for the first chiller that's approved from 08:00 to 10:00.
+pub fn with_permit(scene: fn(Team, Site, Int)) {
+  with_site((team, site) => scene(team, site, team.add_approved(site.chillers[0], 8, 10)))
 }
 
 pub fn expect_conflict(reply: Reply, code: Str) {
