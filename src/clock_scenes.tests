@@ -3,7 +3,7 @@ import keys
 import tasks
 import server/scenarios { Reply, set_peer, wait }
 import server/test_db
-import ./scenes { Site, Team, add_team, go_to, permit_body, test_keys, with_server, with_site }
+import ./scenes { Site, Team, add_team, go_to, test_keys, with_server, with_site }
 
 with scenarios
 with Keys, keys.KeyChecks = test_keys()
@@ -37,7 +37,7 @@ fn Withdrawal.send(self, team: Team, site: Site, permit_id: Int) -> Reply {
     :own_cancellation => team.cancel(permit_id)
     :supervisor_cancellation => team.supervisor.post("/permits/{permit_id}/cancel", "")
     :higher_load => team.set_load(site.hall, 1100)
-    :broken_unit => team.engineer.patch("/units/{site.chillers[1]}", `{"is_in_service":false}`)
+    :broken_unit => team.set_in_service(site.chillers[1], false)
   }
 }
 
@@ -85,12 +85,6 @@ test "work that's started is never withdrawn, and both callers are told which ca
   })
 }
 
-fn add_approved_between(team: Team, unit_id: Int, start: Moment, end: Moment) -> Int {
-  id = team.technician.post("/permits", permit_body(unit_id, "{start}", "{end}")).int_at("id")
-  expect team.approve(id).status() == 200
-  id
-}
-
 // Each turn has the window end at a later point in the request, and the last is after its end. The
 // hall has room for one chiller's work, and another's window opens just then.
 test "a slow start never lands after its window, or beside the start that follows it" {
@@ -101,8 +95,8 @@ test "a slow start never lands after its window, or beside the start that follow
     for turn in 1..=18 {
       site = team.add_site("Hall {turn}", 900)
       end = Clock.now() + 200ms * turn
-      next = add_approved_between(team, site.chillers[1], end, end + 1h)
-      id = add_approved_between(team, site.chillers[0], end - 1h, end)
+      next = team.add_approved_between(site.chillers[1], end, end + 1h)
+      id = team.add_approved_between(site.chillers[0], end - 1h, end)
 
       set_peer("sql", :slow(200ms))
       (start, (has_begun, next_start)) = tasks.all(

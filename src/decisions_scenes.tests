@@ -4,7 +4,7 @@ import server/db
 import server/scenarios
 import server/test_db
 import ./scenes {
-  add_account, add_team, clock_at, expect_refusal, go_to, test_keys, time_at, with_permit,
+  add_account, add_team, clock_at, expect_refusal, go_to, ids_at, test_keys, time_at, with_permit,
   with_server, with_site,
 }
 
@@ -54,12 +54,11 @@ test "a shared unit's permit is refused for whichever of its halls would be shor
 
 test "a refused permit can be approved once there's room" {
   with_site((team, site) => {
-    broken = "/units/{site.pumps[1]}"
     id = team.request(site.pumps[0], 10, 12)
 
-    expect team.engineer.patch(broken, `{"is_in_service":false}`).status() == 200
+    expect team.set_in_service(site.pumps[1], false).status() == 200
     expect team.approve(id).int_at("shortfalls.0.shortfall_kw") == 400
-    expect team.engineer.patch(broken, `{"is_in_service":true}`).status() == 200
+    expect team.set_in_service(site.pumps[1], true).status() == 200
     expect team.approve(id).text_at("status") == "approved"
   })
 }
@@ -90,13 +89,10 @@ test "a permit that's canceled as it's approved ends up canceled" {
   with_site((team, site) => {
     id = team.request(site.chillers[0], 10, 12)
     (approval, cancellation) = simulate(only: [], () => {
-      tasks.all(
-        () => team.approve(id).status(),
-        () => team.technician.post("/permits/{id}/cancel", "").status(),
-      )
+      tasks.all(() => team.approve(id).status(), () => team.cancel(id).status())
     })
 
-    decisions = team.technician.get("/permits/{id}/decisions").int_at("items.size")
+    decisions = team.history(id).int_at("items.size")
     expect cancellation == 200 and team.status(id) == "canceled"
     expect [(200, 2), (409, 1)].has((approval, decisions))
   })
@@ -111,7 +107,7 @@ test "each decision is kept, with who made it and the numbers as they were" {
     expect team.set_load(site.hall, 900).status() == 200
     expect team.approve(id).status() == 200
 
-    history = team.technician.get("/permits/{id}/decisions")
+    history = team.history(id)
     expect history.int_at("items.size") == 2
     expect history.text_at("items.0.outcome") == "refused"
     expect history.json_at("items.0.shortfalls") == refusal.json_at("shortfalls")
@@ -137,37 +133,13 @@ test "the database refuses to rewrite a decision, or to change a status without 
   })
 }
 
-// This runs many times, and loses a different reply inside `simulate` each time.
-test "a retry under the same key makes one decision, even if a reply is lost" {
-  set_time_limit(5m)
-  with_site((team, site) => {
-    id = team.request(site.chillers[0], 10, 12)
-    supervisor = team.supervisor.with_header("idempotency-key", "k")
-    _ = simulate(only: [:lost_reply], () => supervisor.post("/permits/{id}/approve", ""))
-    expect supervisor.post("/permits/{id}/approve", "").status() == 200
-    expect supervisor.get("/permits/{id}/decisions").int_at("items.size") == 1
-  })
-}
-
-test "a repeated refusal still names the shortfall" {
-  with_server(() => {
-    team = add_team()
-    id = team.request(team.add_site("A", 1100).chillers[0], 10, 12)
-    supervisor = team.supervisor.with_header("idempotency-key", "k")
-    first = supervisor.post("/permits/{id}/approve", "")
-    again = supervisor.post("/permits/{id}/approve", "")
-    expect again.status() == 409 and again.body == first.body
-    expect supervisor.get("/permits/{id}/decisions").int_at("items.size") == 1
-  })
-}
-
 test "a canceled permit makes room for another, and can't come back" {
   with_site((team, site) => {
     first = team.add_approved(site.chillers[0], 10, 12)
 
-    expect team.technician.post("/permits/{first}/finish", "").text_at("code") == "not_under_way"
-    expect team.technician.post("/permits/{first}/cancel", "").text_at("status") == "canceled"
-    expect team.technician.post("/permits/{first}/cancel", "").status() == 409
+    expect team.finish(first).text_at("code") == "not_under_way"
+    expect team.cancel(first).text_at("status") == "canceled"
+    expect team.cancel(first).status() == 409
     expect team.approve(first).text_at("code") == "not_awaiting_approval"
     expect team.approve(team.request(site.chillers[1], 10, 12)).status() == 200
   })
@@ -182,7 +154,7 @@ test "work that's under way holds its unit until it's finished" {
 
     expect team.supervisor.post("/permits/{first}/cancel", "").text_at("code") == "not_cancelable"
     expect team.approve(second).status() == 409
-    expect team.technician.post("/permits/{first}/finish", "").text_at("status") == "finished"
+    expect team.finish(first).text_at("status") == "finished"
     expect team.approve(second).status() == 200
   })
 }
@@ -191,11 +163,11 @@ test "a finished permit can't come back, though its window is still open" {
   with_site((team, site) => {
     go_to(9)
     id = team.add_started(site.chillers[0], 9, 16)
-    expect team.technician.post("/permits/{id}/finish", "").status() == 200
+    expect team.finish(id).status() == 200
 
     expect team.approve(id).text_at("code") == "not_awaiting_approval"
-    expect team.technician.post("/permits/{id}/cancel", "").text_at("code") == "not_cancelable"
-    expect team.technician.post("/permits/{id}/finish", "").text_at("code") == "not_under_way"
+    expect team.cancel(id).text_at("code") == "not_cancelable"
+    expect team.finish(id).text_at("code") == "not_under_way"
     expect team.start(id).text_at("code") == "not_startable"
     expect team.status(id) == "finished"
   })
@@ -225,14 +197,13 @@ test "a refusal names overdue work, and none if no work is in the way" {
     later = team.request(site.chillers[1], hour, hour + 2)
     refusal = team.approve(later)
     expect_refusal(refusal, 400, clock_at(hour))
-    expect refusal.json_at("other_permit_ids") == "[{a}]"
+    expect ids_at(refusal, "other_permit_ids") == [a]
 
     expect team.finish(a).status() == 200
-    expect team.engineer.patch("/units/{site.chillers[2]}", `{"is_in_service":false}`).status()
-      == 200
+    expect team.set_in_service(site.chillers[2], false).status() == 200
     again = team.approve(later)
     expect_refusal(again, 400, clock_at(hour))
-    expect again.json_at("other_permit_ids") == "[]"
+    expect ids_at(again, "other_permit_ids") == []
   })
 }
 
@@ -243,7 +214,7 @@ test "a refused start names the other work of either kind at the time that it's 
     go_to(7, 40)
     refusal = team.start(a)
     expect_refusal(refusal, 400, clock_at(7, 40))
-    expect refusal.json_at("other_permit_ids") == "[{b},{d}]"
+    expect ids_at(refusal, "other_permit_ids") == [b, d]
   })
 }
 
@@ -268,7 +239,7 @@ test "a refusal names each permit once, in order, for each short hall at its own
 
     refusal = team.approve(team.request(wanted, 10, 20))
     expect refusal.int_at("shortfalls.size") == 2
-    expect refusal.json_at("other_permit_ids") == "[{approved_last},{in_both},{in_first}]"
+    expect ids_at(refusal, "other_permit_ids") == [approved_last, in_both, in_first]
     expect team.status(same_unit) == "approved"
   })
 }

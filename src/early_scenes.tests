@@ -5,7 +5,7 @@ import tasks
 import time
 import server/scenarios { Reply, move_clock, set_peer }
 import ./scenes {
-  Team, add_account, clock_at, expect_conflict, expect_refusal, expect_short, go_to, permit_body,
+  Team, add_account, clock_at, expect_conflict, expect_refusal, expect_short, go_to, ids_at,
   test_keys, time_at, with_permit,
 }
 
@@ -18,13 +18,9 @@ fn expect_window(reply: Reply, start: Int, end: Int) {
 }
 
 fn Team.start_time(self, permit_id: Int) -> Moment {
-  history = @technician.get("/permits/{permit_id}/decisions")
+  history = @history(permit_id)
   expect history.text_at("items.1.outcome") == "started"
   time.parse(history.text_at("items.1.decided_at")) else panic("a decision has its time")
-}
-
-fn Team.request_between(self, unit_id: Int, start: Moment, end: Moment) -> Int {
-  @technician.post("/permits", permit_body(unit_id, "{start}", "{end}")).int_at("id")
 }
 
 fn start_at(team: Team, permit_id: Int, hour: Int, minute: Int) {
@@ -104,7 +100,7 @@ test "work can be extended before its window, and still holds the time from its 
     extended = team.extend(a, time_at(11))
     expect extended.status() == 200
     expect_window(extended, 8, 11)
-    history = team.technician.get("/permits/{a}/decisions")
+    history = team.history(a)
     expect history.text_at("items.2.previous_ends_at") == time_at(10)
 
     before = team.request(site.chillers[1], 7, 8)
@@ -123,8 +119,7 @@ test "there's no leeway at the window's end" {
 test "an early start waits for other work that needs the cooling, whether or not that's started" {
   is_started = each(true, false)
   with_permit((team, site, a) => {
-    b = team.request_between(site.chillers[1], clock_at(7, 40), clock_at(7, 50))
-    expect team.approve(b).status() == 200
+    b = team.add_approved_between(site.chillers[1], clock_at(7, 40), clock_at(7, 50))
     if is_started { start_at(team, b, 7, 20) }
 
     go_to(7, 35)
@@ -141,22 +136,21 @@ test "approvals and the report count work from its early start, and not from bef
     start_at(team, a, 7, 40)
     go_to(7, 45)
     for (start, short_at) in [(clock_at(7), 40), (clock_at(7, 50), 50)] {
-      b = team.request_between(site.chillers[1], start, clock_at(7, 55))
+      b = team.ask_for(site.chillers[1], start, clock_at(7, 55)).int_at("id")
       expect_short(team.page(b), "shortfalls", 400, clock_at(7, short_at))
       expect_refusal(team.approve(b), 400, clock_at(7, short_at))
     }
 
     report = team.supervisor.get("/spare-cooling?ends_at={clock_at(8)}")
     expect report.int_at("halls.0.spare_kw") == 100
-    expect report.json_at("halls.0.permit_ids") == "[{a}]"
+    expect ids_at(report, "halls.0.permit_ids") == [a]
   })
 }
 
 test "other work can't be extended into the time that an early start has taken" {
   with_permit((team, site, a) => {
     expect team.set_load(site.hall, 400).status() == 200
-    b = team.request_between(site.chillers[1], clock_at(7), clock_at(7, 45))
-    expect team.approve(b).status() == 200
+    b = team.add_approved_between(site.chillers[1], clock_at(7), clock_at(7, 45))
     start_at(team, b, 7, 0)
     start_at(team, a, 7, 30)
 
@@ -217,8 +211,7 @@ test "a slow start is never recorded as more than 30 minutes early" {
     var outcomes = Set<Bool>()
     for turn in 1..=12 {
       earliest = Clock.now() + 200ms * turn
-      id = team.request_between(site.pumps[0], earliest + 30m, earliest + 1h)
-      expect team.approve(id).status() == 200
+      id = team.add_approved_between(site.pumps[0], earliest + 30m, earliest + 1h)
 
       set_peer("sql", :slow(200ms))
       start = team.start(id)

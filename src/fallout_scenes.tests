@@ -1,7 +1,7 @@
 import keys
 import tasks
 import server/scenarios { Reply, set_peer }
-import ./scenes { add_team, go_to, test_keys, time_at, unit_body, with_server, with_site }
+import ./scenes { add_team, go_to, ids_at, test_keys, time_at, unit_body, with_server, with_site }
 
 with scenarios
 with Keys, keys.KeyChecks = test_keys()
@@ -19,7 +19,7 @@ test "a higher load suspends the latest approval, until a supervisor gives it ag
     expect reply.int_at("permits.suspended.0.permit_id") == later
     expect team.status(earlier) == "approved" and team.status(later) == "suspended"
 
-    history = team.technician.get("/permits/{later}/decisions")
+    history = team.history(later)
     expect history.text_at("items.1.outcome") == "suspended"
     expect history.int_at("items.1.decided_by") == 4
     expect history.text_at("items.1.shortfalls.0.at") == time_at(12)
@@ -105,17 +105,16 @@ test "a suspension names its ten worst halls, and a page, a refusal or a risk na
     _ = team.add_started(chillers[1], 9, 10)
     id = team.add_approved(chillers[1], 10, 12)
 
-    change = team.engineer.patch("/units/{chillers[0]}", `{"is_in_service":false}`)
+    change = team.set_in_service(chillers[0], false)
     named = "permits.suspended.0.shortfalls"
-    expect List.filled_by(change.int_at("{named}.size"), i => change.int_at("{named}.{i}.hall_id"))
-      == [1, 2, 3, 4, 5, 6, 7, 8, 9, 12]
+    expect ids_at(change, named, ".hall_id") == [1, 2, 3, 4, 5, 6, 7, 8, 9, 12]
 
-    history = team.technician.get("/permits/{id}/decisions")
+    history = team.history(id)
     expect history.json_at("items.1.shortfalls") == change.json_at(named)
     expect change.int_at("permits.at_risk.0.shortfalls.size") == 13
     expect team.page(id).int_at("shortfalls.size") == 13
     expect team.approve(id).int_at("shortfalls.size") == 13
-    expect team.technician.get("/permits/{id}/decisions").int_at("items.2.shortfalls.size") == 13
+    expect team.history(id).int_at("items.2.shortfalls.size") == 13
   })
 }
 
@@ -156,7 +155,7 @@ test "two changes at once suspend a permit that would have survived either" {
     (raised, broken) = simulate(only: [], () => {
       tasks.all(
         () => team.set_load(site.hall, 900),
-        () => team.engineer.patch("/units/{site.chillers[1]}", `{"is_in_service":false}`),
+        () => team.set_in_service(site.chillers[1], false),
       )
     })
 
@@ -206,13 +205,10 @@ test "a change says which halls are short even with no permit counted" {
     expect short_halls(team.set_load(site.hall, 1500)) == [(site.hall, 0)]
     for load in [1499, 900] { expect short_halls(team.set_load(site.hall, load)) == [] }
 
-    (c1, c2) = ("/units/{site.chillers[0]}", "/units/{site.chillers[1]}")
-    broken = `{"is_in_service":false}`
-    expect short_halls(team.engineer.patch(c1, broken)) == []
-    expect short_halls(team.engineer.patch(c2, broken)) == [(site.hall, 400)]
-    for path in [c1, c2] {
-      expect short_halls(team.engineer.patch(path, `{"is_in_service":true}`)) == []
-    }
+    (c1, c2) = (site.chillers[0], site.chillers[1])
+    expect short_halls(team.set_in_service(c1, false)) == []
+    expect short_halls(team.set_in_service(c2, false)) == [(site.hall, 400)]
+    for unit in [c1, c2] { expect short_halls(team.set_in_service(unit, true)) == [] }
 
     a = team.add_approved(site.chillers[0], 8, 10)
     reply = team.set_load(site.hall, 1200)

@@ -4,7 +4,7 @@ import keys
 import random
 import time
 import server/scenarios { Reply, move_clock }
-import ./scenes { Team, add_team, clock_at, go_to, permit_body, test_keys, unit_body, with_server }
+import ./scenes { Team, add_team, clock_at, go_to, ids_at, test_keys, unit_body, with_server }
 
 with scenarios
 with Keys, keys.KeyChecks = test_keys()
@@ -156,11 +156,6 @@ fn set_up(team: Team, edit rng: random.Rng) -> Model {
   model
 }
 
-// The ids in a list of the reply's, where `field` leads from an item to its id.
-fn ids_at(reply: Reply, list: Str, field: Str) -> List<Int> {
-  List.filled_by(reply.int_at("{list}.size"), i => reply.int_at("{list}.{i}{field}"))
-}
-
 // A refusal names the other jobs that have a short hall's unit offline in that hall's worst slot.
 fn expect_others(refusal: Reply, model: Model, job: Job, lacks: [Lack]) {
   others = model.approved.filter(other => {
@@ -169,7 +164,7 @@ fn expect_others(refusal: Reply, model: Model, job: Job, lacks: [Lack]) {
     })
   })
 
-  expect ids_at(refusal, "other_permit_ids", "") == others.map(other => other.id).sorted()
+  expect ids_at(refusal, "other_permit_ids") == others.map(other => other.id).sorted()
 }
 
 fn approve(team: Team, edit model: Model, job: Job) {
@@ -193,7 +188,7 @@ fn approve(team: Team, edit model: Model, job: Job) {
 fn ask_for_permit(team: Team, edit model: Model, edit rng: random.Rng) {
   (unit, start) = (rng.below(12), model.now + rng.below(8))
   end = start + 1 + rng.below(4)
-  requested = team.technician.post("/permits", permit_body(unit + 1, time_of(start), time_of(end)))
+  requested = team.ask_for(unit + 1, beginning_of(start), beginning_of(end))
   approve(team, edit model, Job { id: requested.int_at("id"), unit, start, end })
 }
 
@@ -265,22 +260,21 @@ fn misuse_permit(team: Team, model: Model, edit rng: random.Rng) {
     expect team.approve(job.id).text_at("code") == "not_awaiting_approval"
   }
 
-  path = "/permits/{job.id}"
   if model.closed.has(job) or model.is_under_way(job) {
-    expect team.technician.post("{path}/cancel", "").text_at("code") == "not_cancelable"
+    expect team.cancel(job.id).text_at("code") == "not_cancelable"
   }
 
   if not model.is_startable(job) { expect team.start(job.id).text_at("code") == "not_startable" }
   if not model.is_under_way(job) {
-    expect team.technician.post("{path}/finish", "").text_at("code") == "not_under_way"
+    expect team.finish(job.id).text_at("code") == "not_under_way"
     expect team.extend(job.id, time_of(job.end + 1)).text_at("code") == "not_under_way"
   }
 }
 
 fn close_permit(team: Team, edit model: Model, edit rng: random.Rng) {
   job = rng.choice(model.approved) else return
-  action = if model.is_under_way(job) { "finish" } else { "cancel" }
-  expect team.technician.post("/permits/{job.id}/{action}", "").status() == 200
+  reply = if model.is_under_way(job) { team.finish(job.id) } else { team.cancel(job.id) }
+  expect reply.status() == 200
   model.approved.retain(other => other.id != job.id)
   model.started.swap_remove(job.id)
   model.closed.push(job)
@@ -330,10 +324,9 @@ fn strain_hall(team: Team, edit model: Model, edit rng: random.Rng) {
 fn break_or_mend(team: Team, edit model: Model, edit rng: random.Rng) {
   unit = model.machines.find_where(machine => machine.is_broken) else rng.below(12)
   was_broken = model.machines[unit].is_broken
-  body = "\{\"is_in_service\":{was_broken}}"
   model.machines[unit].is_broken = not was_broken
   halls = model.machines[unit].halls()
-  settle(edit model, halls, team.engineer.patch("/units/{unit + 1}", body))
+  settle(edit model, halls, team.set_in_service(unit + 1, was_broken))
 }
 
 // Gives a unit other halls or capacities, and now and then the other kind.
@@ -364,7 +357,7 @@ fn compare_shortfalls(team: Team, model: Model, job: Job) {
     []
   }
 
-  expect_lacks(team.technician.get("/permits/{job.id}"), lacks)
+  expect_lacks(team.page(job.id), lacks)
 }
 
 fn expect_lacks(shown: Reply, lacks: [Lack]) {
@@ -409,7 +402,7 @@ fn compare(team: Team, model: Model) {
       == without_permits.worst(hall, start, end).0
 
     causes = model.causes(hall, start, end)
-    expect ids_at(report, "halls.{i}.permit_ids", "") == causes
+    expect ids_at(report, "halls.{i}.permit_ids") == causes
     named.extend(causes)
   }
 

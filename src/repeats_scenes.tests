@@ -1,20 +1,21 @@
 // What a request gets when it's sent again under the same idempotency key.
-import json
 import keys
-import server/scenarios { Reply, move_clock }
+import server/scenarios { Reply, TestClient, move_clock }
 import ./scenes {
-  Team, end_body, expect_conflict, go_to, permit_body, test_keys, time_at, with_permit, with_site,
+  Team, add_team, clock_at, end_body, expect_conflict, go_to, permit_body, test_keys, time_at,
+  with_permit, with_server, with_site,
 }
 
 with scenarios
 with Keys, keys.KeyChecks = test_keys()
 
-fn Team.send(self, key: Str, permit_id: Int, action: Str, body: Str = "") -> Reply {
-  @supervisor.with_header("idempotency-key", key).post("/permits/{permit_id}/{action}", body)
-}
-
-fn Team.set_in_service(self, unit_id: Int, is_in_service: Bool) -> Reply {
-  @engineer.patch("/units/{unit_id}", json.object().put("is_in_service", is_in_service).finish())
+// The same people, who send every request under this key.
+fn Team.with_key(self, key: Str) -> Team {
+  Team {
+    technician: @technician.with_header("idempotency-key", key),
+    supervisor: @supervisor.with_header("idempotency-key", key),
+    engineer: @engineer.with_header("idempotency-key", key),
+  }
 }
 
 fn expect_shown(reply: Reply, status: Str) {
@@ -26,18 +27,39 @@ fn expect_superseded(reply: Reply, status: Str) {
   expect reply.text_at("error").contains(status)
 }
 
+// This runs many times, and loses a different reply inside `simulate` each time.
+test "a retry under the same key makes one decision, even if a reply is lost" {
+  set_time_limit(5m)
+  with_site((team, site) => {
+    id = team.request(site.chillers[0], 10, 12)
+    _ = simulate(only: [:lost_reply], () => team.with_key("k").approve(id))
+    expect team.with_key("k").approve(id).status() == 200
+    expect team.history(id).int_at("items.size") == 1
+  })
+}
+
+test "a repeated refusal still names the shortfall" {
+  with_server(() => {
+    team = add_team()
+    id = team.request(team.add_site("A", 1100).chillers[0], 10, 12)
+    first = team.with_key("k").approve(id)
+    again = team.with_key("k").approve(id)
+    expect again.status() == 409 and again.body == first.body
+    expect team.history(id).int_at("items.size") == 1
+  })
+}
+
 test "a repeated start doesn't say started once the unit has been handed back" {
   with_permit((team, site, a) => {
     go_to(8)
-    for _ in 0..2 { expect_shown(team.send("k", a, "start"), "started") }
+    for _ in 0..2 { expect_shown(team.with_key("k").start(a), "started") }
 
     go_to(8, 30)
     expect team.finish(a).status() == 200
-    body = permit_body(site.chillers[1], time_at(8, 30), time_at(10))
-    b = team.technician.post("/permits", body).int_at("id")
-    expect team.approve(b).status() == 200 and team.start(b).status() == 200
+    b = team.add_approved_between(site.chillers[1], clock_at(8, 30), clock_at(10))
+    expect team.start(b).status() == 200
 
-    expect_superseded(team.send("k", a, "start"), "finished")
+    expect_superseded(team.with_key("k").start(a), "finished")
     expect team.outcomes(a) == ["approved", "started", "finished"]
   })
 }
@@ -45,48 +67,48 @@ test "a repeated start doesn't say started once the unit has been handed back" {
 test "a repeated approval says approved only while the permit is" {
   with_site((team, site) => {
     a = team.request(site.chillers[0], 8, 10)
-    expect_shown(team.send("k", a, "approve"), "approved")
+    expect_shown(team.with_key("k").approve(a), "approved")
 
     for is_in_service in [false, true] {
       expect team.set_in_service(site.chillers[1], is_in_service).status() == 200
-      expect_superseded(team.send("k", a, "approve"), "suspended")
+      expect_superseded(team.with_key("k").approve(a), "suspended")
     }
 
-    for key in ["new", "k"] { expect_shown(team.send(key, a, "approve"), "approved") }
+    for key in ["new", "k"] { expect_shown(team.with_key(key).approve(a), "approved") }
     expect team.outcomes(a) == ["approved", "suspended", "approved"]
   })
+}
+
+fn start_and_extend(team: Team, permit_id: Int) -> List<Reply> {
+  [team.with_key("k").start(permit_id), team.with_key("e").extend(permit_id, time_at(11))]
 }
 
 test "a repeated start or extension shows the permit's present end, until it's finished" {
   with_permit((team, _, a) => {
     go_to(8)
-    sent: List<(Text, Text, Text)> = [("k", "start", ""), ("e", "extend", end_body(time_at(11)))]
-    for (key, action, body) in sent { expect_shown(team.send(key, a, action, body), "started") }
+    for first in start_and_extend(team, a) { expect_shown(first, "started") }
 
     expect team.extend(a, time_at(12)).status() == 200
-    for (key, action, body) in sent {
-      again = team.send(key, a, action, body)
+    for again in start_and_extend(team, a) {
       expect again.status() == 200 and again.text_at("ends_at") == time_at(12)
     }
 
     expect team.finish(a).status() == 200
-    for (key, action, body) in sent {
-      expect_superseded(team.send(key, a, action, body), "finished")
-    }
+    for again in start_and_extend(team, a) { expect_superseded(again, "finished") }
   })
 }
 
 test "a repeated refusal gets its first reply all  and only a new key is a new attempt" {
   with_permit((team, site, a) => {
     b = team.request(site.chillers[1], 8, 10)
-    first = team.send("k", b, "approve")
+    first = team.with_key("k").approve(b)
     expect team.cancel(a).status() == 200
 
     go_to(9)
-    again = team.send("k", b, "approve")
+    again = team.with_key("k").approve(b)
     expect_conflict(again, "not_enough_cooling")
     expect again.body == first.body
-    expect_shown(team.send("new", b, "approve"), "approved")
+    expect_shown(team.with_key("new").approve(b), "approved")
     expect team.outcomes(b) == ["refused", "approved"]
   })
 }
@@ -94,11 +116,15 @@ test "a repeated refusal gets its first reply all  and only a new key is a new a
 // `onward` is whichever of an approval, a start and an extension the permit is ready for.
 type Step = onward | approve | start | extend | finish | cancel | higher_load | lower_load | hours
 
-data Sent { key: Text, path: Text, body: Text, first: Reply }
+data Sent { client: TestClient, path: Text, body: Text, first: Reply }
+
+fn Sent.new(client: TestClient, path: Str, body: Str) -> Sent {
+  Sent { client, path, body, first: client.post(path, body) }
+}
 
 // Every reply that says approved or started has to be just what a fresh look would show.
 fn expect_true_repeat(team: Team, id: Int, sent: Sent) {
-  again = team.repeatable(sent.key, sent.path, sent.body)
+  again = sent.client.post(sent.path, sent.body)
   now = team.supervisor.get("/permits").json_at("items.{id - 1}")
   was_granted =
     sent.first.status() == 200 and sent.first.text_at("status") is "approved" | "started"
@@ -111,19 +137,13 @@ fn expect_true_repeat(team: Team, id: Int, sent: Sent) {
   }
 }
 
-fn Team.repeatable(self, key: Str, path: Str, body: Str) -> Reply {
-  caller = if path == "/permits" { @technician } else { @supervisor }
-  caller.with_header("idempotency-key", key).post(path, body)
-}
-
 // Takes a permit through these steps, and repeats every saved request after each.
 fn expect_true_repeats(steps: [Step]) {
   with_permit((team, site, _) => {
     go_to(8)
     asked = permit_body(site.pumps[0], time_at(8), time_at(10))
-    first = team.repeatable("request", "/permits", asked)
-    id = first.int_at("id")
-    var saved: List<Sent> = [Sent { key: "request", path: "/permits", body: asked, first }]
+    var saved: List<Sent> = [Sent(team.with_key("request").technician, "/permits", asked)]
+    id = saved[0].first.int_at("id")
     for i, step in steps {
       match step {
         :higher_load => expect team.set_load(site.hall, 1100).status() == 200
@@ -140,11 +160,10 @@ fn expect_true_repeats(steps: [Step]) {
             }
           }
 
-          (key, path) = ("step-{i}", "/permits/{id}/{action}")
           body = if action == "extend" { end_body(time_at(11 + i)) } else { "" }
-          reply = team.repeatable(key, path, body)
-          if reply.status() == 200 or reply.contains("not_enough_cooling") {
-            saved.push(Sent { key, path, body, first: reply })
+          sent = Sent(team.with_key("step-{i}").supervisor, "/permits/{id}/{action}", body)
+          if sent.first.status() == 200 or sent.first.contains("not_enough_cooling") {
+            saved.push(sent)
           }
         }
       }

@@ -1,6 +1,6 @@
 import keys
 import server/scenarios
-import ./scenes { add_team, go_to, test_keys, time_at, with_server, with_site }
+import ./scenes { add_team, go_to, ids_at, test_keys, time_at, with_server, with_site }
 
 with scenarios
 with Keys, keys.KeyChecks = test_keys()
@@ -19,8 +19,8 @@ test "the report ranks the halls by their worst moment in the next seven days" {
     expect List.filled_by(3, i => report.text_at("halls.{i}.hall_name")) == ["No units", "B", "A"]
     expect List.filled_by(3, i => report.int_at("halls.{i}.spare_kw")) == [-50, 300, 600]
     expect report.text_at("halls.1.at") == time_at(24 * 7)
-    expect report.json_at("halls.1.permit_ids") == "[{cause}]"
-    expect report.json_at("halls.2.permit_ids") == "[]"
+    expect ids_at(report, "halls.1.permit_ids") == [cause]
+    expect ids_at(report, "halls.2.permit_ids") == []
     expect report.int_at("permits.size") == 1
     expect report.int_at("permits.0.unit_id") == b.chillers[0]
 

@@ -77,6 +77,10 @@ pub fn Team.add_unit(self, name: Str, kind: Str, serves: [(Int, Int)]) -> Int {
   @engineer.post("/units", unit_body(name, kind, serves)).int_at("id")
 }
 
+pub fn Team.set_in_service(self, unit_id: Int, is_in_service: Bool) -> Reply {
+  @engineer.patch("/units/{unit_id}", json.object().put("is_in_service", is_in_service).finish())
+}
+
 pub data Site { hall: Int, chillers: List<Int>, pumps: List<Int> }
 
 // A hall with four chillers and four pumps of 500 kW. After one more failure it has 1,500 kW of
@@ -99,13 +103,17 @@ pub fn permit_body(unit_id: Int, starts_at: Str, ends_at: Str) -> Text {
     .finish()
 }
 
-pub fn Team.request(self, unit_id: Int, start: Int, end: Int) -> Int {
-  @technician.post("/permits", permit_body(unit_id, time_at(start), time_at(end))).int_at("id")
+pub fn Team.ask_for(self, unit_id: Int, start: Moment, end: Moment) -> Reply {
+  @technician.post("/permits", permit_body(unit_id, "{start}", "{end}"))
 }
 
-pub fn Team.status(self, permit_id: Int) -> Text {
-  @technician.get("/permits/{permit_id}").text_at("status")
+// The window is in whole hours. Returns the permit's id.
+pub fn Team.request(self, unit_id: Int, start: Int, end: Int) -> Int {
+  @ask_for(unit_id, clock_at(start), clock_at(end)).int_at("id")
 }
+
+pub fn Team.page(self, permit_id: Int) -> Reply { @technician.get("/permits/{permit_id}") }
+pub fn Team.status(self, permit_id: Int) -> Text { @page(permit_id).text_at("status") }
 
 pub fn Team.approve(self, permit_id: Int) -> Reply {
   @supervisor.post("/permits/{permit_id}/approve", "")
@@ -129,15 +137,23 @@ pub fn Team.cancel(self, permit_id: Int) -> Reply {
   @technician.post("/permits/{permit_id}/cancel", "")
 }
 
+pub fn Team.history(self, permit_id: Int) -> Reply {
+  @technician.get("/permits/{permit_id}/decisions")
+}
+
 pub fn Team.outcomes(self, permit_id: Int) -> List<Text> {
-  history = @technician.get("/permits/{permit_id}/decisions")
+  history = @history(permit_id)
   List.filled_by(history.int_at("items.size"), i => history.text_at("items.{i}.outcome"))
 }
 
-pub fn Team.add_approved(self, unit_id: Int, start: Int, end: Int) -> Int {
-  id = @request(unit_id, start, end)
+pub fn Team.add_approved_between(self, unit_id: Int, start: Moment, end: Moment) -> Int {
+  id = @ask_for(unit_id, start, end).int_at("id")
   expect @approve(id).status() == 200
   id
+}
+
+pub fn Team.add_approved(self, unit_id: Int, start: Int, end: Int) -> Int {
+  @add_approved_between(unit_id, clock_at(start), clock_at(end))
 }
 
 // Its window has to be open.
@@ -146,8 +162,6 @@ pub fn Team.add_started(self, unit_id: Int, start: Int, end: Int) -> Int {
   expect @start(id).status() == 200
   id
 }
-
-pub fn Team.page(self, permit_id: Int) -> Reply { @technician.get("/permits/{permit_id}") }
 
 // The hall has 100 kW spare with one chiller offline, and is 400 kW short with two.
 pub fn with_site(scene: fn(Team, Site)) {
@@ -160,6 +174,11 @@ pub fn with_site(scene: fn(Team, Site)) {
 // The same, with a permit for the first chiller that's approved from 08:00 to 10:00.
 pub fn with_permit(scene: fn(Team, Site, Int)) {
   with_site((team, site) => scene(team, site, team.add_approved(site.chillers[0], 8, 10)))
+}
+
+// The ids in a list of the reply's, where `field` leads from an item to its id.
+pub fn ids_at(reply: Reply, list: Str, field: Str = "") -> List<Int> {
+  List.filled_by(reply.int_at("{list}.size"), i => reply.int_at("{list}.{i}{field}"))
 }
 
 pub fn expect_conflict(reply: Reply, code: Str) {

@@ -6,7 +6,7 @@ import tasks
 import server/scenarios { Reply, set_peer, wait }
 import server/test_db
 import ./scenes {
-  Site, Team, add_team, admin, end_body, expect_conflict, go_to, permit_body, test_keys, time_at,
+  Site, Team, add_team, admin, clock_at, end_body, expect_conflict, go_to, test_keys, time_at,
   unit_body, with_server,
 }
 
@@ -42,24 +42,16 @@ fn keep_on(pause: Duration, act: fn(Int)) {
   }
 }
 
-fn break_chiller(team: Team, site: Site) -> Reply {
-  team.engineer.patch("/units/{site.chillers[1]}", `{"is_in_service":false}`)
-}
-
-fn ask_for(team: Team, unit_id: Int) -> Reply {
-  body = permit_body(unit_id, time_at(9), time_at(10))
-  team.technician.post("/permits", body)
-}
-
 test "a breakdown is recorded though another hall's permits are requested every 15 s" {
   set_time_limit(5m)
   with_schedule((team, site, annex) => {
     set_peer("sql", :slow(1s))
     began = Clock.now()
     (reply, _) = tasks.all(
-      () => break_chiller(team, site),
+      () => team.set_in_service(site.chillers[1], false),
       () => keep_on(15s, _ => {
-        expect [201, 503].has(ask_for(team, annex.chillers[0]).status())
+        asked = team.ask_for(annex.chillers[0], clock_at(9), clock_at(10))
+        expect [201, 503].has(asked.status())
       }),
     )
 
@@ -83,7 +75,7 @@ fn is_done(reply: Reply) -> Bool {
 
 // Asks for a permit, and has a supervisor take it through these steps until one has to wait.
 fn see_through(team: Team, unit_id: Int, steps: Str) {
-  asked = ask_for(team, unit_id)
+  asked = team.ask_for(unit_id, clock_at(9), clock_at(10))
   if not is_done(asked) { return }
   for step in steps.words() {
     body = if step == "extend" { end_body(time_at(11)) } else { "" }
@@ -118,7 +110,11 @@ fn expect_saved_beside(errands: [Errand], pause: Duration, is_breakdown: Bool) {
     (reply, _) = tasks.all(
       () => {
         wait(3s)
-        if is_breakdown { break_chiller(team, site) } else { team.set_load(site.hall, 1100) }
+        if is_breakdown {
+          team.set_in_service(site.chillers[1], false)
+        } else {
+          team.set_load(site.hall, 1100)
+        }
       },
       () => tasks.map_index(errands.size, i => {
         keep_on(pause, turn => errands[i].run(team, site, annex, "Turn {turn} of caller {i}"))
@@ -152,7 +148,7 @@ fn time_to_suspend(team: Team, name: Str, count: Int) -> Duration {
 
   set_peer("sql", :slow(100ms))
   began = Clock.now()
-  expect break_chiller(team, site).int_at("permits.suspended.size") == count
+  expect team.set_in_service(site.chillers[1], false).int_at("permits.suspended.size") == count
   set_peer("sql", :ok)
   Clock.now() - began
 }

@@ -4,7 +4,7 @@ import tasks
 import server/scenarios
 import ./scenes {
   Team, add_account, clock_at, end_body, expect_conflict, expect_refusal, expect_short, go_to,
-  permit_body, test_keys, time_at, with_permit,
+  ids_at, permit_body, test_keys, time_at, with_permit,
 }
 
 with scenarios
@@ -98,7 +98,7 @@ test "overdue work holds up the next start until its unit is handed back" {
     expect finished.status() == 200 and finished.json_at("is_overdue") == "false"
     expect team.start(b).status() == 200
     expect team.outcomes(b) == ["approved", "start_refused", "started"]
-    history = team.technician.get("/permits/{b}/decisions")
+    history = team.history(b)
     expect_short(history, "items.1.shortfalls", 400, clock_at(10, 5))
   })
 }
@@ -116,7 +116,7 @@ test "overdue work has no end, in approvals and in the report" {
     report = team.supervisor.get("/spare-cooling?starts_at={time_at(month)}")
     expect report.int_at("halls.0.spare_kw") == 100
     expect report.int_at("halls.0.spare_without_permits_kw") == 600
-    expect report.json_at("halls.0.permit_ids") == "[{a}]"
+    expect ids_at(report, "halls.0.permit_ids") == [a]
     expect report.json_at("permits.0.is_overdue") == "true"
     _ = team.add_approved(site.pumps[0], month, month + 2)
   })
@@ -157,8 +157,7 @@ test "a refused start doesn't cost a permit its place in line" {
 test "each reply that shows a permit says whether it's overdue" {
   with_permit((team, site, a) => {
     go_to(8)
-    body = permit_body(site.pumps[0], time_at(8), time_at(9))
-    requested = team.technician.post("/permits", body)
+    requested = team.ask_for(site.pumps[0], clock_at(8), clock_at(9))
     b = requested.int_at("id")
     for reply in [requested, team.approve(b), team.cancel(b), team.start(a), team.finish(a)] {
       expect reply.json_at("is_overdue") == "false"
@@ -186,7 +185,7 @@ test "a supervisor extends started work, up to the next permit that needs the co
     expect team.page(a).text_at("ends_at") == eleven and team.status(b) == "approved"
 
     expect team.outcomes(a) == ["approved", "started", "extended", "extension_refused"]
-    history = team.technician.get("/permits/{a}/decisions")
+    history = team.history(a)
     for (i, previous, asked) in [(2, ten, eleven), (3, eleven, half_past)] {
       expect history.text_at("items.{i}.previous_ends_at") == previous
       expect history.text_at("items.{i}.ends_at") == asked
