@@ -243,3 +243,22 @@ test "a refusal names each permit once, in order, for each short hall at its own
     expect team.status(same_unit) == "approved"
   })
 }
+
+test "a unit that two crews have offline is in the way until both have handed it back" {
+  with_permit((team, site, a) => {
+    b = team.add_approved(site.chillers[0], 8, 12)
+    go_to(8)
+    for id in [a, b] { expect team.start(id).status() == 200 }
+
+    d = team.request(site.chillers[1], 9, 10)
+    still_working: List<(List<Int>, Int)> = [([a, b], b), ([a], a)]
+    for (in_the_way, next_to_finish) in still_working {
+      refusal = team.approve(d)
+      expect_refusal(refusal, 400, clock_at(9))
+      expect ids_at(refusal, "other_permit_ids") == in_the_way
+      expect team.finish(next_to_finish).status() == 200
+    }
+
+    expect team.approve(d).status() == 200
+  })
+}

@@ -1,3 +1,4 @@
+import json
 import keys
 import server/scenarios
 import ./scenes { add_team, test_keys, unit_body, with_server }
@@ -25,6 +26,16 @@ test "a hall needs a name of its own and a load that's possible" {
     expect team.engineer.post("/halls", `{"name":"B"}`).status() == 400
     expect team.set_load(id, -1).status() == 400
     expect team.set_load(id, 1_000_000_001).status() == 400
+  })
+}
+
+test "a hall's name has up to 100 characters, however many bytes they take" {
+  with_server(() => {
+    team = add_team()
+    for (size, status) in [(100, 201), (101, 400)] {
+      body = json.object().put("name", "é".repeat(size)).put("load_kw", 900).finish()
+      expect team.engineer.post("/halls", body).status() == status
+    }
   })
 }
 

@@ -1,7 +1,9 @@
 import keys
 import tasks
 import server/scenarios { Reply, set_peer }
-import ./scenes { add_team, go_to, ids_at, test_keys, time_at, unit_body, with_server, with_site }
+import ./scenes {
+  add_team, go_to, ids_at, test_keys, time_at, unit_body, with_permit, with_server, with_site,
+}
 
 with scenarios
 with Keys, keys.KeyChecks = test_keys()
@@ -225,5 +227,22 @@ test "a change lists once each short hall that its unit served or serves, and no
     expect short_halls(team.engineer.patch("/units/{unit}", moved))
       == [(1, 100), (3, 102), (4, 103)]
     expect short_halls(team.engineer.patch("/halls/2", `{"name":"Annex"}`)) == [(2, 101)]
+  })
+}
+
+test "a change that's refused leaves its unit and the permits as they were" {
+  with_permit((team, site, a) => {
+    path = "/units/{site.chillers[1]}"
+    before = team.engineer.get(path).body
+    no_such_hall = `{"is_in_service":false,"serves":[{"hall_id":99,"capacity_kw":500}]}`
+    taken_name = `{"is_in_service":false,"name":"A C1"}`
+    for (change, status) in [(no_such_hall, 400), (taken_name, 409)] {
+      reply = team.engineer.patch(path, change)
+      expect reply.status() == status
+      if status == 400 { expect reply.text_at("field") == "serves" }
+      expect team.engineer.get(path).body == before and team.outcomes(a) == ["approved"]
+    }
+
+    expect team.approve(team.request(site.pumps[0], 8, 10)).status() == 200
   })
 }

@@ -1,6 +1,8 @@
 import keys
 import server/scenarios
-import ./scenes { add_team, go_to, permit_body, test_keys, time_at, with_server, with_site }
+import ./scenes {
+  add_team, go_to, ids_at, permit_body, test_keys, time_at, with_permit, with_server, with_site,
+}
 
 with scenarios
 with Keys, keys.KeyChecks = test_keys()
@@ -92,5 +94,26 @@ test "work under way doesn't show a shortfall that has passed" {
     expect team.technician.get(path).int_at("shortfalls.0.shortfall_kw") == 200
     expect team.finish(other).status() == 200
     expect team.technician.get(path).json_at("shortfalls") == "[]"
+  })
+}
+
+test "a filtered list has a hundred permits to a page" {
+  with_permit((team, site, _) => {
+    ids = List.filled_by(101, _ => team.request(site.chillers[1], 8, 10))
+    path = "/permits?unit_id={site.chillers[1]}"
+    first = team.technician.get(path)
+    expect ids_at(first, "items", ".id") == ids[..100]
+
+    last = team.technician.get("{path}&after={first.text_at("next")}")
+    expect ids_at(last, "items", ".id") == ids[100..] and not last.body.contains(`"next"`)
+  })
+}
+
+test "a request's work has 1 to 2,000 characters, however many bytes they take" {
+  with_permit((team, site, _) => {
+    for (size, status) in [(2000, 201), (2001, 400), (0, 400)] {
+      body = permit_body(site.chillers[1], time_at(8), time_at(10), work: "é".repeat(size))
+      expect team.technician.post("/permits", body).status() == status
+    }
   })
 }

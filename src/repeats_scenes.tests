@@ -2,8 +2,8 @@
 import keys
 import server/scenarios { Reply, TestClient, move_clock }
 import ./scenes {
-  Team, add_team, clock_at, end_body, expect_conflict, go_to, permit_body, test_keys, time_at,
-  with_permit, with_server, with_site,
+  Team, add_account, add_team, admin, clock_at, end_body, expect_conflict, expect_refusal, go_to,
+  ids_at, permit_body, test_keys, time_at, with_permit, with_server, with_site, with_token,
 }
 
 with scenarios
@@ -110,6 +110,39 @@ test "a repeated refusal gets its first reply all  and only a new key is a new a
     expect again.body == first.body
     expect_shown(team.with_key("new").approve(b), "approved")
     expect team.outcomes(b) == ["refused", "approved"]
+  })
+}
+
+test "a refusal uses up its key, so another permit isn't decided under it" {
+  with_permit((team, site, _) => {
+    (b, d) = (team.request(site.chillers[1], 8, 10), team.request(site.pumps[0], 8, 10))
+    expect_refusal(team.with_key("k").approve(b), 400, clock_at(8))
+    expect_conflict(team.with_key("k").approve(d), "key_reused")
+    expect team.status(d) == "pending" and team.outcomes(d) == []
+    expect_shown(team.with_key("new").approve(d), "approved")
+  })
+}
+
+test "a repeated change gets its first reply, and isn't made again" {
+  with_permit((team, site, a) => {
+    first = team.with_key("k").set_load(site.hall, 1200)
+    expect ids_at(first, "permits.suspended", ".permit_id") == [a]
+    expect team.set_load(site.hall, 900).status() == 200 and team.approve(a).status() == 200
+
+    again = team.with_key("k").set_load(site.hall, 1200)
+    expect again.status() == 200 and again.body == first.body
+    expect team.engineer.get("/halls/{site.hall}").int_at("load_kw") == 900
+    expect team.outcomes(a) == ["approved", "suspended", "approved"]
+  })
+}
+
+test "a token that's replaced twice under one key is new each time" {
+  with_server(() => {
+    _ = add_account("Tom", "technician")
+    keyed = admin().with_header("idempotency-key", "k")
+    tokens = List.filled_by(2, _ => keyed.post("/accounts/2/token", "").text_at("token"))
+    expect tokens[0] != tokens[1]
+    expect tokens.map(token => with_token("Tom", token).get("/halls").status()) == [401, 200]
   })
 }
 

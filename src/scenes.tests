@@ -94,12 +94,12 @@ pub fn Team.add_site(self, name: Str, load_kw: Int, pump_kw: Int = 500) -> Site 
   }
 }
 
-pub fn permit_body(unit_id: Int, starts_at: Str, ends_at: Str) -> Text {
+pub fn permit_body(unit_id: Int, starts_at: Str, ends_at: Str, work: Str = "Service") -> Text {
   json.object()
     .put("unit_id", unit_id)
     .put("starts_at", starts_at)
     .put("ends_at", ends_at)
-    .put("work", "Replace the bearings")
+    .put("work", work)
     .finish()
 }
 
