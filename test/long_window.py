@@ -9,14 +9,7 @@ with servers(1):
     halls = [team.add_hall(f"Hall {n}", 400) for n in range(500)]
     team.add_units(2, "pump", 5000, halls)
     chillers = team.add_units(3, "chiller", 500, halls)
-
-    # This one's work is approved before it serves the halls, which is much quicker.
-    [busy] = team.add_units(1, "chiller", 500, [])
-    daily = [team.request(busy, n * 1440, n * 1440 + 60) for n in range(3000)]
-    assert [team.approve(permit) for permit in daily] == [200] * 3000
-    serves = [{"hall_id": hall, "capacity_kw": 500} for hall in halls]
-    changed = timed("recheck", team.engineer, "PATCH", f"/units/{busy}", {"serves": serves})
-    assert changed["permits"]["suspended"] == []
+    daily = team.add_daily_work(halls, 3000)
 
     overhaul = team.request(chillers[0], 0, 3000 * 1440)
     assert timed("page", team.technician, "GET", f"/permits/{overhaul}")["shortfalls"] == []

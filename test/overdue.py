@@ -19,15 +19,12 @@ with servers(1):
     halls = [team.add_hall(f"Hall {n}", 400) for n in range(100)]
     team.add_units(2, "pump", 5000, halls)
     chillers = team.add_units(3, "chiller", 500, halls)
+    team.add_daily_work(halls, 1000)
 
-    # Their work is approved before they serve the halls, which is much quicker.
-    busy, forgotten = team.add_units(2, "chiller", 500, [])
-    daily = [team.request(busy, n * 1440, n * 1440 + 60) for n in range(1000)]
-    assert [team.approve(permit) for permit in daily] == [200] * 1000
+    # This work is started before its unit serves the halls, to be done within the five seconds.
+    [forgotten] = team.add_units(1, "chiller", 500, [])
     late = [start_briefly(team, forgotten) for _ in range(100)]
-    serves = [{"hall_id": hall, "capacity_kw": 500} for hall in halls]
-    for unit in (busy, forgotten):
-        ok(team.engineer, "PATCH", f"/units/{unit}", {"serves": serves})
+    team.connect(forgotten, halls)
 
     time.sleep(5)
     listed = timed("list", team.technician, "GET", "/permits?overdue=true")["items"]

@@ -108,6 +108,22 @@ class Team:
         body = {"ends_at": time_at(end)}
         return call(self.supervisor, "POST", f"/permits/{permit}/extend", body, copy)[0]
 
+    def connect(self, unit, halls):
+        """Has a unit give each hall 500 kW. Its permits have to survive that."""
+        serves = [{"hall_id": hall, "capacity_kw": 500} for hall in halls]
+        changed = timed("recheck", self.engineer, "PATCH", f"/units/{unit}", {"serves": serves})
+        assert changed["permits"]["suspended"] == []
+
+    def add_daily_work(self, halls, days, first_start=0):
+        """Gives the halls another chiller, with an approved permit for an hour each day, and returns
+        those permits. They're approved before it serves the halls, which is much quicker."""
+        [chiller] = self.add_units(1, "chiller", 500, [])
+        starts = (first_start + day * 1440 for day in range(days))
+        permits = [self.request(chiller, start, start + 60) for start in starts]
+        assert [self.approve(permit) for permit in permits] == [200] * days
+        self.connect(chiller, halls)
+        return permits
+
 
 class Campus:
     """Halls of 900 kW share four chillers and four pumps of 500 kW. The second chiller has an approved
@@ -117,14 +133,7 @@ class Campus:
         self.halls = [team.add_hall(f"Hall {n}", 900) for n in range(hall_count)]
         team.add_units(4, "pump", 500, self.halls)
         self.chiller, _, _ = team.add_units(3, "chiller", 500, self.halls)
-
-        # Its work is approved before it serves the halls, which is much quicker.
-        [busy] = team.add_units(1, "chiller", 500, [])
-        starts = (NOW + 20 + n * 1440 for n in range(permit_count))
-        self.permits = [team.request(busy, start, start + 60) for start in starts]
-        assert [team.approve(permit) for permit in self.permits] == [200] * permit_count
-        serves = [{"hall_id": hall, "capacity_kw": 500} for hall in self.halls]
-        assert ok(team.engineer, "PATCH", f"/units/{busy}", {"serves": serves})["permits"]["suspended"] == []
+        self.permits = team.add_daily_work(self.halls, permit_count, first_start=NOW + 20)
 
     def break_chiller(self, team):
         """Leaves no room for any of the work, and returns the reply."""
