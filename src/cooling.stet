@@ -255,24 +255,25 @@ fn shortfall(hall: Hall, outages: [Outage], window: Window) -> Shortfall? {
   }
 }
 
-// What stands in the way of approving `wanted`: one shortfall for each hall that its unit serves
-// and that would be short. It may be approved only if there are none.
-pub fn shortfalls(halls: [Hall], approved: [Outage], wanted: Outage) -> List<Shortfall> {
-  claim result.is_empty() == is_safe(wanted, halls, approved + [wanted])
-  claim are_shortfalls_of(result, wanted, halls, approved + [wanted])
+// One shortfall for each hall that `wanted`'s unit serves and that would be short in its window. So
+// it's safe only if there are none. Each of `others` has its unit offline for just its window, so
+// get those from `Schedule.as_of`, unless overruns are meant to be left out.
+pub fn shortfalls(halls: [Hall], others: [Outage], wanted: Outage) -> List<Shortfall> {
+  claim result.is_empty() == is_safe(wanted, halls, others + [wanted])
+  claim are_shortfalls_of(result, wanted, halls, others + [wanted])
 
   // Most work is at other times, so it's left out once, and not again for each hall.
-  var outages = approved.filter(outage => outage.window.overlaps(wanted.window))
+  var outages = others.filter(outage => outage.window.overlaps(wanted.window))
   outages.push(wanted)
   prove every hall in halls {
     every at: Moment {
       if is_during(at, wanted.window) {
-        after_failure(hall, outages, at) == after_failure(hall, approved + [wanted], at)
+        after_failure(hall, outages, at) == after_failure(hall, others + [wanted], at)
       }
     }
   } by {
     if is_during(at, wanted.window) {
-      rule.same_units_same_cooling(hall, outages, at, approved + [wanted], at)
+      rule.same_units_same_cooling(hall, outages, at, others + [wanted], at)
     }
   }
 
@@ -314,22 +315,22 @@ pub spec fn are_other_permits(
 // The permits that a refusal of `wanted` points to, for the shortfalls that were found.
 pub fn other_permit_ids(
   halls: [Hall],
-  approved: [Outage],
+  others: [Outage],
   wanted: Outage,
   found: [Shortfall],
 ) -> List<Int> {
-  claim are_other_permits(result, found, wanted, halls, approved)
+  claim are_other_permits(result, found, wanted, halls, others)
 
   var ids = Set<Int>()
   for i, short in found {
     invariant every id: Int {
-      ids.has(id) == any outage in approved {
+      ids.has(id) == any outage in others {
         outage.permit_id == id and is_in_the_way(outage, found[..i], halls)
       }
     }
 
     named = halls.filter(hall => hall.id == short.hall_id)
-    ids.extend(permits_in(named, approved, short.at))
+    ids.extend(permits_in(named, others, short.at))
   }
 
   ids.keys().filter(id => id != wanted.permit_id).sorted()

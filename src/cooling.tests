@@ -1,8 +1,8 @@
 import ./samples { hall_with, hour, hours, outage }
 
 // Each shortfall's hall, time and size.
-fn refusals(halls: [Hall], approved: [Outage], wanted: Outage) -> List<(Int, Moment, Int)> {
-  shortfalls(halls, approved, wanted).map(short => (short.hall_id, short.at, short.shortfall_kw))
+fn refusals(halls: [Hall], others: [Outage], wanted: Outage) -> List<(Int, Moment, Int)> {
+  shortfalls(halls, others, wanted).map(short => (short.hall_id, short.at, short.shortfall_kw))
 }
 
 test "cooling is the lesser of the two kinds, each without its largest running unit" {
@@ -32,15 +32,15 @@ test "cooling that only equals the load isn't enough" {
 
 test "a refusal names the first of the worst moments, whatever order the permits are in" {
   hall = hall_with(1200, [500, 500, 500, 500, 500], [2000, 2000])
-  approved = [outage(1, 3, 8, 9), outage(2, 3, 5, 6), outage(3, 2, 3, 12)]
-  expect refusals([hall], approved, outage(4, 1, 0, 10)) == [(1, hour(5), 700)]
+  others = [outage(1, 3, 8, 9), outage(2, 3, 5, 6), outage(3, 2, 3, 12)]
+  expect refusals([hall], others, outage(4, 1, 0, 10)) == [(1, hour(5), 700)]
 }
 
 test "one permit can begin as another ends" {
   halls = [hall_with(400, [500, 500, 500], [900, 900])]
-  approved = [outage(1, 2, 0, 2), outage(2, 3, 4, 6)]
-  expect refusals(halls, approved, outage(3, 1, 2, 4)) == []
-  expect refusals(halls, approved, outage(3, 1, 2, 5)) == [(1, hour(4), 400)]
+  others = [outage(1, 2, 0, 2), outage(2, 3, 4, 6)]
+  expect refusals(halls, others, outage(3, 1, 2, 4)) == []
+  expect refusals(halls, others, outage(3, 1, 2, 5)) == [(1, hour(4), 400)]
 }
 
 test "two permits on one unit take it offline once" {

@@ -64,7 +64,7 @@ fn find_for(operator: Operator, edit tx: Tx, id: Int) -> Permit {
 }
 
 // The approval is checked again, since other work may have run late. An early start also adds time
-// that was never approved. All other approved work counts in it, so none is displaced.
+// that was never approved. All other approved and started work counts in it, so none is displaced.
 fn start(operator: Operator, edit tx: Tx, id: Int) -> Verdict {
   claim if succeeds { was_saved(result, :started, :start_refused) }
 
@@ -92,7 +92,7 @@ fn start(operator: Operator, edit tx: Tx, id: Int) -> Verdict {
 
 data NewEnd is Json { ends_at: Time }
 
-// Only the added time is checked. All other approved work counts, so none of it is displaced.
+// Only the added time is checked. All other approved and started work counts, so none is displaced.
 fn extend(supervisor: Supervisor, edit tx: Tx, id: Int, new: NewEnd) -> Verdict {
   claim if succeeds { was_saved(result, :extended, :extension_refused) }
 

@@ -7,7 +7,7 @@ import server/http
 import ./access { Engineer }
 import ./database { Time }
 import ./history
-import ./plant { Hall, Outage, Window, end_of_time }
+import ./plant { Hall, Schedule, Window, end_of_time }
 import ./recheck { Finding, ShortHall }
 import ./rule { is_during }
 import ./survey
@@ -40,12 +40,12 @@ pub fn hold_others_off(edit tx: Tx) { _ = tx.execute_one<Bool>("select hold_othe
 pub data Findings is Json { suspended: List<Finding>, at_risk: List<Finding> }
 pub data Fallout is Json { permits: Findings, short_halls: List<ShortHall> }
 
-// `now` is from the clock, and `approved` was read for these halls and for all times from then on.
-pub spec fn is_future_of(approved: [Outage], halls: [Hall], now: Moment) -> Bool {
+// `now` is from the clock, and `schedule` was read for these halls and for all times from then on.
+pub spec fn is_future_of(schedule: Schedule, halls: [Hall], now: Moment) -> Bool {
   (any Clock.now returned time { time == now })
-    and any survey.approved_outages(_, asked, window) returned found {
+    and any survey.schedule(_, asked, window) returned found {
       asked == halls
-        and found == approved
+        and found == schedule
         and every at: Time { is_during(at, window) == (at >= now) }
     }
 }
@@ -58,9 +58,9 @@ pub spec fn was_settled(hall_id: Int) -> Bool {
 pub fn settle(engineer: Engineer, edit tx: Tx, hall_ids: [Int]) -> Fallout {
   // These halls' approvals were reviewed, and the reply has what the review found.
   claim if succeeds {
-    any recheck.review(halls, approved, now) returned review {
+    any recheck.review(halls, schedule, now) returned review {
       survey.were_read_for(hall_ids, halls)
-        and is_future_of(approved, halls, now)
+        and is_future_of(schedule, halls, now)
         and result.permits.suspended == review.suspended
         and recheck.at_risk(halls, review.kept, now) returned result.permits.at_risk
         and recheck.short_halls(halls, now) returned result.short_halls
@@ -74,7 +74,7 @@ pub fn settle(engineer: Engineer, edit tx: Tx, hall_ids: [Int]) -> Fallout {
   now = Clock.now()
   future = Window { starts_at: now, ends_at: end_of_time }
   halls = survey.halls(edit tx, hall_ids)
-  review = recheck.review(halls, survey.approved_outages(edit tx, halls, future), now)
+  review = recheck.review(halls, survey.schedule(edit tx, halls, future), now)
   history.suspend(edit tx, review.suspended, engineer.id)
   at_risk = recheck.at_risk(halls, review.kept, now)
   Fallout {

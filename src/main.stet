@@ -47,7 +47,7 @@ spec fn is_time_to_check(
 
 // The permit's row was read, and then found to have these shortfalls in the plant as it was read.
 // A start is saved with the time from which it was checked.
-spec fn was_checked(
+spec fn is_backed_by_check(
   permit_id: Int,
   outcome: Outcome,
   extension: Extension?,
@@ -61,7 +61,7 @@ spec fn was_checked(
         and (any Clock.now returned time { time == now })
         and is_time_to_check(wanted.window, permit, outcome, extension, now)
         and (outcome is not :started or started_at == some(now))
-        and survey.was_checked(wanted, now, shortfalls)
+        and survey.were_shortfalls_found(wanted, now, shortfalls)
     }
   }
 }
@@ -74,9 +74,9 @@ claim before history.record(
 ) inside db.change {
   if outcome is not :canceled | :finished {
     (outcome is :approved | :started | :extended) == shortfalls.is_empty()
-      and was_checked(permit_id, outcome, extension, started_at, shortfalls)
+      and is_backed_by_check(permit_id, outcome, extension, started_at, shortfalls)
       and after history.record returned _ {
-        was_checked(permit_id, outcome, extension, started_at, shortfalls)
+        is_backed_by_check(permit_id, outcome, extension, started_at, shortfalls)
       }
   }
 }
@@ -85,9 +85,9 @@ claim before history.record(
 claim before history.record(_, _, outcome, _, _) { outcome is not :suspended }
 
 claim before history.suspend(_, findings, _) inside db.change {
-  any recheck.review(halls, approved, now) returned review {
+  any recheck.review(halls, schedule, now) returned review {
     (any survey.halls(_, _) returned found { found == halls })
-      and fallout.is_future_of(approved, halls, now)
+      and fallout.is_future_of(schedule, halls, now)
       and findings == review.suspended
   }
 }
@@ -129,9 +129,9 @@ claim before units.write_unit(_, _, _, _) inside db.change { fallout.hold_others
 
 // Whichever route ranks halls counts the approved, started and overdue work that it has just read
 // for them.
-claim before outlook.ranking(halls, approved, period) inside db.snapshot {
+claim before outlook.ranking(halls, counted, period) inside db.snapshot {
   (any survey.halls returned found { found == halls })
-    and any Clock.now returned now { survey.were_counted_for(halls, period, now, approved) }
+    and any Clock.now returned now { survey.were_counted_for(halls, period, now, counted) }
 }
 
 fn add_routes(edit router: http.Router<Text>) {

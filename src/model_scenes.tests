@@ -25,12 +25,12 @@ fn Machine.halls(self) -> List<Int> { [0, 1].filter(hall => @kw[hall] > 0) }
 // A short hall, its worst slot, and the kW that it lacks then.
 type Lack = (Int, Int, Int)
 
-// `approved` is in the order of approval, and keeps the jobs whose ids are in `started`. Work was
-// started early in `early_slots`. `seen` names the kinds of event that have come up.
+// `booked` has the approved jobs, and those whose ids are in `started`, in the order of approval.
+// Work was started early in `early_slots`. `seen` names the kinds of event that have come up.
 data Model {
   loads: List<Int>,
   machines: List<Machine>,
-  approved: List<Job> = [],
+  booked: List<Job> = [],
   started: Set<Int> = Set(),
   waiting: List<Job> = [],
   closed: List<Job> = [],
@@ -52,7 +52,7 @@ fn Model.end_of(self, job: Job) -> Int {
 fn Model.capacities(self, hall: Int, slot: Int, failed: Int) -> (Int, Int) {
   var chillers = 0, pumps = 0
   for unit, machine in @machines {
-    is_off = @approved.any(job => job.unit == unit and job.start <= slot < @end_of(job))
+    is_off = @booked.any(job => job.unit == unit and job.start <= slot < @end_of(job))
     if is_off or machine.is_broken or unit == failed { continue }
     if machine.is_pump { pumps += machine.kw[hall] } else { chillers += machine.kw[hall] }
   }
@@ -76,7 +76,7 @@ fn Model.worst(self, hall: Int, start: Int, end: Int) -> (Int, Int) {
 
 // What the job's halls would lack from `start` to its end, with its unit offline.
 fn Model.lacks(self, job: Job, start: Int) -> List<Lack> {
-  with_job = Model { ..self, approved: @approved + [job] }
+  with_job = Model { ..self, booked: @booked + [job] }
   var lacks = List<Lack>()
   for hall in 0..@loads.size {
     (spare, slot) = with_job.worst(hall, start, @end_of(job))
@@ -90,39 +90,39 @@ fn Model.lacks(self, job: Job, start: Int) -> List<Lack> {
 fn Model.approve(edit self, job: Job, start: Int) -> List<Lack> {
   lacks = @lacks(job, start)
   @waiting.retain(other => other != job)
-  if lacks.is_empty() { @approved.push(job) } else { @waiting.push(job) }
+  if lacks.is_empty() { @booked.push(job) } else { @waiting.push(job) }
   lacks
 }
 
 // Returns the ids of the jobs that it suspends. Overdue work is taken to have ended on time.
 fn Model.approve_again(edit self) -> List<Int> {
-  before = copy @approved
+  before = copy @booked
   overdue = before.filter(job => @is_overdue(job))
   unstarted = before.filter(job => not @is_under_way(job) and @now < job.end)
-  @approved.retain(job => not unstarted.has(job) and not overdue.has(job))
+  @booked.retain(job => not unstarted.has(job) and not overdue.has(job))
   var suspended = List<Int>()
   for job in unstarted {
     if not @approve(job, max(job.start, @now)).is_empty() { suspended.push(job.id) }
   }
 
   // Each keeps its place in line.
-  @approved = before.filter(job => not suspended.has(job.id))
+  @booked = before.filter(job => not suspended.has(job.id))
   suspended
 }
 
 fn Model.is_under_way(self, job: Job) -> Bool { @started.has(job.id) }
 
 fn Model.is_startable(self, job: Job) -> Bool {
-  @approved.has(job) and not @is_under_way(job) and job.start - 1 <= @now < job.end
+  @booked.has(job) and not @is_under_way(job) and job.start - 1 <= @now < job.end
 }
 
 // The jobs that have a working unit of the limiting kind offline in one of the hall's worst slots.
 fn Model.causes(self, hall: Int, start: Int, end: Int) -> List<Int> {
   least = @worst(hall, start, end).0
-  if least == Model { ..self, approved: [] }.worst(hall, start, end).0 { return [] }
+  if least == Model { ..self, booked: [] }.worst(hall, start, end).0 { return [] }
 
   var ids = Set<Int>()
-  for job in @approved {
+  for job in @booked {
     machine = @machines[job.unit]
     if machine.is_broken or machine.kw[hall] == 0 { continue }
     for slot in max(job.start, start)..min(@end_of(job), end) {
@@ -158,7 +158,7 @@ fn set_up(team: Team, edit rng: random.Rng) -> Model {
 
 // A refusal names the other jobs that have a short hall's unit offline in that hall's worst slot.
 fn expect_others(refusal: Reply, model: Model, job: Job, lacks: [Lack]) {
-  others = model.approved.filter(other => {
+  others = model.booked.filter(other => {
     other.id != job.id and lacks.any(((hall, slot, _)) => {
       model.machines[other.unit].kw[hall] > 0 and other.start <= slot < model.end_of(other)
     })
@@ -196,11 +196,11 @@ fn ask_again(team: Team, edit model: Model, edit rng: random.Rng) {
   open = model.waiting.filter(job => job.end > model.now)
   job = rng.choice(open) else return
   approve(team, edit model, job)
-  if model.approved.has(job) { model.seen.add("approved at a later try") }
+  if model.booked.has(job) { model.seen.add("approved at a later try") }
 }
 
 fn start_work(team: Team, edit model: Model, edit rng: random.Rng) {
-  due = model.approved.filter(job => model.is_startable(job))
+  due = model.booked.filter(job => model.is_startable(job))
   job = rng.choice(due) else return
   is_early = model.now < job.start
   begun = Job { ..job, start: min(job.start, model.now) }
@@ -217,12 +217,12 @@ fn start_work(team: Team, edit model: Model, edit rng: random.Rng) {
   }
 
   model.started.add(job.id)
-  model.approved = model.approved.map(other => if other == job { begun } else { other })
+  model.booked = model.booked.map(other => if other == job { begun } else { other })
   if is_early { model.early_slots.add(model.now) }
 }
 
 fn extend_work(team: Team, edit model: Model, edit rng: random.Rng) {
-  under_way = model.approved.filter(job => model.is_under_way(job))
+  under_way = model.booked.filter(job => model.is_under_way(job))
   job = rng.choice(under_way) else return
   longer = Job { ..job, end: model.now + rng.below(10) }
   start = max(job.end, model.now)
@@ -239,13 +239,13 @@ fn extend_work(team: Team, edit model: Model, edit rng: random.Rng) {
     return expect_lacks(reply, lacks)
   }
 
-  model.approved = model.approved.map(other => if other == job { longer } else { other })
+  model.booked = model.booked.map(other => if other == job { longer } else { other })
   model.seen.add("extended")
 }
 
 // Goes on to the slot in which the next started job becomes overdue.
 fn run_late(edit model: Model) {
-  on_time = model.approved.filter(job => model.is_under_way(job) and not model.is_overdue(job))
+  on_time = model.booked.filter(job => model.is_under_way(job) and not model.is_overdue(job))
   end = on_time.map(job => job.end).min() else return
   move_clock(slot_size * (end - model.now))
   model.now = end
@@ -253,7 +253,7 @@ fn run_late(edit model: Model) {
 
 // Tries each action that a permit's state rules out.
 fn misuse_permit(team: Team, model: Model, edit rng: random.Rng) {
-  jobs = model.approved + model.waiting + model.closed
+  jobs = model.booked + model.waiting + model.closed
   job = rng.choice(jobs) else return
   is_waiting = model.waiting.has(job)
   if not is_waiting or job.end <= model.now {
@@ -272,10 +272,10 @@ fn misuse_permit(team: Team, model: Model, edit rng: random.Rng) {
 }
 
 fn close_permit(team: Team, edit model: Model, edit rng: random.Rng) {
-  job = rng.choice(model.approved) else return
+  job = rng.choice(model.booked) else return
   reply = if model.is_under_way(job) { team.finish(job.id) } else { team.cancel(job.id) }
   expect reply.status() == 200
-  model.approved.retain(other => other.id != job.id)
+  model.booked.retain(other => other.id != job.id)
   model.started.swap_remove(job.id)
   model.closed.push(job)
 }
@@ -285,14 +285,14 @@ fn settle(edit model: Model, halls: [Int], reply: Reply) {
   expect reply.status() == 200
   expect ids_at(reply, "permits.suspended", ".permit_id") == model.approve_again()
 
-  at_risk = model.approved.filter(job => {
+  at_risk = model.booked.filter(job => {
     model.is_under_way(job) and model.lacks(job, model.now).any(lack => halls.has(lack.0))
   })
 
   expect ids_at(reply, "permits.at_risk", ".permit_id") == at_risk.map(job => job.id)
   if not at_risk.is_empty() { model.seen.add("at risk") }
 
-  idle = Model { ..model, approved: [] }
+  idle = Model { ..model, booked: [] }
   short = [0, 1].filter(hall => halls.has(hall) and idle.worst(hall, 0, 1).0 <= 0)
   expect ids_at(reply, "short_halls", ".hall_id") == short.map(hall => hall + 1)
   for i, hall in short {
@@ -312,7 +312,7 @@ fn change_load(team: Team, edit model: Model, edit rng: random.Rng) {
 
 // For a moment, a hall with started work has just the load that it could carry.
 fn strain_hall(team: Team, edit model: Model, edit rng: random.Rng) {
-  under_way = model.approved.filter(job => model.is_under_way(job))
+  under_way = model.booked.filter(job => model.is_under_way(job))
   halls = under_way.flat_map(job => model.machines[job.unit].halls())
   hall = rng.choice(halls) else return
   usual = model.loads[hall]
@@ -349,7 +349,7 @@ fn is_in_slot(text: Str, slot: Int) -> Bool {
 }
 
 fn compare_shortfalls(team: Team, model: Model, job: Job) {
-  lacks: List<Lack> = if model.approved.has(job) {
+  lacks: List<Lack> = if model.booked.has(job) {
     model.lacks(job, max(job.start, model.now))
   } else if model.waiting.has(job) and model.now < job.end {
     model.lacks(job, job.start)
@@ -373,12 +373,12 @@ fn listed(team: Team, filter: Str) -> List<Int> {
 }
 
 fn compare(team: Team, model: Model) {
-  unstarted = model.approved.filter(job => not model.is_under_way(job))
+  unstarted = model.booked.filter(job => not model.is_under_way(job))
   expect listed(team, "status=approved") == unstarted.map(job => job.id).sorted()
   expect listed(team, "status=started") == model.started.keys().sorted()
-  overdue = model.approved.filter(job => model.is_overdue(job))
+  overdue = model.booked.filter(job => model.is_overdue(job))
   expect listed(team, "overdue=true") == overdue.map(job => job.id).sorted()
-  for job in model.approved + model.waiting + model.closed {
+  for job in model.booked + model.waiting + model.closed {
     if job.start <= model.now + 1 and model.now <= model.end_of(job) {
       compare_shortfalls(team, model, job)
     }
@@ -393,7 +393,7 @@ fn compare(team: Team, model: Model) {
 
   expect shown == spares.sorted()
   (start, end) = (model.now, model.now + horizon)
-  without_permits = Model { ..model, approved: [] }
+  without_permits = Model { ..model, booked: [] }
   var named = Set<Int>()
   for i, (_, hall_id) in shown {
     hall = hall_id - 1
@@ -450,7 +450,7 @@ test "the server decides and reports as the model does" {
       }
 
       compare(team, model)
-      if model.approved.any(job => model.is_overdue(job)) { model.seen.add("overdue") }
+      if model.booked.any(job => model.is_overdue(job)) { model.seen.add("overdue") }
     }
 
     // Otherwise the day was too easy to show anything.

@@ -50,34 +50,34 @@ fn causes(hall: Hall, outages: [Outage], period: Window, least_kw: Int) -> List<
 }
 
 // It has this hall's least spare cooling in the period, and a time at which it's that low.
-spec fn is_least_of(spare: Spare, hall: Hall, approved: [Outage], period: Window) -> Bool {
+spec fn is_least_of(spare: Spare, hall: Hall, counted: [Outage], period: Window) -> Bool {
   spare.hall_id == hall.id
     and spare.hall_name == hall.name
     and spare.load_kw == hall.load_kw
     and is_during(spare.at, period)
-    and spare.spare_kw == after_failure(hall, approved, spare.at) - hall.load_kw
+    and spare.spare_kw == after_failure(hall, counted, spare.at) - hall.load_kw
     and every at: Moment {
       if is_during(at, period) {
-        spare.spare_kw <= after_failure(hall, approved, at) - hall.load_kw
+        spare.spare_kw <= after_failure(hall, counted, at) - hall.load_kw
       }
     }
 }
 
-pub spec fn is_ranking(spares: [Spare], halls: [Hall], approved: [Outage], period: Window) -> Bool {
+pub spec fn is_ranking(spares: [Spare], halls: [Hall], counted: [Outage], period: Window) -> Bool {
   spares.size == halls.size
     and (every hall in halls {
-      any spare in spares { is_least_of(spare, hall, approved, period) }
+      any spare in spares { is_least_of(spare, hall, counted, period) }
     })
     and (every spare in spares {
-      any hall in halls { is_least_of(spare, hall, approved, period) }
+      any hall in halls { is_least_of(spare, hall, counted, period) }
     })
     and every i in 1..spares.size { spares[i - 1].spare_kw <= spares[i].spare_kw }
 }
 
-fn least_spare(hall: Hall, approved: [Outage], period: Window) -> Spare {
-  claim is_least_of(result, hall, approved, period)
+fn least_spare(hall: Hall, counted: [Outage], period: Window) -> Spare {
+  claim is_least_of(result, hall, counted, period)
 
-  outages = cooling.outages_affecting(hall, approved, period)
+  outages = cooling.outages_affecting(hall, counted, period)
   low = cooling.low_point(hall, outages, period)
   usual_kw = cooling.cooling_kw(hall, [], period.starts_at)
   Spare {
@@ -95,9 +95,9 @@ fn least_spare(hall: Hall, approved: [Outage], period: Window) -> Spare {
   }
 }
 
-// Every hall, with the least spare cooling first.
-pub fn ranking(halls: [Hall], approved: [Outage], period: Window) -> List<Spare> {
-  claim is_ranking(result, halls, approved, period)
+// Every hall, with the least spare cooling first. In `counted`, overdue work has no end.
+pub fn ranking(halls: [Hall], counted: [Outage], period: Window) -> List<Spare> {
+  claim is_ranking(result, halls, counted, period)
 
-  halls.map(hall => least_spare(hall, approved, period)).sorted_by(spare => spare.spare_kw)
+  halls.map(hall => least_spare(hall, counted, period)).sorted_by(spare => spare.spare_kw)
 }

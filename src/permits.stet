@@ -89,7 +89,7 @@ spec fn are_shown_for(shortfalls: [Shortfall], permit: Permit, now: Moment) -> B
         and checked.window.starts_at
           == (if is_waiting { permit.starts_at } else { max(offline_from(permit), now) })
         and checked.window.ends_at == ends_at
-        and survey.was_checked(checked, now, shortfalls)
+        and survey.were_shortfalls_found(checked, now, shortfalls)
     }
   } else {
     shortfalls.is_empty()

@@ -47,12 +47,6 @@ pub fn Outage.as_of(self, now: Moment) -> Outage {
   Outage { ..self, window: Window { ..@window, ends_at: max(@window.ends_at, end_of_time) } }
 }
 
-pub fn with_overruns(outages: [Outage], now: Moment) -> List<Outage> {
-  claim result == rule.with_overruns(outages, now)
-
-  outages.map(outage => outage.as_of(now))
-}
-
 // The part of an outage that's still to come.
 pub fn Outage.remainder(self, now: Moment) -> Outage {
   require now < @window.ends_at
@@ -64,4 +58,16 @@ pub fn Outage.remainder(self, now: Moment) -> Outage {
 
   window = Window { starts_at: max(@window.starts_at, now), ends_at: @window.ends_at }
   Outage { ..self, window }
+}
+
+// Approved and started work, in the order of approval. Each outage here ends with its permit's
+// window, so the unit of overdue work looks as if it were running again. Only a suspension is
+// decided on that supposition. Everything else counts `as_of(now)`.
+pub data Schedule { if_on_time: List<Outage> }
+
+// When each unit has to be counted as offline. Overdue work has no end.
+pub fn Schedule.as_of(self, now: Moment) -> List<Outage> {
+  claim result == rule.with_overruns(@if_on_time, now)
+
+  @if_on_time.map(outage => outage.as_of(now))
 }

@@ -2,12 +2,12 @@
 import json { Json }
 import server/row_ids
 import ./cooling { Shortfall, are_shortfalls_of }
-import ./plant { Hall, Outage, Window, end_of_time }
+import ./plant { Hall, Outage, Schedule, Window, end_of_time }
 import ./rule { is_safe, rest_of }
 
 pub data Finding is Json { permit_id: Int, shortfalls: List<Shortfall> }
 
-pub data Review { kept: List<Outage>, suspended: List<Finding> }
+pub data Review { kept: Schedule, suspended: List<Finding> }
 
 // It hasn't been started, and still could be.
 spec fn is_ahead(outage: Outage, now: Moment) -> Bool {
@@ -49,15 +49,15 @@ fn worst(shortfalls: [Shortfall]) -> List<Shortfall> {
 }
 
 // The finding is about what's left of work that isn't started. It has that work's worst shortfalls
-// if the only other work is `ahead`, all of which is started, is over or was approved before it.
+// if the only other work is `ahead`, all of which is started, is over or is before it in `line`.
 spec fn gives_way_to(
   ahead: [Outage],
   finding: Finding,
   halls: [Hall],
-  approved: [Outage],
+  line: [Outage],
   now: Moment,
 ) -> Bool {
-  any i, outage in approved {
+  any i, outage in line {
     rest = rest_of(outage, now)
     outage.permit_id == finding.permit_id
       and is_ahead(outage, now)
@@ -66,7 +66,7 @@ spec fn gives_way_to(
         are_shortfalls_of(all, rest, halls, ahead + [rest])
           and are_worst_of(finding.shortfalls, all)
       })
-      and every other in ahead { not is_ahead(other, now) or approved[..i].has(other) }
+      and every other in ahead { not is_ahead(other, now) or line[..i].has(other) }
   }
 }
 
@@ -75,39 +75,41 @@ spec fn has_to_go(
   finding: Finding,
   kept: [Outage],
   halls: [Hall],
-  approved: [Outage],
+  line: [Outage],
   now: Moment,
 ) -> Bool {
   any ahead: List<Outage> {
-    (every other in ahead { kept.has(other) })
-      and gives_way_to(ahead, finding, halls, approved, now)
+    (every other in ahead { kept.has(other) }) and gives_way_to(ahead, finding, halls, line, now)
   }
 }
 
-// `approved` is in the order of approval. Started work is kept, since its unit is offline. What's
-// left of each other window is approved again in that order, so the latest gives way. Overdue work
-// keeps the end that it had, so an overrun suspends nothing.
-pub fn review(halls: [Hall], approved: [Outage], now: Moment) -> Review {
-  claim all_ahead_are_safe(result.kept, halls, now)
-  claim every outage in approved {
-    if not is_ahead(outage, now) { result.kept.has(outage) }
+// Started work is kept, since its unit is offline. What's left of each other window is approved
+// again in the schedule's order, so the latest gives way. Overdue work is taken to have ended on
+// time, so an overrun suspends nothing.
+pub fn review(halls: [Hall], schedule: Schedule, now: Moment) -> Review {
+  spec line = schedule.if_on_time
+  claim all_ahead_are_safe(result.kept.if_on_time, halls, now)
+  claim every outage in line {
+    if not is_ahead(outage, now) { result.kept.if_on_time.has(outage) }
   }
 
-  claim every outage in approved { is_settled(outage, result.kept, result.suspended) }
-  claim every outage in result.kept { approved.has(outage) }
-  claim every finding in result.suspended { has_to_go(finding, result.kept, halls, approved, now) }
+  claim every outage in line { is_settled(outage, result.kept.if_on_time, result.suspended) }
+  claim every outage in result.kept.if_on_time { line.has(outage) }
+  claim every finding in result.suspended {
+    has_to_go(finding, result.kept.if_on_time, halls, line, now)
+  }
 
   // What a change has to hold, save and send for a permit doesn't grow with the campus.
   claim every finding in result.suspended { 1 <= finding.shortfalls.size <= 10 }
 
   // A change that leaves every approval safe costs nobody their permit.
-  claim if all_ahead_are_safe(approved, halls, now) { result.suspended.is_empty() }
+  claim if all_ahead_are_safe(line, halls, now) { result.suspended.is_empty() }
 
-  var kept = approved.filter(outage => not outage.is_ahead(now))
+  var kept = schedule.if_on_time.filter(outage => not outage.is_ahead(now))
   var suspended = List<Finding>()
-  for i, outage in approved {
+  for i, outage in schedule.if_on_time {
     invariant all_ahead_are_safe(kept, halls, now)
-    invariant every other in kept { not is_ahead(other, now) or approved[..i].has(other) }
+    invariant every other in kept { not is_ahead(other, now) or line[..i].has(other) }
 
     if not outage.is_ahead(now) { continue }
     rest = outage.remainder(now)
@@ -125,17 +127,15 @@ pub fn review(halls: [Hall], approved: [Outage], now: Moment) -> Review {
       proof rule.past_is_no_matter(rest, halls, kept, outage, now)
       kept.push(outage)
     } else {
-      prove not all_ahead_are_safe(approved, halls, now) by {
-        if is_safe(rest, halls, approved) {
-          rule.safe_with_fewer(rest, halls, kept + [outage], approved)
-        }
+      prove not all_ahead_are_safe(line, halls, now) by {
+        if is_safe(rest, halls, line) { rule.safe_with_fewer(rest, halls, kept + [outage], line) }
       }
 
       suspended.push(Finding { permit_id: outage.permit_id, shortfalls: worst(shortfalls) })
     }
   }
 
-  Review { kept, suspended }
+  Review { kept: Schedule { if_on_time: kept }, suspended }
 }
 
 // The finding has the shortfalls of what's left of this work, which is started and isn't safe.
@@ -143,19 +143,19 @@ spec fn is_risk_of(
   finding: Finding,
   outage: Outage,
   halls: [Hall],
-  approved: [Outage],
+  counted: [Outage],
   now: Moment,
 ) -> Bool {
   if not outage.is_started or outage.window.ends_at <= now { return false }
   rest = rest_of(outage, now)
   finding.permit_id == outage.permit_id
-    and not is_safe(rest, halls, approved + [rest])
-    and are_shortfalls_of(finding.shortfalls, rest, halls, approved + [rest])
+    and not is_safe(rest, halls, counted + [rest])
+    and are_shortfalls_of(finding.shortfalls, rest, halls, counted + [rest])
 }
 
-// The started work that leaves a hall short from now on. Here, overdue work has no end.
-pub fn at_risk(halls: [Hall], approved: [Outage], now: Moment) -> List<Finding> {
-  spec counted = rule.with_overruns(approved, now)
+// The started work that leaves a hall short from now on.
+pub fn at_risk(halls: [Hall], schedule: Schedule, now: Moment) -> List<Finding> {
+  spec counted = rule.with_overruns(schedule.if_on_time, now)
   claim every finding in result {
     any outage in counted { is_risk_of(finding, outage, halls, counted, now) }
   }
@@ -168,7 +168,7 @@ pub fn at_risk(halls: [Hall], approved: [Outage], now: Moment) -> List<Finding> 
     }
   }
 
-  outages = plant.with_overruns(approved, now)
+  outages = schedule.as_of(now)
 
   // All overdue work has the same time left, which spans the whole schedule. So that's gone over
   // once, however many permits are late.

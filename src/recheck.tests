@@ -3,66 +3,68 @@ import ./samples { hall_with, hour, outage, started }
 
 fn ids(findings: [Finding]) -> List<Int> { findings.map(finding => finding.permit_id) }
 
+fn scheduled(take outages: List<Outage>) -> Schedule { Schedule { if_on_time: outages } }
+
 // This has room for two chillers to be offline below 1,000 kW, and for one below 1,500 kW.
 fn five_chillers(load_kw: plant.Load) -> List<Hall> {
   [hall_with(load_kw, [500, 500, 500, 500, 500], [4000, 4000])]
 }
 
 test "the latest approval gives way, even if its work comes first" {
-  approved = [outage(1, 1, 5, 9), outage(2, 2, 4, 6), outage(3, 3, 3, 5)]
-  expect ids(review(five_chillers(999), approved, hour(0)).suspended) == []
-  expect ids(review(five_chillers(1000), approved, hour(0)).suspended) == [2]
-  expect ids(review(five_chillers(1500), approved, hour(0)).suspended) == [1, 2, 3]
+  schedule = scheduled([outage(1, 1, 5, 9), outage(2, 2, 4, 6), outage(3, 3, 3, 5)])
+  expect ids(review(five_chillers(999), schedule, hour(0)).suspended) == []
+  expect ids(review(five_chillers(1000), schedule, hour(0)).suspended) == [2]
+  expect ids(review(five_chillers(1500), schedule, hour(0)).suspended) == [1, 2, 3]
 }
 
 test "started work stays, and an earlier approval gives way to it" {
-  approved = [outage(1, 1, 5, 9), started(2, 2, 4, 6)]
-  reviewed = review(five_chillers(1000), approved, hour(4))
+  schedule = scheduled([outage(1, 1, 5, 9), started(2, 2, 4, 6)])
+  reviewed = review(five_chillers(1000), schedule, hour(4))
   expect ids(reviewed.suspended) == [1]
   expect ids(at_risk(five_chillers(1000), reviewed.kept, hour(4))) == []
 }
 
 test "work that's due and isn't started is checked for what's left of its window" {
-  approved = [outage(1, 1, 0, 4), outage(2, 2, 0, 9)]
-  suspended = review(five_chillers(1000), approved, hour(3)).suspended
+  schedule = scheduled([outage(1, 1, 0, 4), outage(2, 2, 0, 9)])
+  suspended = review(five_chillers(1000), schedule, hour(3)).suspended
   expect ids(suspended) == [2] and suspended[0].shortfalls[0].at == hour(3)
-  expect ids(review(five_chillers(1000), approved, hour(4)).suspended) == []
-  expect ids(at_risk(five_chillers(1000), approved, hour(3))) == []
+  expect ids(review(five_chillers(1000), schedule, hour(4)).suspended) == []
+  expect ids(at_risk(five_chillers(1000), schedule, hour(3))) == []
 }
 
 test "work under way is at risk only for what's still to come" {
-  approved = [started(1, 1, 0, 9), started(2, 2, 0, 4)]
-  expect ids(at_risk(five_chillers(1000), approved, hour(3))) == [1, 2]
-  expect at_risk(five_chillers(1000), approved, hour(3))[0].shortfalls[0].at == hour(3)
+  schedule = scheduled([started(1, 1, 0, 9), started(2, 2, 0, 4)])
+  expect ids(at_risk(five_chillers(1000), schedule, hour(3))) == [1, 2]
+  expect at_risk(five_chillers(1000), schedule, hour(3))[0].shortfalls[0].at == hour(3)
 
-  never_started = [started(1, 1, 0, 9), outage(2, 2, 0, 4)]
+  never_started = scheduled([started(1, 1, 0, 9), outage(2, 2, 0, 4)])
   expect ids(at_risk(five_chillers(1000), never_started, hour(4))) == []
 }
 
 test "from the instant that its window ends, started work is at risk, and suspends nothing" {
-  approved = [started(1, 1, 0, 4), outage(2, 2, 9000, 9001)]
+  schedule = scheduled([started(1, 1, 0, 4), outage(2, 2, 9000, 9001)])
   halls = five_chillers(1000)
-  expect at_risk(halls, approved, hour(4) - 1us) == []
-  expect at_risk(halls, approved, hour(4))[0].shortfalls[0].at == hour(9000)
-  expect review(halls, approved, hour(4)).kept == approved
+  expect at_risk(halls, schedule, hour(4) - 1us) == []
+  expect at_risk(halls, schedule, hour(4))[0].shortfalls[0].at == hour(9000)
+  expect review(halls, schedule, hour(4)).kept == schedule
 }
 
 test "a review doesn't go over every pair of permits again for each hall" {
   halls = List.filled_by(200, id => Hall { ..hall_with(400, [500, 500, 500], [900, 900]), id })
-  approved = List.filled_by(3000, n => outage(n, 1, 1 + n, 2 + n))
+  schedule = scheduled(List.filled_by(3000, n => outage(n, 1, 1 + n, 2 + n)))
   found = tasks.isolated(limits: tasks.Limits { cpu: :total(1s) }, () => {
-    review(halls, approved, hour(0))
+    review(halls, schedule, hour(0))
   })
 
-  expect found.kept == approved
+  expect found.kept == schedule
 }
 
 test "the schedule isn't gone over again for each overdue permit" {
   halls = List.filled_by(20, id => Hall { ..hall_with(500, [500, 500, 500, 500], [900, 900]), id })
   late = List.filled_by(100, n => started(n, 1, 0, 1))
-  approved = late + List.filled_by(1000, n => outage(100 + n, 2, 2 + n, 3 + n))
+  schedule = scheduled(late + List.filled_by(1000, n => outage(100 + n, 2, 2 + n, 3 + n)))
   found = tasks.isolated(limits: tasks.Limits { cpu: :total(2s) }, () => {
-    at_risk(halls, approved, hour(1))
+    at_risk(halls, schedule, hour(1))
   })
 
   expect found.size == 100 and found.all(finding => finding.shortfalls.size == 20)
@@ -76,8 +78,8 @@ test "a review's memory grows with the halls plus the permits, and not with thei
   permit_count: PermitCount,
 ) {
   halls = List.filled_by(hall_count, id => Hall { ..hall_with(900, [500, 500], [900, 900]), id })
-  approved = List.filled_by(permit_count, n => outage(n, 1, 1 + n, 2 + n))
+  schedule = scheduled(List.filled_by(permit_count, n => outage(n, 1, 1 + n, 2 + n)))
   limits = tasks.Limits { memory: 100_000 + 2000 * (hall_count + permit_count) }
-  found = tasks.isolated(limits: limits, () => review(halls, approved, hour(0)))
+  found = tasks.isolated(limits: limits, () => review(halls, schedule, hour(0)))
   expect found.suspended.size == permit_count
 }

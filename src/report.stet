@@ -63,15 +63,15 @@ data Report is Json {
 fn spare_cooling(_: Supervisor, edit tx: Tx, period: Period) -> Report {
   // The reply ranks every hall that was read, over the period that was asked for, and names that.
   claim if succeeds {
-    any outlook.ranking(halls, approved, window) returned _ {
+    any outlook.ranking(halls, counted, window) returned _ {
       (any Clock.now returned now {
         Period.window(period, now) returned window
-          and survey.were_counted_for(halls, window, now, approved)
+          and survey.were_counted_for(halls, window, now, counted)
       })
         and survey.all_halls returned halls
         and window.starts_at == result.starts_at
         and window.ends_at == result.ends_at
-        and outlook.is_ranking(result.halls, halls, approved, window)
+        and outlook.is_ranking(result.halls, halls, counted, window)
     }
   }
 

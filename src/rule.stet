@@ -77,7 +77,8 @@ pub spec fn stays_cool(hall: Hall, outages: [Outage], window: Window) -> Bool {
   }
 }
 
-// `outages` has every approved outage, including this one.
+// Whether work may have its unit offline for this window, be that for an approval, a start, an
+// extension or a recheck. `outages` has all the work that's counted, including this.
 pub spec fn is_safe(outage: Outage, halls: [Hall], outages: [Outage]) -> Bool {
   every hall in halls {
     if serves(outage.unit_id, hall) { stays_cool(hall, outages, outage.window) }
@@ -116,28 +117,28 @@ pub proof fn same_units_same_cooling(
   prove outputs(hall, :chiller, these, at) == outputs(hall, :chiller, those, then)
 }
 
-// Approving one more outage never makes an earlier approval unsafe.
-pub proof fn earlier_stays_safe(earlier: Outage, halls: [Hall], approved: [Outage], new: Outage) {
-  require is_safe(earlier, halls, approved), is_safe(new, halls, approved + [new])
-  claim is_safe(earlier, halls, approved + [new])
+// Granting one more safe outage never makes an earlier one unsafe.
+pub proof fn earlier_stays_safe(earlier: Outage, halls: [Hall], outages: [Outage], new: Outage) {
+  require is_safe(earlier, halls, outages), is_safe(new, halls, outages + [new])
+  claim is_safe(earlier, halls, outages + [new])
 
   prove every hall in halls {
-    if serves(earlier.unit_id, hall) { stays_cool(hall, approved + [new], earlier.window) }
+    if serves(earlier.unit_id, hall) { stays_cool(hall, outages + [new], earlier.window) }
   } by {
-    if serves(earlier.unit_id, hall) { hall_stays_cool(hall, earlier.window, approved, new) }
+    if serves(earlier.unit_id, hall) { hall_stays_cool(hall, earlier.window, outages, new) }
   }
 }
 
-proof fn hall_stays_cool(hall: Hall, window: Window, approved: [Outage], new: Outage) {
-  require stays_cool(hall, approved, window)
-  require if serves(new.unit_id, hall) { stays_cool(hall, approved + [new], new.window) }
-  claim stays_cool(hall, approved + [new], window)
+proof fn hall_stays_cool(hall: Hall, window: Window, outages: [Outage], new: Outage) {
+  require stays_cool(hall, outages, window)
+  require if serves(new.unit_id, hall) { stays_cool(hall, outages + [new], new.window) }
+  claim stays_cool(hall, outages + [new], window)
 
   prove every at: Moment {
-    if is_during(at, window) { after_failure(hall, approved + [new], at) > hall.load_kw }
+    if is_during(at, window) { after_failure(hall, outages + [new], at) > hall.load_kw }
   } by {
     if not (serves(new.unit_id, hall) and is_during(at, new.window)) {
-      same_units_same_cooling(hall, approved + [new], at, approved, at)
+      same_units_same_cooling(hall, outages + [new], at, outages, at)
     }
   }
 }

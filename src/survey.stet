@@ -4,7 +4,7 @@ import server/db { Tx }
 import ./access
 import ./cooling { Shortfall, are_shortfalls_of }
 import ./permit { Permit, is_outage_of }
-import ./plant { Hall, Load, Outage, Unit, Window }
+import ./plant { Hall, Load, Outage, Schedule, Unit, Window }
 import ./rule { is_safe }
 
 data HallRow is Row { id: Int, name: Text, load_kw: Load }
@@ -89,7 +89,7 @@ fn halls_served_by(edit tx: Tx, unit_id: Int) -> List<Hall> {
 
 // The halls that this outage's unit serves were read, and so was the other work in its window.
 // `found` has the outage's shortfalls with those, so it's empty only if the outage is safe.
-pub spec fn was_checked(wanted: Outage, now: Moment, found: [Shortfall]) -> Bool {
+pub spec fn were_shortfalls_found(wanted: Outage, now: Moment, found: [Shortfall]) -> Bool {
   any halls_served_by(_, unit_id) returned affected {
     unit_id == wanted.unit_id and any counted_outages(_, _, _, _) returned counted {
       were_counted_for(affected, wanted.window, now, counted)
@@ -104,7 +104,7 @@ pub data Obstacles { shortfalls: List<Shortfall>, other_permit_ids: List<Int> }
 
 // What would stand in the way of this outage, with the records as they now are.
 pub fn obstacles(edit tx: Tx, wanted: Outage, now: Moment) -> Obstacles {
-  claim if succeeds { was_checked(wanted, now, result.shortfalls) }
+  claim if succeeds { were_shortfalls_found(wanted, now, result.shortfalls) }
   claim if succeeds {
     any counted_outages(_, affected, _, _) returned counted {
       cooling.are_other_permits(
@@ -123,8 +123,8 @@ pub fn obstacles(edit tx: Tx, wanted: Outage, now: Moment) -> Obstacles {
 // These are the outages that were read for these halls and this window, and those that are overdue
 // by `now` have no end.
 pub spec fn were_counted_for(halls: [Hall], window: Window, now: Moment, found: [Outage]) -> Bool {
-  any approved_outages(_, asked, period) returned answer {
-    asked == halls and period == window and found == rule.with_overruns(answer, now)
+  any schedule(_, asked, period) returned answer {
+    asked == halls and period == window and found == rule.with_overruns(answer.if_on_time, now)
   }
 }
 
@@ -132,16 +132,17 @@ pub spec fn were_counted_for(halls: [Hall], window: Window, now: Moment, found: 
 pub fn counted_outages(edit tx: Tx, halls: [Hall], window: Window, now: Moment) -> List<Outage> {
   claim if succeeds { were_counted_for(halls, window, now, result) }
 
-  plant.with_overruns(approved_outages(edit tx, halls, window), now)
+  schedule(edit tx, halls, window).as_of(now)
 }
 
-// The outages of these halls' units that are approved and overlap the window, or are started, in
-// the order of approval. Started work is read whatever its window, since it may be overdue. That
-// also has any two starts or extensions in a hall conflict, so that one always sees the other.
-pub fn approved_outages(edit tx: Tx, halls: [Hall], window: Window) -> List<Outage> {
+// The work on these halls' units that's approved and overlaps the window, or is started. Started
+// work is read whatever its window, since it may be overdue. That also has any two starts or
+// extensions in a hall conflict, so that one always sees the other.
+pub fn schedule(edit tx: Tx, halls: [Hall], window: Window) -> Schedule {
   claim if succeeds {
     any Tx.all<Permit> returned permits {
-      result.size == permits.size and every i, permit in permits { is_outage_of(result[i], permit) }
+      result.if_on_time.size == permits.size
+        and every i, permit in permits { is_outage_of(result.if_on_time[i], permit) }
     }
   }
 
@@ -155,5 +156,5 @@ pub fn approved_outages(edit tx: Tx, halls: [Hall], window: Window) -> List<Outa
       where decision.permit_id = permit.id and decision.outcome = 'approved')
     """)
 
-  permits.map(permit => permit.outage())
+  Schedule { if_on_time: permits.map(permit => permit.outage()) }
 }
