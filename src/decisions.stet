@@ -5,9 +5,8 @@ import server/db { Page, Tx }
 import server/http { SignedIn }
 import server/verbs { Verbs }
 import ./access { Operator, Supervisor }
-import ./cooling { Shortfall }
 import ./database { Paging, Time }
-import ./history { Decision }
+import ./history { Action, Decision, NewDecision }
 import ./permit { Extension, Outcome, Permit, ShownPermit, shows }
 import ./plant { Outage, Window }
 import ./survey
@@ -24,18 +23,28 @@ pub fn add_routes(edit router: http.Router<Text>) {
 
 // The caller is told what was saved, which is the first of these outcomes or else the second.
 spec fn was_saved(verdict: Verdict, if_granted: Outcome, if_refused: Outcome) -> Bool {
-  any history.record(_, _, outcome, _, shortfalls) returned saved {
+  any history.record(_, decision) returned saved {
     match verdict {
-      :granted(shown) => outcome == if_granted
+      :granted(shown) => decision.outcome() == if_granted
         and any Clock.now returned now { shows(shown, saved, now) }
-      :refused(found) =>
-        outcome == if_refused and found.shortfalls == shortfalls and survey.obstacles returned found
+      :refused(found) => decision.outcome() == if_refused
+        and found.shortfalls == decision.shortfalls
+        and survey.obstacles returned found
     }
   }
 }
 
+// Grants the action if the outage that it needs is safe, and saves the decision either way.
+//
 // The transaction is serializable. So if another changes what this one has read, as by approving
 // an overlapping permit, one of the two is run again and sees what the other did.
+fn decide(edit tx: Tx, action: Action, by: Int, wanted: Outage, now: Moment) -> Verdict {
+  found = survey.obstacles(edit tx, wanted, now)
+  decision = NewDecision { permit_id: wanted.permit_id, action, by, shortfalls: found.shortfalls }
+  saved = history.record(edit tx, decision)
+  if found.shortfalls.is_empty() { :granted(saved.shown(now)) } else { :refused(found) }
+}
+
 fn approve(supervisor: Supervisor, edit tx: Tx, id: Int) -> Verdict {
   claim if succeeds { was_saved(result, :approved, :refused) }
 
@@ -45,13 +54,7 @@ fn approve(supervisor: Supervisor, edit tx: Tx, id: Int) -> Verdict {
     fail error.conflict("it's already approved, closed or over", code: "not_awaiting_approval")
   }
 
-  found = survey.obstacles(edit tx, permit.outage(), now)
-  if found.shortfalls.is_empty() {
-    return :granted(history.record(edit tx, permit.id, :approved, supervisor.id, []).shown(now))
-  }
-
-  _ = history.record(edit tx, permit.id, :refused, supervisor.id, found.shortfalls)
-  :refused(found)
+  decide(edit tx, :approve, supervisor.id, permit.outage(), now)
 }
 
 fn find_for(operator: Operator, edit tx: Tx, id: Int) -> Permit {
@@ -80,14 +83,7 @@ fn start(operator: Operator, edit tx: Tx, id: Int) -> Verdict {
   }
 
   wanted = Outage { ..permit.outage(), window: Window { starts_at: now, ends_at: permit.ends_at } }
-  found = survey.obstacles(edit tx, wanted, now)
-  if found.shortfalls.is_empty() {
-    started = history.record(edit tx, permit.id, :started, operator.id, [], started_at: now)
-    return :granted(started.shown(now))
-  }
-
-  _ = history.record(edit tx, permit.id, :start_refused, operator.id, found.shortfalls)
-  :refused(found)
+  decide(edit tx, :start(now), operator.id, wanted, now)
 }
 
 data NewEnd is Json { ends_at: Time }
@@ -98,8 +94,8 @@ fn extend(supervisor: Supervisor, edit tx: Tx, id: Int, new: NewEnd) -> Verdict 
 
   // The end that's saved is the one that was asked for.
   claim if succeeds {
-    any history.record(_, _, _, _, _, saved) returned _ {
-      saved is some(asked) and asked.ends_at == new.ends_at
+    any history.record(_, decision) returned _ {
+      decision.extension() is some(asked) and asked.ends_at == new.ends_at
     }
   }
 
@@ -116,22 +112,8 @@ fn extend(supervisor: Supervisor, edit tx: Tx, id: Int, new: NewEnd) -> Verdict 
   }
 
   added = Outage { ..permit.outage(), window: Window { starts_at, ends_at: new.ends_at } }
-  found = survey.obstacles(edit tx, added, now)
   extension = Extension { previous_ends_at: permit.ends_at, ends_at: new.ends_at }
-  if found.shortfalls.is_empty() {
-    extended = history.record(edit tx, permit.id, :extended, supervisor.id, [], extension)
-    return :granted(extended.shown(now))
-  }
-
-  _ = history.record(
-    edit tx,
-    permit.id,
-    :extension_refused,
-    supervisor.id,
-    found.shortfalls,
-    extension,
-  )
-  :refused(found)
+  decide(edit tx, :extend(extension), supervisor.id, added, now)
 }
 
 fn not_under_way() -> error.Error {
@@ -144,14 +126,17 @@ fn cancel(operator: Operator, edit tx: Tx, id: Int) -> ShownPermit {
     fail error.conflict("it's already closed, or its work has begun", code: "not_cancelable")
   }
 
-  history.record(edit tx, permit.id, :canceled, operator.id, []).shown(Clock.now())
+  decision = NewDecision { permit_id: permit.id, action: :cancel, by: operator.id }
+  history.record(edit tx, decision).shown(Clock.now())
 }
 
 // Hands the unit back, however late. Any rest of its window is free for other work.
 fn finish(operator: Operator, edit tx: Tx, id: Int) -> ShownPermit {
   permit = find_for(operator, edit tx, id)
   if not permit.is_under_way() { fail not_under_way() }
-  history.record(edit tx, permit.id, :finished, operator.id, []).shown(Clock.now())
+
+  decision = NewDecision { permit_id: permit.id, action: :finish, by: operator.id }
+  history.record(edit tx, decision).shown(Clock.now())
 }
 
 fn list_decisions(_: SignedIn<Text>, edit tx: Tx, id: Int, paging: Paging) -> Page<Decision> {

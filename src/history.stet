@@ -10,27 +10,46 @@ import ./recheck { Finding }
 
 data ShortfallRow is Row { decision_id: Int, shortfall: Shortfall }
 
+// What a caller asked for. A start has the time that it was checked for.
+pub type Action = approve | start(Moment) | extend(Extension) | cancel | finish
+
+// `by` is an account's id. An approval, a start or an extension is refused if it has shortfalls.
+pub data NewDecision { permit_id: Int, action: Action, by: Int, shortfalls: [Shortfall] = [] }
+
+pub fn NewDecision.outcome(self) -> Outcome {
+  is_granted = @shortfalls.is_empty()
+  match @action {
+    :approve => if is_granted { :approved } else { :refused }
+    :start(_) => if is_granted { :started } else { :start_refused }
+    :extend(_) => if is_granted { :extended } else { :extension_refused }
+    :cancel => :canceled
+    :finish => :finished
+  }
+}
+
+pub fn NewDecision.started_at(self) -> Moment? {
+  if @action is :start(at) and @shortfalls.is_empty() { at } else { none }
+}
+
+pub fn NewDecision.extension(self) -> Extension? {
+  if @action is :extend(asked) { asked } else { none }
+}
+
 // Saves a decision and the shortfalls that led to it, and returns the permit as it now is. A start
-// is dated `started_at`, the time that it was checked for, and not by when its transaction began.
-pub fn record(
-  edit tx: Tx,
-  permit_id: Int,
-  outcome: Outcome,
-  by: Int,
-  shortfalls: [Shortfall],
-  extension: Extension? = none,
-  started_at: Moment? = none,
-) -> Permit {
+// is dated by the time that it was checked for, and not by when its transaction began.
+pub fn record(edit tx: Tx, new: NewDecision) -> Permit {
+  (outcome, started_at, extension) = (new.outcome(), new.started_at(), new.extension())
   (previous_ends_at, ends_at) = (extension?.previous_ends_at, extension?.ends_at)
   decision_id = row.required(tx.execute_one<Int>("""
     insert into {access.new_decisions()}
       (permit_id, outcome, decided_by, decided_at, previous_ends_at, ends_at)
     values (
-      {permit_id}, {outcome}, {by}, coalesce({started_at}, now()), {previous_ends_at}, {ends_at})
+      {new.permit_id}, {outcome}, {new.by}, coalesce({started_at}, now()),
+      {previous_ends_at}, {ends_at})
     returning id
     """))
 
-  rows = shortfalls.map(shortfall => ShortfallRow { decision_id, shortfall })
+  rows = new.shortfalls.map(shortfall => ShortfallRow { decision_id, shortfall })
   _ = tx.insert_all(access.shortfalls(), rows)
 
   granted_end: Moment? = if outcome is :extended { ends_at } else { none }
@@ -38,7 +57,7 @@ pub fn record(
     update {access.permits_to_decide()}
     set status = {outcome.status}, ends_at = coalesce({granted_end}, ends_at),
       started_at = coalesce({started_at}, started_at)
-    where id = {permit_id} returning *
+    where id = {new.permit_id} returning *
     """))
 }
 

@@ -10,14 +10,13 @@ import server/db { Db }
 import server/http
 import ./access
 import ./accounts
-import ./cooling { Shortfall }
 import ./database
 import ./decisions
 import ./fallout
 import ./halls
-import ./history
+import ./history { NewDecision }
 import ./outlook
-import ./permit { Extension, Outcome, Permit, may_become }
+import ./permit { Permit, may_become }
 import ./permits
 import ./plant { Window }
 import ./recheck
@@ -30,12 +29,12 @@ import ./units
 spec fn is_time_to_check(
   window: Window,
   permit: Permit,
-  outcome: Outcome,
-  extension: Extension?,
+  decision: NewDecision,
   now: Moment,
 ) -> Bool {
+  outcome = decision.outcome()
   if outcome is :extended | :extension_refused {
-    extension is some(asked)
+    decision.extension() is some(asked)
       and asked.previous_ends_at == permit.ends_at
       and window.starts_at == max(permit.ends_at, now)
       and window.ends_at == asked.ends_at
@@ -45,23 +44,17 @@ spec fn is_time_to_check(
   }
 }
 
-// The permit's row was read, and then found to have these shortfalls in the plant as it was read.
-// A start is saved with the time from which it was checked.
-spec fn is_backed_by_check(
-  permit_id: Int,
-  outcome: Outcome,
-  extension: Extension?,
-  started_at: Moment?,
-  shortfalls: [Shortfall],
-) -> Bool {
-  any db.Tx.find<Permit>(_, _, _) returned some(permit) {
-    permit.id == permit_id and any survey.obstacles(_, wanted, now) returned _ {
+// The permit's row was read, and then found to have the decision's shortfalls in the plant as it
+// was read. A start is saved with the time from which it was checked.
+spec fn is_backed_by_check(decision: NewDecision) -> Bool {
+  any db.Tx.find<Permit> returned some(permit) {
+    permit.id == decision.permit_id and any survey.obstacles(_, wanted, now) returned _ {
       wanted.permit_id == permit.id
         and wanted.unit_id == permit.unit_id
         and (any Clock.now returned time { time == now })
-        and is_time_to_check(wanted.window, permit, outcome, extension, now)
-        and (outcome is not :started or started_at == some(now))
-        and survey.were_shortfalls_found(wanted, now, shortfalls)
+        and is_time_to_check(wanted.window, permit, decision, now)
+        and (decision.outcome() is not :started or decision.started_at() == some(now))
+        and survey.were_shortfalls_found(wanted, now, decision.shortfalls)
     }
   }
 }
@@ -69,20 +62,16 @@ spec fn is_backed_by_check(
 // An approval, a start or an extension is saved as granted only if it's safe, and as refused only
 // if it isn't, along with the reasons. Its check was made in the same transaction, and since any
 // other decision there.
-claim before history.record(
-  _, permit_id, outcome, _, shortfalls, extension, started_at,
-) inside db.change {
-  if outcome is not :canceled | :finished {
-    (outcome is :approved | :started | :extended) == shortfalls.is_empty()
-      and is_backed_by_check(permit_id, outcome, extension, started_at, shortfalls)
-      and after history.record returned _ {
-        is_backed_by_check(permit_id, outcome, extension, started_at, shortfalls)
-      }
+claim before history.record(_, decision) inside db.change {
+  if decision.outcome() is not :canceled | :finished {
+    (decision.outcome() is :approved | :started | :extended) == decision.shortfalls.is_empty()
+      and is_backed_by_check(decision)
+      and after history.record returned _ { is_backed_by_check(decision) }
   }
 }
 
 // A permit is only suspended for what a review found, of the plant as it was read.
-claim before history.record(_, _, outcome, _, _) { outcome is not :suspended }
+claim before history.record(_, decision) { decision.outcome() is not :suspended }
 
 claim before history.suspend(_, findings, _) inside db.change {
   any recheck.review(halls, schedule, now) returned review {
@@ -94,9 +83,10 @@ claim before history.suspend(_, findings, _) inside db.change {
 
 // Every other decision is one that the permit's life allows, going by its row and the clock as they
 // were read in the same transaction.
-claim before history.record(_, permit_id, outcome, _, _) inside db.change {
-  any db.Tx.find<Permit>(_, _, _) returned some(permit) {
-    permit.id == permit_id
+claim before history.record(_, decision) inside db.change {
+  outcome = decision.outcome()
+  any db.Tx.find<Permit> returned some(permit) {
+    permit.id == decision.permit_id
       and if outcome is :canceled | :finished {
         every now: Moment { may_become(permit, outcome, now) }
       } else {
@@ -106,8 +96,8 @@ claim before history.record(_, permit_id, outcome, _, _) inside db.change {
 }
 
 // No other decision moves the time of a start.
-claim before history.record(_, _, outcome, _, _, _, started_at) {
-  outcome is :started or started_at is none
+claim before history.record(_, decision) {
+  decision.outcome() is :started or decision.started_at() is none
 }
 
 // There's no other way to decide a permit.
@@ -124,8 +114,8 @@ claim never uses halls.write_hall except [halls.change_hall]
 claim never uses units.write_unit except [units.change_unit]
 
 // A load or a unit is only changed while all other writes are held off.
-claim before halls.write_hall(_, _, _, _) inside db.change { fallout.hold_others_off returned _ }
-claim before units.write_unit(_, _, _, _) inside db.change { fallout.hold_others_off returned _ }
+claim before halls.write_hall inside db.change { fallout.hold_others_off returned _ }
+claim before units.write_unit inside db.change { fallout.hold_others_off returned _ }
 
 // Whichever route ranks halls counts the approved, started and overdue work that it has just read
 // for them.

@@ -135,7 +135,6 @@ pub fn Permit.is_under_way(self) -> Bool {
 
 // Once work is started, it can only be finished, which says that the unit is running again.
 pub fn Permit.may_be_canceled(self) -> Bool {
-  claim if result { @status is not :started }
   claim every now: Moment { result == may_become(self, :canceled, now) }
 
   match @status {
