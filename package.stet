@@ -12,7 +12,6 @@ limits src/main.stet
 
   // Simultaneous approvals and changes are only safe if every transaction is serializable, or holds
   // all other writes off.
-  only src/fallout may use db.all_read_committed
-  only src/main may use src/fallout.open_database
-  only src/halls, src/units may use src/fallout.database
+  only src/changes may use db.all_read_committed
+  only src/main may use src/changes.open_database
   nobody may use db.read_committed, db.any_transaction, db.bulk_transaction

@@ -1,9 +1,7 @@
 // A change to a load or a unit is a fact, so it's always saved. This deals with the permits that it
 // makes unsafe, in the same transaction.
 import json { Json }
-import settings
 import server/db { Tx }
-import server/http
 import ./access { Engineer }
 import ./database { Time }
 import ./history
@@ -11,31 +9,6 @@ import ./plant { Hall, Schedule, Window, end_of_time }
 import ./recheck { Finding, ShortHall }
 import ./rule { is_during }
 import ./survey
-
-// The longest that any request computes between two statements. It's the most that a route may
-// have.
-pub const max_cpu = 60s
-
-// For a route that calls `settle`. If it gave up, a broken unit would still be counted as running,
-// and a retry would do no better. So it gets much longer than the others, and waits its turn behind
-// any number of other changes.
-pub const limits = http.Options { cpu: max_cpu, time_limit: forever }
-
-// A serializable transaction can lose to other writes every time. So a change is at read committed,
-// where it can't, and takes a lock. This shares the other routes' connections.
-pub fn open_database() -> db.Database {
-  var opened = db.open_from_settings(db.all_read_committed())
-  opened.idle_transaction_timeout = max_cpu
-  opened.acquire_timeout = forever
-  opened
-}
-
-// What main got from `open_database`.
-pub fn database() -> Frozen<db.Database> { settings.Given<db.Database>.get() }
-
-// Call this before a change reads anything. It waits for the transactions that have begun to write,
-// and has all others wait until this one ends. The migration `changes_run_alone` has both sides.
-pub fn hold_others_off(edit tx: Tx) { _ = tx.execute_one<Bool>("select hold_others_off()") }
 
 pub data Findings is Json { suspended: List<Finding>, at_risk: List<Finding> }
 pub data Fallout is Json { permits: Findings, short_halls: List<ShortHall> }

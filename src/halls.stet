@@ -9,27 +9,22 @@ import server/row
 import server/row_ids
 import server/verbs { Verbs }
 import ./access { Engineer }
+import ./changes
 import ./database { Name, Paging }
 import ./fallout { Fallout }
 import ./plant { Load }
-import ./routes
 
 pub fn add_routes(edit router: http.Router<Text>) {
   router.change("POST /halls", add_hall)
   router.read("GET /halls", list_halls)
   router.read("GET /halls/:id", show_hall)
-  router.with(fallout.limits, group => {
-    group.writes(routes.plan("PATCH /halls/:id", change_hall), call => {
-      with db.Db = fallout.database() { routes.change(call, change_hall) }
-    })
-  })
 }
 
-data HallFields is Json, Row { name: Name, load_kw: Load }
-data HallRecord is Json, Row { id: Int, name: Name, load_kw: Load }
+pub data HallFields is Json, Row { name: Name, load_kw: Load }
+pub data HallRecord is Json, Row { id: Int, name: Name, load_kw: Load }
 
 // A hall is never deleted, so a repeated request may always be shown its name.
-HallRecord is row_ids.Searchable { skip name }
+pub HallRecord is row_ids.Searchable { skip name }
 
 // A new hall has no units, so no approval needs another look.
 fn add_hall(engineer: Engineer, edit tx: Tx, new: HallFields) -> Created<HallRecord> {
@@ -54,9 +49,10 @@ fn write_hall(engineer: Engineer, edit tx: Tx, id: Int, new: HallFields) {
     """)
 }
 
-data ChangedHall is Json { hall: HallRecord, fallout: Flat<Fallout> }
+pub data ChangedHall is Json { hall: HallRecord, fallout: Flat<Fallout> }
 
-fn change_hall(
+// changes.stet adds this route.
+pub fn change_hall(
   engineer: Engineer,
   edit tx: Tx,
   id: Int,
@@ -68,12 +64,12 @@ fn change_hall(
   }
 
   // What the patch leaves out is read once no other change can overtake it.
-  claim before Tx.one(_, _) { fallout.hold_others_off returned _ }
+  claim before Tx.one(_, _) { changes.hold_others_off returned _ }
 
   // The engineer is told what that found.
   claim if succeeds { fallout.settle returned result.fallout.value }
 
-  fallout.hold_others_off(edit tx)
+  changes.hold_others_off(edit tx)
   current = error.found(tx.one<HallFields>("select * from {access.halls()} where id = {id}"))
   new = patch.applied_to(current)
   write_hall(engineer, edit tx, id, new)

@@ -10,6 +10,7 @@ import server/db { Db }
 import server/http
 import ./access
 import ./accounts
+import ./changes
 import ./database
 import ./decisions
 import ./fallout
@@ -114,8 +115,11 @@ claim never uses halls.write_hall except [halls.change_hall]
 claim never uses units.write_unit except [units.change_unit]
 
 // A load or a unit is only changed while all other writes are held off.
-claim before halls.write_hall inside db.change { fallout.hold_others_off returned _ }
-claim before units.write_unit inside db.change { fallout.hold_others_off returned _ }
+claim before halls.write_hall inside db.change { changes.hold_others_off returned _ }
+claim before units.write_unit inside db.change { changes.hold_others_off returned _ }
+
+// So a change can't be added as an ordinary route, which could lose to other writes.
+claim never uses changes.hold_others_off except [changes.add_routes]
 
 // Whichever route ranks halls counts the approved, started and overdue work that it has just read
 // for them.
@@ -128,6 +132,7 @@ fn add_routes(edit router: http.Router<Text>) {
   accounts.add_routes(edit router)
   halls.add_routes(edit router)
   units.add_routes(edit router)
+  changes.add_routes(edit router)
   permits.add_routes(edit router)
   decisions.add_routes(edit router)
   report.add_routes(edit router)
@@ -153,11 +158,11 @@ fn main() {
 
   // Transactions behave as if they ran one at a time, across all copies of the server. So what a
   // handler has checked is still true when it commits. A change to a load or a unit really does run
-  // alone, as fallout.stet explains.
+  // alone, as changes.stet explains.
   var opened = db.open_from_settings(db.all_serializable())
 
   // A transaction is idle while its request computes, so the database has to wait at least as long.
-  opened.idle_transaction_timeout = fallout.max_cpu
+  opened.idle_transaction_timeout = changes.max_cpu
 
   // A long check that keeps conflicting with other writes has them wait for it, if it fits in
   // this time. A write waits for half of its 30 s at most, so there's no use in more.
@@ -166,7 +171,7 @@ fn main() {
 
   // Up to four cores serve requests. They share what's created above, and the database's
   // connections. Each has its own copy of anything that's created inside this call.
-  with settings.Given = settings.give(fallout.open_database()) {
+  with settings.Given = settings.give(changes.open_database()) {
     cores.each(config.core_count(port), _ => {
       with Db = opened {
         http.serve(

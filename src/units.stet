@@ -9,27 +9,27 @@ import server/row
 import server/row_ids
 import server/verbs { Verbs }
 import ./access { Engineer }
+import ./changes
 import ./database { Name, Paging }
 import ./fallout { Fallout }
 import ./plant { Capacity, Kind }
-import ./routes
 
 pub fn add_routes(edit router: http.Router<Text>) {
   router.change("POST /units", add_unit)
   router.query("GET /units", list_units)
   router.query("GET /units/:id", show_unit)
-  router.with(fallout.limits, group => {
-    group.writes(routes.plan("PATCH /units/:id", change_unit), call => {
-      with db.Db = fallout.database() { routes.change(call, change_unit) }
-    })
-  })
 }
 
-data Supply is Json, Row { hall_id: Int, capacity_kw: Capacity }
+pub data Supply is Json, Row { hall_id: Int, capacity_kw: Capacity }
 
-data UnitFields is Json { name: Name, kind: Kind, is_in_service: Bool = true, serves: List<Supply> }
+pub data UnitFields is Json {
+  name: Name,
+  kind: Kind,
+  is_in_service: Bool = true,
+  serves: List<Supply>,
+}
 
-data UnitRecord is Json {
+pub data UnitRecord is Json {
   id: Int,
   name: Name,
   kind: Kind,
@@ -38,7 +38,7 @@ data UnitRecord is Json {
 }
 
 // A unit is never deleted, so a repeated request may always be shown its name.
-UnitRecord is row_ids.Searchable { skip name }
+pub UnitRecord is row_ids.Searchable { skip name }
 
 data UnitRow is Row { id: Int, name: Name, kind: Kind, is_in_service: Bool }
 data SupplyRow is Row { unit_id: Int, supply: Supply }
@@ -126,9 +126,10 @@ fn write_unit(engineer: Engineer, edit tx: Tx, id: Int, new: UnitFields) -> List
   served + new.serves.map(supply => supply.hall_id)
 }
 
-data ChangedUnit is Json { unit: UnitRecord, fallout: Flat<Fallout> }
+pub data ChangedUnit is Json { unit: UnitRecord, fallout: Flat<Fallout> }
 
-fn change_unit(
+// changes.stet adds this route.
+pub fn change_unit(
   engineer: Engineer,
   edit tx: Tx,
   id: Int,
@@ -142,12 +143,12 @@ fn change_unit(
   }
 
   // What the patch leaves out is read once no other change can overtake it.
-  claim before find_unit(_, _) { fallout.hold_others_off returned _ }
+  claim before find_unit(_, _) { changes.hold_others_off returned _ }
 
   // The engineer is told what that found.
   claim if succeeds { fallout.settle returned result.fallout.value }
 
-  fallout.hold_others_off(edit tx)
+  changes.hold_others_off(edit tx)
   UnitRecord { id: _, name, kind, is_in_service, serves } = find_unit(edit tx, id)
   new = patch.applied_to(UnitFields { name, kind, is_in_service, serves })
   hall_ids = write_unit(engineer, edit tx, id, new)
