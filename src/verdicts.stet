@@ -30,9 +30,12 @@ pub inline fn add_route<W: Caller<Text>, A: record of Input>(
   })
 }
 
-// What's kept for repeats. The library would forget a 409 after ten minutes, and decide again. So
-// this is a 200 either way, and `answer` gives a refusal its status.
+// What the library keeps for repeats, which isn't yet what the caller is sent. It keeps a 200 for a
+// day, but would forget a 409 after ten minutes, and decide again. So a refusal is kept as a 200
+// too, and `answer` gives it its status. Only one that's too large to keep is a 409 already.
 data Kept { verdict: Verdict }
+
+const refusal_code: Str = "not_enough_cooling"
 
 data Refusal is Json {
   error: Text,
@@ -51,7 +54,7 @@ Kept is http.Reply {
       :granted(permit) => http.json(200, json.encode(permit))
       :refused(Obstacles { shortfalls, other_permit_ids }) => {
         error = shortfalls.map(short => short.sentence()).join(" ")
-        refusal = Refusal { error, code: "not_enough_cooling", shortfalls, other_permit_ids }
+        refusal = Refusal { error, code: refusal_code, shortfalls, other_permit_ids }
         body = json.encode(refusal)
         if body.size > max_kept_size { return http.json(409, body).as_saved_refusal() }
         http.json(200, body)
@@ -60,14 +63,21 @@ Kept is http.Reply {
   }
 }
 
+// The parts of a kept body that `answer` reads. Only a refusal has a code.
+data Coded is Json { code: Text? }
 data Grant is Json { id: Int, status: Status }
 
+// Turns what was kept into the reply. For a repeat, the handler hasn't run, so the body is all that
+// there is to go by.
 fn answer(take kept: http.Response) -> http.Response {
   if kept.status != 200 { return kept }
 
   body = kept.bytes()?.utf8() else panic("a verdict is kept as JSON")
-  grant = json.try_decode<Grant>(body) else return http.json(409, body).as_saved_refusal()
+  Coded { code } = json.try_decode<Coded>(body) else panic("a verdict is kept as an object")
+  if code == refusal_code { return http.json(409, body).as_saved_refusal() }
   if not kept.is_repeat { return kept }
+
+  grant = json.try_decode<Grant>(body) else panic("a grant is kept as its permit")
   http.json(200, json.encode(show_again(grant))).as_repeat()
 }
 
