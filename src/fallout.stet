@@ -6,8 +6,10 @@ import ./access { Engineer }
 import ./database { Time }
 import ./history
 import ./plant { Hall, Schedule, Window, end_of_time }
-import ./recheck { Finding, ShortHall }
+import ./recheck { Finding }
+import ./risk
 import ./rule { is_during }
+import ./shortage { ShortHall }
 import ./survey
 
 pub data Findings is Json { suspended: List<Finding>, at_risk: List<Finding> }
@@ -35,8 +37,8 @@ pub fn settle(engineer: Engineer, edit tx: Tx, hall_ids: [Int]) -> Fallout {
       survey.were_read_for(hall_ids, halls)
         and is_future_of(schedule, halls, now)
         and result.permits.suspended == review.suspended
-        and recheck.at_risk(halls, review.kept, now) returned result.permits.at_risk
-        and recheck.short_halls(halls, now) returned result.short_halls
+        and risk.at_risk(halls, review.kept, now) returned result.permits.at_risk
+        and shortage.short_halls(halls, now) returned result.short_halls
     }
   }
 
@@ -49,9 +51,9 @@ pub fn settle(engineer: Engineer, edit tx: Tx, hall_ids: [Int]) -> Fallout {
   halls = survey.halls(edit tx, hall_ids)
   review = recheck.review(halls, survey.schedule(edit tx, halls, future), now)
   history.suspend(edit tx, review.suspended, engineer.id)
-  at_risk = recheck.at_risk(halls, review.kept, now)
+  at_risk = risk.at_risk(halls, review.kept, now)
   Fallout {
     permits: Findings { suspended: review.suspended, at_risk },
-    short_halls: recheck.short_halls(halls, now),
+    short_halls: shortage.short_halls(halls, now),
   }
 }

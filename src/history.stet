@@ -4,9 +4,9 @@ import sql { Row }
 import server/db { Page, Tx }
 import server/row
 import ./access
-import ./cooling { Shortfall }
 import ./permit { Extension, Outcome, Permit }
 import ./recheck { Finding }
+import ./shortage { Shortfall }
 
 data ShortfallRow is Row { decision_id: Int, shortfall: Shortfall }
 

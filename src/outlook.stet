@@ -3,6 +3,7 @@ import json { Json }
 import ./cooling
 import ./plant { Hall, Kind, Outage, Window }
 import ./rule { after_failure, is_during }
+import ./worst_moment
 
 // Spare cooling is what's left over the load after one more failure. A hall at 0 or less is short.
 pub data Spare is Json {
@@ -22,9 +23,9 @@ fn causes(hall: Hall, outages: [Outage], period: Window, least_kw: Int) -> List<
   decreases period.ends_at.micros() - period.starts_at.micros()
   claim terminates
 
-  nearby = cooling.outages_affecting(hall, outages, period)
-  points = cooling.turning_points(nearby, period)
-  if cooling.halves_if_busy(period, points) is some((early, late)) {
+  nearby = worst_moment.outages_affecting(hall, outages, period)
+  points = worst_moment.turning_points(nearby, period)
+  if worst_moment.halves_if_busy(period, points) is some((early, late)) {
     // allow(deep-input): each half has about half of the points
     return causes(hall, nearby, early, least_kw) + causes(hall, nearby, late, least_kw)
   }
@@ -77,8 +78,8 @@ pub spec fn is_ranking(spares: [Spare], halls: [Hall], counted: [Outage], period
 fn least_spare(hall: Hall, counted: [Outage], period: Window) -> Spare {
   claim is_least_of(result, hall, counted, period)
 
-  outages = cooling.outages_affecting(hall, counted, period)
-  low = cooling.low_point(hall, outages, period)
+  outages = worst_moment.outages_affecting(hall, counted, period)
+  low = worst_moment.low_point(hall, outages, period)
   usual_kw = cooling.cooling_kw(hall, [], period.starts_at)
   Spare {
     hall_id: hall.id,

@@ -7,10 +7,10 @@ import server/http { Created, SignedIn }
 import server/row
 import server/verbs { Verbs }
 import ./access { Technician }
-import ./cooling { Shortfall }
 import ./database { Paging, Time }
 import ./permit { Permit, ShownPermit, Status, may_become, offline_from, shows }
 import ./plant { end_of_time }
+import ./shortage { Shortfall }
 import ./survey
 
 pub fn add_routes(edit router: http.Router<Text>) {

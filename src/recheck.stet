@@ -1,9 +1,8 @@
 // What becomes of approved permits when a load or a unit changes.
 import json { Json }
-import server/row_ids
-import ./cooling { Shortfall, are_shortfalls_of }
-import ./plant { Hall, Outage, Schedule, Window, end_of_time }
+import ./plant { Hall, Outage, Schedule }
 import ./rule { is_safe, rest_of }
+import ./shortage { Shortfall, are_shortfalls_of }
 
 pub data Finding is Json { permit_id: Int, shortfalls: List<Shortfall> }
 
@@ -113,7 +112,7 @@ pub fn review(halls: [Hall], schedule: Schedule, now: Moment) -> Review {
 
     if not outage.is_ahead(now) { continue }
     rest = outage.remainder(now)
-    shortfalls = cooling.shortfalls(halls, kept, rest)
+    shortfalls = shortage.shortfalls(halls, kept, rest)
     if shortfalls.is_empty() {
       prove every earlier in kept {
         if is_ahead(earlier, now) { is_safe(rest_of(earlier, now), halls, kept + [outage]) }
@@ -136,98 +135,4 @@ pub fn review(halls: [Hall], schedule: Schedule, now: Moment) -> Review {
   }
 
   Review { kept: Schedule { if_on_time: kept }, suspended }
-}
-
-// The finding has the shortfalls of what's left of this work, which is started and isn't safe.
-spec fn is_risk_of(
-  finding: Finding,
-  outage: Outage,
-  halls: [Hall],
-  counted: [Outage],
-  now: Moment,
-) -> Bool {
-  if not outage.is_started or outage.window.ends_at <= now { return false }
-  rest = rest_of(outage, now)
-  finding.permit_id == outage.permit_id
-    and not is_safe(rest, halls, counted + [rest])
-    and are_shortfalls_of(finding.shortfalls, rest, halls, counted + [rest])
-}
-
-// The started work that leaves a hall short from now on.
-pub fn at_risk(halls: [Hall], schedule: Schedule, now: Moment) -> List<Finding> {
-  spec counted = rule.with_overruns(schedule.if_on_time, now)
-  claim every finding in result {
-    any outage in counted { is_risk_of(finding, outage, halls, counted, now) }
-  }
-
-  claim every outage in counted {
-    if outage.is_started and now < outage.window.ends_at {
-      rest = rest_of(outage, now)
-      is_safe(rest, halls, counted + [rest])
-        or any finding in result { finding.permit_id == outage.permit_id }
-    }
-  }
-
-  outages = schedule.as_of(now)
-
-  // All overdue work has the same time left, which spans the whole schedule. So that's gone over
-  // once, however many permits are late.
-  future = Window { starts_at: now, ends_at: end_of_time }
-  is_any_endless = outages.any(outage => outage.is_started and outage.window.ends_at == end_of_time)
-  known: List<Shortfall?> = if is_any_endless {
-    cooling.by_hall(halls, outages, future)
-  } else {
-    []
-  }
-
-  var found = List<Finding>()
-  for outage in outages {
-    if not outage.is_started or outage.window.ends_at <= now { continue }
-    rest = outage.remainder(now)
-    shortfalls = if rest.window == future {
-      cooling.shortfalls_from(known, halls, outages, rest)
-    } else {
-      cooling.shortfalls(halls, outages, rest)
-    }
-
-    if not shortfalls.is_empty() {
-      found.push(Finding { permit_id: outage.permit_id, shortfalls })
-    }
-  }
-
-  found
-}
-
-pub data ShortHall is Json { hall_id: Int, hall_name: Text, shortfall_kw: Int }
-
-// A hall is never deleted, so a repeated request may always be shown its name.
-pub ShortHall is row_ids.Searchable { skip hall_name }
-
-spec fn is_lack_of(short: ShortHall, hall: Hall, now: Moment) -> Bool {
-  short.hall_id == hall.id
-    and short.hall_name == hall.name
-    and short.shortfall_kw == hall.load_kw - rule.after_failure(hall, [], now)
-    and short.shortfall_kw >= 0
-}
-
-// The halls that are short even with no permit counted.
-pub fn short_halls(halls: [Hall], now: Moment) -> List<ShortHall> {
-  claim every short in result {
-    any hall in halls { is_lack_of(short, hall, now) }
-  }
-
-  claim every hall in halls {
-    rule.after_failure(hall, [], now) > hall.load_kw
-      or any short in result { is_lack_of(short, hall, now) }
-  }
-
-  var found = List<ShortHall>()
-  for hall in halls {
-    shortfall_kw = hall.load_kw - cooling.cooling_kw(hall, [], now)
-    if shortfall_kw >= 0 {
-      found.push(ShortHall { hall_id: hall.id, hall_name: hall.name, shortfall_kw })
-    }
-  }
-
-  found
 }

@@ -1,14 +1,6 @@
 import tasks
-import ./samples { hall_with, hour, outage, started }
-
-fn ids(findings: [Finding]) -> List<Int> { findings.map(finding => finding.permit_id) }
-
-fn scheduled(take outages: List<Outage>) -> Schedule { Schedule { if_on_time: outages } }
-
-// This has room for two chillers to be offline below 1,000 kW, and for one below 1,500 kW.
-fn five_chillers(load_kw: plant.Load) -> List<Hall> {
-  [hall_with(load_kw, [500, 500, 500, 500, 500], [4000, 4000])]
-}
+import ./risk { at_risk }
+import ./samples { five_chillers, hall_with, hour, ids, outage, scheduled, started }
 
 test "the latest approval gives way, even if its work comes first" {
   schedule = scheduled([outage(1, 1, 5, 9), outage(2, 2, 4, 6), outage(3, 3, 3, 5)])
@@ -32,15 +24,6 @@ test "work that's due and isn't started is checked for what's left of its window
   expect ids(at_risk(five_chillers(1000), schedule, hour(3))) == []
 }
 
-test "work under way is at risk only for what's still to come" {
-  schedule = scheduled([started(1, 1, 0, 9), started(2, 2, 0, 4)])
-  expect ids(at_risk(five_chillers(1000), schedule, hour(3))) == [1, 2]
-  expect at_risk(five_chillers(1000), schedule, hour(3))[0].shortfalls[0].at == hour(3)
-
-  never_started = scheduled([started(1, 1, 0, 9), outage(2, 2, 0, 4)])
-  expect ids(at_risk(five_chillers(1000), never_started, hour(4))) == []
-}
-
 test "from the instant that its window ends, started work is at risk, and suspends nothing" {
   schedule = scheduled([started(1, 1, 0, 4), outage(2, 2, 9000, 9001)])
   halls = five_chillers(1000)
@@ -57,17 +40,6 @@ test "a review doesn't go over every pair of permits again for each hall" {
   })
 
   expect found.kept == schedule
-}
-
-test "the schedule isn't gone over again for each overdue permit" {
-  halls = List.filled_by(20, id => Hall { ..hall_with(500, [500, 500, 500, 500], [900, 900]), id })
-  late = List.filled_by(100, n => started(n, 1, 0, 1))
-  schedule = scheduled(late + List.filled_by(1000, n => outage(100 + n, 2, 2 + n, 3 + n)))
-  found = tasks.isolated(limits: tasks.Limits { cpu: :total(2s) }, () => {
-    at_risk(halls, schedule, hour(1))
-  })
-
-  expect found.size == 100 and found.all(finding => finding.shortfalls.size == 20)
 }
 
 type HallCount = Int where 1 <= it <= 300

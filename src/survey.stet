@@ -2,10 +2,11 @@
 import sql { Row }
 import server/db { Tx }
 import ./access
-import ./cooling { Shortfall, are_shortfalls_of }
 import ./permit { Permit, is_outage_of }
 import ./plant { Hall, Load, Outage, Schedule, Unit, Window }
+import ./refusal
 import ./rule { is_safe }
+import ./shortage { Shortfall, are_shortfalls_of }
 
 data HallRow is Row { id: Int, name: Text, load_kw: Load }
 data UnitRow is Row { hall_id: Int, unit: Unit }
@@ -107,7 +108,7 @@ pub fn obstacles(edit tx: Tx, wanted: Outage, now: Moment) -> Obstacles {
   claim if succeeds { were_shortfalls_found(wanted, now, result.shortfalls) }
   claim if succeeds {
     any counted_outages(_, affected, _, _) returned counted {
-      cooling.are_other_permits(
+      refusal.are_other_permits(
         result.other_permit_ids, result.shortfalls, wanted, affected, counted,
       )
     }
@@ -115,8 +116,8 @@ pub fn obstacles(edit tx: Tx, wanted: Outage, now: Moment) -> Obstacles {
 
   affected = halls_served_by(edit tx, wanted.unit_id)
   counted = counted_outages(edit tx, affected, wanted.window, now)
-  shortfalls = cooling.shortfalls(affected, counted, wanted)
-  other_permit_ids = cooling.other_permit_ids(affected, counted, wanted, shortfalls)
+  shortfalls = shortage.shortfalls(affected, counted, wanted)
+  other_permit_ids = refusal.other_permit_ids(affected, counted, wanted, shortfalls)
   Obstacles { shortfalls, other_permit_ids }
 }
 

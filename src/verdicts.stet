@@ -6,9 +6,10 @@ import server/http { Input }
 import server/marks
 import server/verbs { Caller }
 import ./access
-import ./cooling { Shortfall }
 import ./permit { Permit, ShownPermit, Status, shows }
+import ./refusal
 import ./routes { Route }
+import ./shortage { Shortfall }
 import ./survey { Obstacles }
 
 // It isn't a reply by itself, so only `add_route` takes a handler that returns one.
@@ -53,9 +54,9 @@ Kept is http.Reply {
     match take @verdict {
       :granted(permit) => http.json(200, json.encode(permit))
       :refused(Obstacles { shortfalls, other_permit_ids }) => {
-        error = shortfalls.map(short => short.sentence()).join(" ")
-        refusal = Refusal { error, code: refusal_code, shortfalls, other_permit_ids }
-        body = json.encode(refusal)
+        error = shortfalls.map(short => refusal.sentence(short)).join(" ")
+        reply = Refusal { error, code: refusal_code, shortfalls, other_permit_ids }
+        body = json.encode(reply)
         if body.size > max_kept_size { return http.json(409, body).as_saved_refusal() }
         http.json(200, body)
       }
