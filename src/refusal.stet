@@ -50,26 +50,31 @@ pub fn other_permit_ids(
       }
     }
 
-    named = halls.filter(hall => hall.id == short.hall_id)
-    ids.extend(permits_in(named, others, short.at))
+    spec earlier = ids
+    for j, hall in halls {
+      invariant every id: Int {
+        ids.has(id)
+          == (earlier.has(id) or any outage in others {
+            outage.permit_id == id and is_in_the_way(outage, [short], halls[..j])
+          })
+      }
+
+      if hall.id == short.hall_id { ids.extend(permits_in(hall, others, short.at)) }
+    }
   }
 
   ids.keys().filter(id => id != wanted.permit_id).sorted()
 }
 
-// The permits that have a unit of these halls offline at this moment.
-fn permits_in(halls: [Hall], outages: [Outage], at: Moment) -> List<Int> {
+// The permits that have one of this hall's units offline at this moment.
+fn permits_in(hall: Hall, outages: [Outage], at: Moment) -> List<Int> {
   claim every id: Int {
     result.has(id) == any outage in outages {
-      outage.permit_id == id
-        and is_during(at, outage.window)
-        and any hall in halls { serves(outage.unit_id, hall) }
+      outage.permit_id == id and is_during(at, outage.window) and serves(outage.unit_id, hall)
     }
   }
 
   outages
-    .filter(
-      outage => outage.window.has(at) and halls.any(hall => hall.is_served_by(outage.unit_id))
-    )
+    .filter(outage => outage.window.has(at) and hall.is_served_by(outage.unit_id))
     .map(outage => outage.permit_id)
 }
