@@ -8,7 +8,7 @@ import server/http
 import server/row
 import server/verbs { Verbs }
 import ./access { Admin, Role }
-import ./database { Name, Paging }
+import ./inputs { Name, Paging }
 
 pub fn add_routes(edit router: http.Router<Text>) {
   router.change("POST /accounts", add_account)

@@ -1,18 +1,7 @@
 // The tables, and the rules that the database keeps for every route.
-import time
 import server/db
 import server/db_rules
 import server/idempotency_sql
-import server/owned
-
-pub type Name = Text where 1 <= it.char_count() <= 100
-
-// An offset can take a time past the years that RFC 3339 can write, and no client could read it.
-pub type Time = Moment
-  where time.min_millis <= it.ms() <= time.max_millis, "must be in the years 0 to 9999"
-
-// Reads a list's `after` and `limit` from the query string.
-pub type Paging = owned.Wanted<100>
 
 pub type Migrations {}
 

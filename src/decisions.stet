@@ -5,10 +5,10 @@ import server/db { Page, Tx }
 import server/http { SignedIn }
 import server/verbs { Verbs }
 import ./access { Operator, Supervisor }
-import ./database { Paging, Time }
 import ./history { Action, Decision, NewDecision }
+import ./inputs { Paging }
 import ./permit { Extension, Outcome, Permit, ShownPermit, shows }
-import ./plant { Outage, Window }
+import ./plant { Outage, Time, Window }
 import ./survey
 import ./verdicts { Verdict }
 

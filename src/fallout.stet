@@ -3,9 +3,8 @@
 import json { Json }
 import server/db { Tx }
 import ./access { Engineer }
-import ./database { Time }
 import ./history
-import ./plant { Hall, Schedule, Window, end_of_time }
+import ./plant { Hall, Schedule, Time, Window, end_of_time }
 import ./recheck { Finding }
 import ./risk
 import ./rule { is_during }

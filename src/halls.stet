@@ -10,8 +10,8 @@ import server/row_ids
 import server/verbs { Verbs }
 import ./access { Engineer }
 import ./changes
-import ./database { Name, Paging }
 import ./fallout { Fallout }
+import ./inputs { Name, Paging }
 import ./plant { Load }
 
 pub fn add_routes(edit router: http.Router<Text>) {

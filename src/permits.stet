@@ -7,9 +7,9 @@ import server/http { Created, SignedIn }
 import server/row
 import server/verbs { Verbs }
 import ./access { Technician }
-import ./database { Paging, Time }
+import ./inputs { Paging }
 import ./permit { Permit, ShownPermit, Status, may_become, offline_from, shows }
-import ./plant { end_of_time }
+import ./plant { Time, end_of_time }
 import ./shortage { Shortfall }
 import ./survey
 

@@ -18,6 +18,10 @@ pub data Unit is Row { id: Int, kind: Kind, capacity_kw: Capacity, is_in_service
 
 pub data Hall { id: Int, name: Text, load_kw: Load, units: List<Unit> }
 
+// An offset can take a time past the years that RFC 3339 can write, and no client could read it.
+pub type Time = Moment
+  where time.min_millis <= it.ms() <= time.max_millis, "must be in the years 0 to 9999"
+
 // A window that ends here has no end, since it's after any time that a caller can name.
 pub const end_of_time = Moment.from_ms(time.max_millis + 1)
 

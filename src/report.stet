@@ -5,10 +5,9 @@ import server/db { Tx }
 import server/http
 import server/verbs { Verbs }
 import ./access { Supervisor }
-import ./database { Time }
 import ./outlook { Spare }
 import ./permit { Permit, ShownPermit }
-import ./plant { Window }
+import ./plant { Time, Window }
 import ./rule { is_during }
 import ./survey
 

@@ -1,7 +1,6 @@
 // The spec's rule, in terms that claims use. None of this runs, and it calls none of the code that
 // it judges.
-import ./database { Time }
-import ./plant { Hall, Kind, Outage, Unit, Window, end_of_time }
+import ./plant { Hall, Kind, Outage, Time, Unit, Window, end_of_time }
 
 pub spec fn is_during(at: Moment, window: Window) -> Bool {
   window.starts_at <= at < window.ends_at
