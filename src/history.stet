@@ -17,6 +17,9 @@ pub type Action = approve | start(Moment) | extend(Extension) | cancel | finish
 pub data NewDecision { permit_id: Int, action: Action, by: Int, shortfalls: [Shortfall] = [] }
 
 pub fn NewDecision.outcome(self) -> Outcome {
+  // So `record` never suspends a permit. Only `suspend` does, for what a review found.
+  claim result is not :suspended
+
   is_granted = @shortfalls.is_empty()
   match @action {
     :approve => if is_granted { :approved } else { :refused }
@@ -28,6 +31,9 @@ pub fn NewDecision.outcome(self) -> Outcome {
 }
 
 pub fn NewDecision.started_at(self) -> Moment? {
+  // No other decision moves the time of a start.
+  claim result is none or @outcome() is :started
+
   if @action is :start(at) and @shortfalls.is_empty() { at } else { none }
 }
 

@@ -72,8 +72,6 @@ claim before history.record(_, decision) inside db.change {
 }
 
 // A permit is only suspended for what a review found, of the plant as it was read.
-claim before history.record(_, decision) { decision.outcome() is not :suspended }
-
 claim before history.suspend(_, findings, _) inside db.change {
   any recheck.review(halls, schedule, now) returned review {
     (any survey.halls(_, _) returned found { found == halls })
@@ -94,11 +92,6 @@ claim before history.record(_, decision) inside db.change {
         any Clock.now returned now { may_become(permit, outcome, now) }
       }
   }
-}
-
-// No other decision moves the time of a start.
-claim before history.record(_, decision) {
-  decision.outcome() is :started or decision.started_at() is none
 }
 
 // There's no other way to decide a permit.
