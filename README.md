@@ -1,33 +1,59 @@
 # Cooling redundancy permits
 
-An HTTP service on Postgres that approves chiller and pump maintenance only when every affected hall could still survive one more equipment failure.
+This is an HTTP service that decides when a data center's chillers and pumps may be taken offline for maintenance. It keeps its data in Postgres. It allows the work only if every hall that the unit serves could still survive one more equipment failure.
 
-A hall's cooling is the lesser of its running chiller and pump capacity. A permit is approved only if, through its whole window and with all other approved and started work, that stays above the hall's load after the largest remaining unit of either kind fails. What's left above the load is the hall's **spare cooling**, and a hall with 0 or less is **short**. Technicians report when they start, which may be up to 30 minutes before the window, and when they hand the unit back. It counts as offline in between, however early or late that is. [NOTES.md](NOTES.md) has the finer rules.
+An engineer records the halls, their heat loads and the units that cool them. A technician requests a **permit** to take one unit offline for a window of time, and a supervisor approves it. The technician then starts the work, up to 30 minutes before the window, and finishes it by handing the unit back. The unit counts as offline from the start until the hand-back, however early or late that is.
+
+A hall's cooling is the lesser of its running chiller capacity and its running pump capacity. Its **spare cooling** is what would be left above its load if the largest remaining unit of either kind failed. A hall with 0 or less is **short**. A permit is refused if it would leave a hall short at any time in its window, counting all other approved and started work. [NOTES.md](NOTES.md) has the finer rules.
 
 ## Running it
-It needs Postgres 14 or later, and creates its own tables. Several copies can share a database. To upgrade from a version that had no starts, or no early ones, stop all of its copies first, since they would count started work's units as running. They can't start again afterward.
+The service needs Postgres 14 or later, and creates its own tables in the database that you give it.
 
     stet build
     export ADMIN_TOKEN=$(openssl rand -hex 16)
     DATABASE_URL=postgres://user:password@localhost/permits tmp/main
 
-It listens on 127.0.0.1:8080, unless you set HOST or PORT. In another shell, with the same ADMIN_TOKEN:
+It listens on 127.0.0.1:8080, unless you set HOST or PORT. Several copies can share a database. To upgrade from a version that had no starts, or no early ones, stop all of its copies first, since they would count started work's units as running. They can't start again afterward.
 
-    api() { curl -s -H "Authorization: Bearer $1" "127.0.0.1:8080$2" "${@:3}"; echo; }
-    hire() { api $ADMIN_TOKEN /accounts --json "{\"name\":\"$1\",\"role\":\"$2\"}" | sed 's/.*"token":"\([^"]*\)".*/\1/'; }
-    ELI=$(hire Eli engineer) TOM=$(hire Tom technician) SUE=$(hire Sue supervisor)
+### From a request to the hand-back
+Run this in another bash shell that has the same ADMIN_TOKEN. It needs curl 7.82 or later, and a new database, so that the ids count from 1. The comment after a call is part of its reply.
 
-    api $ELI /halls --json '{"name":"Hall A","load_kw":400}'
-    for kind in chiller pump; do for n in 1 2 3; do
-      api $ELI /units --json '{"name":"'$kind-$n'","kind":"'$kind'","serves":[{"hall_id":1,"capacity_kw":500}]}'
-    done; done
-    for unit in 1 2; do
-      api $TOM /permits --json '{"unit_id":'$unit',"starts_at":"2035-05-01T08:00:00Z","ends_at":"2035-05-01T12:00:00Z","work":"Clean the tubes"}'
-    done
+```bash
+api() { curl -s -H "Authorization: Bearer $1" "127.0.0.1:${PORT:-8080}$2" "${@:3}"; echo; }
+hire() { api $ADMIN_TOKEN /accounts --json '{"name":"'$1'","role":"'$2'"}' | sed 's/.*"token":"\([^"]*\)".*/\1/'; }
+in_hours() { date -u -d "+$1 hours" +%FT%TZ 2>/dev/null || date -u -v+$1H +%FT%TZ; }
+ELI=$(hire Eli engineer) TOM=$(hire Tom technician) SUE=$(hire Sue supervisor)
 
-    api $SUE /permits/1/approve -X POST    # approved
-    api $SUE /permits/2/approve -X POST    # 409: Hall A would be 400 kW short at 2035-05-01T08:00:00.000Z
-    api $SUE '/spare-cooling?starts_at=2035-04-30T00:00:00Z'    # 100 kW spare, because of permit 1
+# Eli records a hall of 400 kW, with three chillers and three pumps of 500 kW each.
+api $ELI /halls --json '{"name":"Hall A","load_kw":400}'
+for kind in chiller pump; do for n in 1 2 3; do
+  api $ELI /units --json '{"name":"'$kind-$n'","kind":"'$kind'","serves":[{"hall_id":1,"capacity_kw":500}]}'
+done; done
+
+# Tom requests two of the chillers for the next four hours.
+window='"starts_at":"'$(in_hours 0)'","ends_at":"'$(in_hours 4)'"'
+api $TOM /permits --json '{"unit_id":1,'$window',"work":"Clean the tubes"}'  # "status":"pending"
+api $TOM /permits --json '{"unit_id":2,'$window',"work":"Clean the tubes"}'  # "status":"pending"
+
+# Sue approves the first. The second is refused with 409, since it would leave only one chiller.
+api $SUE /permits/1/approve -X POST  # "status":"approved"
+api $SUE /permits/2/approve -X POST  # Hall A would be 400 kW short
+api $SUE /spare-cooling              # "spare_kw":100
+
+# Tom starts the work, and then hands the chiller back. That makes room for the second permit.
+api $TOM /permits/1/start -X POST    # "status":"started"
+api $TOM /permits/1/finish -X POST   # "status":"finished"
+api $SUE /permits/2/approve -X POST  # "status":"approved"
+```
+
+## What's proved, in short
+The compiler proves these for every input, going by the records that a request read from the database:
+- An approval, a start or an extension is granted only if no hall that the unit serves would be short, and is refused for cooling only if one would. The refusal has the right halls, times and amounts.
+- Those checks and the report count started work as offline from its start, and with no end once it's late.
+- After a change to a load or a unit, the approvals that are kept are still safe in the halls that it touches, supposing that late work had ended on time. One is suspended only if it wouldn't be safe.
+- The report has each hall's true least spare cooling.
+
+The database, and not a proof, keeps simultaneous requests from slipping past the rule together. It's only tested that the SQL reads and writes the right rows, that each route lets in the right roles, and that the replies' JSON is right. [How it's checked](#how-its-checked) has the detail, and `stet prove --thorough` and `stet test --thorough --scripts` run the checks.
 
 ## Routes
 Every route takes a bearer token, apart from `GET /healthz`. Heat is in whole kW, and times are RFC 3339.
@@ -54,7 +80,7 @@ A start that's more than 30 minutes early gets 409 `not_startable`, with the tim
 
 Every permit that's shown has `is_overdue`. Started work is **overdue** from its window's end until it's finished or extended, and its unit then counts as offline with no end.
 
-A list has up to 100 `items`. Pass its `next` as `?after=` for more. A write that's retried under the same `idempotency-key` header isn't done twice, and gets its first reply. So a repeated request for a permit says `pending`, and a repeated change has its lists as they were then. Replacing a token is an exception, and gives a new one each time.
+A list has up to 100 `items`. Pass its `next` as `?after=` for more. A write that's retried under the same `idempotency-key` header isn't done twice, and usually gets its first reply. So a repeated request for a permit says `pending`, and a repeated change has its lists as they were then. Replacing a token ignores the key, and gives a new one each time.
 
 A **repeat** of a granted approval, start or extension gets the permit as it is now, if that still has the status that the first reply showed. Otherwise it gets 409 `superseded`, with the present status in the message. A key lasts a day. A repeated refusal gets its first reply, even if there's room by then, so **a new attempt needs a new key.** A reply of over a megabyte isn't kept: a repeat of such a change gets 409 `already_done`, and a repeat of such a refusal gets 409 `already_refused` for ten minutes, and is then a new attempt.
 
@@ -97,13 +123,14 @@ Work is **safe** for a time if each hall that its unit serves stays above its lo
 
 ### Where the proofs stop
 - **At reading the records.** The proofs know which reads were made, and that the halls and the work are just the rows that came back. That the SQL asks for the right rows, in the right order, is only tested.
-- **At saving.** A decision is proved as far as the call that saves it, `history.record` or `history.suspend`, which is given the right outcome and shortfalls, a start's time, and an extension's old and new ends. That the permit then gets the right status, end and start time isn't proved. Nor is who may decide, who's recorded as deciding, or what's written to the equipment records. The database checks some of that, as listed below, and the rest is only tested.
+- **At saving.** A decision is proved as far as the call that saves it, `history.record` or `history.suspend`, which is given a decision with the right outcome and shortfalls, a start's time, and an extension's old and new ends. That the permit then gets the right status, end and start time isn't proved. Nor is who may decide, who's recorded as deciding, or what's written to the equipment records. The database checks some of that, as listed below, and the rest is only tested.
 - **At the clock.** In the proofs, "now" is the server's clock as it's read during the transaction. So work that becomes overdue while another request is being saved counts for that request as still on time.
 - **At success.** The proofs say what may be saved, and not that a request gets that far within its limits. So that a change is saved whatever else is being sent (9) is only tested.
 - **At the reply's value.** Its HTTP status, its JSON and a refusal's wording are only tested. So is a repeat (10), apart from its last step: the permit that's shown was read again, and has the status that the first reply showed.
 - **At the lists in src/main.stet.** A handler that's added to one of the `except` lists needs a claim of its own, and so would a new function in src/access.stet that hands out a table for writing.
 
 ### Checked by the database, at each commit
+src/rules_in_force.stet has these rules, apart from the first and the tables' own constraints.
 - Transactions are serializable, so simultaneous approvals, starts and extensions can't slip past the rule together (1). package.stet rules out the library's weaker levels, except for a change to a load or a unit.
 - While such a change holds its lock, nothing else can write a hall, a unit, a permit or a decision. A write that began before the change was saved is run again (1, 9).
 - A permit's status matches its decisions and follows its life, so a canceled or finished one never comes back, and started work can only be finished (3, 8).
@@ -116,10 +143,33 @@ Work is **safe** for a time if each hall that its unit serves stays above its lo
 The database doesn't check the cooling rule itself, so another program that writes to it could break that.
 
 ### Only tested
-Besides the SQL and the JSON: races, tokens and who may call each route, that the route accepts a start as soon as the 30 minutes begin, and what it says before then, that the line is in the order of latest approval, that a time is the *first* of a hall's worst, that a suspension's amounts count all the work ahead of it, the order of its halls and of `short_halls`, the `overdue` filter, `is_overdue` in lists, the report and the replies to a request, a cancellation or a finish, the upgrade, and the report's causes and `spare_without_permits_kw`.
-- In every scene, the test database works the cooling rule out again in SQL at each commit (src/audit.tests).
-- Two searches find the routes by themselves. One sends generated requests under that audit, and the other looks for a role that can do another's job, or a reply that shows a token's hash.
+No proof covers these:
+- The SQL statements, the replies' JSON and the upgrade of an old database.
+- Races between requests.
+- Tokens, and who may call each route.
+- That the route accepts a start as soon as the 30 minutes begin, and what it says before then.
+- That permits are checked again in the order of their latest approval.
+- That the time named for a hall is the *first* of its worst.
+- That a suspension's amounts count all the work ahead of it.
+- The order of a suspension's halls, and of `short_halls`.
+- The `overdue` filter. Nor is `is_overdue` proved in lists, in the report, or in the reply to a request, a cancellation or a finish.
+- The report's causes, and its `spare_without_permits_kw`.
+
+Most tests are **scenes**, which run the real server beside a real database, on a simulated clock and network.
+- In every scene but the upgrade's, the database works the cooling rule out again in SQL at each commit (src/audit.tests).
+- Two searches find the routes by themselves. One sends generated requests under that audit. The other looks for a role that can do another's job, or a reply that shows a token's hash.
 - Random days are compared with a plain model that fails each unit in turn.
-- Random lives of a permit have each of their requests repeated after every step. Random traffic, with every kind of write, is sent beside a slow change.
-- Races run in scenes, which try only about a dozen orders each, and between two real copies of the server.
-- A campus of 1,000 halls runs through the built server, and so do a schedule that takes seconds to check again, a window that spans years of other work and is started early, 100 permits that are overdue at once, a breakdown that suspends 3,000 permits in 500 halls, and one of 2,000 while two copies take other writes. Scenes slow the database down, to hold up a recheck or to have work start, a window end or the 30 minutes begin during a request.
+- Random lives of a permit have each of their requests repeated after every step.
+- Random traffic, with every kind of write, is sent beside a slow change.
+- Races are run in scenes, which try only about a dozen orders each.
+- Some scenes slow the database down. That holds up a recheck, or has work start, a window end or the 30 minutes begin during a request.
+
+The scripts in test/ run the built server. They try:
+- The example above.
+- Races between two copies of the server.
+- A campus of 1,000 halls.
+- A schedule that takes seconds to check again.
+- A window that spans years of other work, and is started early.
+- 100 permits that are overdue at once.
+- A breakdown that suspends 3,000 permits in 500 halls.
+- A breakdown that suspends 2,000 permits while two copies take other writes.
